@@ -1,10 +1,11 @@
-// register --listen HOST:PORT [--data DIR]
+// DRAFTERS=name:token,… register --listen HOST:PORT [--data DIR]
 //
 // A drawing register with a line-based protocol of its own. README.md lists the commands.
 import cli
 import net
 import system
 import tasks
+import server/config
 import server/listener
 import server/saved_state
 import ./register { database }
@@ -15,13 +16,13 @@ data Options is cli.Cli {
   data: cli.File?,      // the folder that holds the register (data by default)
 }
 
-fn serve(address: net.Address) {
+fn serve(address: net.Address, drafters: config.Tokens) {
   has_listened = listener.serve(
     address.host,
     address.port,
     talk.options,
     port => Console.line("listening on {address.line_with_port(port)}"),
-    connection => talk.handle_connection(edit connection),
+    connection => talk.handle_connection(edit connection, drafters),
     talk.send_goodbye,
   )
   if not has_listened { tasks.quit(1) }
@@ -32,8 +33,9 @@ fn serve(address: net.Address) {
 fn main() {
   system.private_file_modes()  // so that this machine's other users can't read the register
   options = cli.read<Options>("register")
+  drafters = config.tokens_from_env("DRAFTERS")
   folder: Path = options.data?.path() else "data"
   with saved_state.Store = database.open_in(folder) {
-    database.upkeep().run(() => serve(options.listen))
+    database.upkeep().run(() => serve(options.listen, drafters))
   }
 }

@@ -1,10 +1,15 @@
 // These tests run the real main on a simulated network, disk and clock.
-import server/scenarios { checkpoint, power_loss, send_sigterm, start, write_bytes }
+import server/scenarios { checkpoint, power_loss, send_sigterm, start, wait, write_bytes }
 
 with scenarios
 
+// Starts the server, with a session open on the connection "ann".
 fn with_server(scenario: fn()) {
-  scenarios.run(main, settings: ["--listen", "127.0.0.1:8090"], scenario)
+  drafters = "DRAFTERS=ann:token-for-tests-ann,bob:token-for-tests-bob"
+  scenarios.run(main, settings: ["--listen", "127.0.0.1:8090", drafters], () => {
+    open("ann")
+    scenario()
+  })
 }
 
 // Sends a request on the named connection, which stays open. Returns the reply, which is empty if
@@ -13,11 +18,34 @@ fn send(connection: Str, request: Str) -> Text {
   write_bytes(connection, "{request}\n", 10s).bytes().utf8_lossy().trim_end()
 }
 
+fn open(connection: Str, drafter: Str = "ann") {
+  expect send(connection, "OPEN token-for-tests-{drafter}") == "OK {drafter}"
+}
+
+test "nothing is run without a drafter's token" {
+  with_server(() => {
+    first_line = each("RECIPIENT acme", "OPEN", "OPEN guess", "OPEN token-for-tests-ann now")
+    reply = write_bytes("stranger", "{first_line}\nRECIPIENT acme\n", 1s)
+    expect reply.bytes().starts_with("ERR denied ") and reply.bytes().count(c => c == '\n') == 1
+    expect reply.is_closed()
+    expect send("ann", "RECIPIENT acme") == "OK"
+  })
+}
+
+test "a session outlasts a lunch break, and ends with QUIT" {
+  with_server(() => {
+    wait(1h, jumps: 10)
+    reply = write_bytes("ann", "QUIT\n", 1s)
+    expect reply.bytes() == "BYE\n" and reply.is_closed()
+  })
+}
+
 test "a recipient is added once, however it's spelled, and survives a power failure" {
   with_server(() => {
-    expect send("before", "RECIPIENT acme") == "OK"
+    expect send("ann", "RECIPIENT acme") == "OK"
     power_loss()
     start([])
+    open("after", "bob")
     expect send("after", "recipient ACME") == "ERR exists acme is already a recipient"
   })
 }

@@ -2,10 +2,17 @@
 import ./names { Recipient }
 import ./refusal { Refusal }
 
-pub type Request = add_recipient(Recipient)
+pub type Request = quit | add_recipient(Recipient)
 
 table Verb  | arguments: Str {
+  quit      | ""
   recipient | "name"
+}
+
+// Returns the token in a connection's first line, which has to be "OPEN token".
+pub fn parse_open(line: [u8]) -> Text? {
+  [verb, token] = (try line.utf8()).words().list()[..] else return none
+  if verb.equals_no_case_ascii("OPEN") { token } else { none }
 }
 
 pub fn parse(line: [u8]) -> Request {
@@ -15,6 +22,7 @@ pub fn parse(line: [u8]) -> Request {
     else fail Refusal(:unknown, "that isn't a command")
 
   match (verb, words[1..]) {
+    (:quit, []) => :quit
     (:recipient, [name]) => :add_recipient(parse_recipient(name))
     else => fail Refusal(:syntax, "usage: {verb.name.upper_ascii()} {verb.arguments}".trim_end())
   }
