@@ -1,0 +1,35 @@
+import ./samples { set_of }
+
+// Returns the needed sheets other than PLAN, which is the chosen one.
+fn added_to_plan(held: [Str], current: [Str]) -> List<(Sheet, Reason)> {
+  var needed = needed_sheets(set_of(held), set_of(current), ["PLAN"])
+  expect needed.swap_remove("PLAN") == :chosen
+  needed.into_list().sorted_by(((sheet, _)) => sheet[..])
+}
+
+test "references are followed through each sheet that's added, even in a circle" {
+  current = ["PLAN A 1 5/WALL", "WALL A 5 2/DOOR", "DOOR A 2 1/PLAN", "ROOF A 1/PLAN"]
+  expect added_to_plan([], current) == [("DOOR", :needed_by("WALL")), ("WALL", :needed_by("PLAN"))]
+}
+
+test "an old revision is replaced only if it lacks the detail" {
+  current = ["PLAN A 5/WALL", "WALL C 4 5"]
+  expect added_to_plan(["WALL B 4 5"], current).is_empty()
+  expect added_to_plan(["WALL A 4"], current) == [("WALL", :needed_by("PLAN"))]
+}
+
+test "a held sheet follows one that drops a detail which it refers to" {
+  held = ["PLAN A 1 2", "WALL A 1/PLAN", "ROOF A 2/PLAN"]
+  current = ["PLAN B 2 3", "WALL B 3/PLAN 1/DOOR", "ROOF B 2/PLAN", "DOOR A 1"]
+  expect added_to_plan(held, current) == [("DOOR", :needed_by("WALL")), ("WALL", :follows("PLAN"))]
+}
+
+test "a sheet that's added can strand another" {
+  held = ["WALL A 4", "ROOF A 4/WALL"]
+  current = ["PLAN A 5/WALL", "WALL B 5", "ROOF B 5/WALL"]
+  expect added_to_plan(held, current) == [("ROOF", :follows("WALL")), ("WALL", :needed_by("PLAN"))]
+}
+
+test "a sheet isn't added if its current revision wouldn't help" {
+  expect added_to_plan([], ["PLAN A 9/WALL 1/ROOF", "WALL A 5"]).is_empty()
+}
