@@ -1,0 +1,84 @@
+// What one issue means for one recipient: the sheets to deliver, and the old ones to withdraw.
+import ./drawings { DrawingSet }
+import ./names { Label, Sheet }
+import ./needs { Reason }
+
+// The revision of each sheet that a recipient holds.
+pub type Holdings = Map<Sheet, Label>
+
+pub data Delivery { label: Label, reason: Reason }
+pub data Withdrawal { label: Label, superseded_by: Label }
+
+pub data Transmittal { deliveries: Map<Sheet, Delivery>, withdrawals: Map<Sheet, Withdrawal> }
+
+// `revised` has the sheets that get a new revision in this issue. `needed` is empty for someone who
+// wasn't selected, who is still told which of their sheets have been superseded.
+pub fn prepare(
+  held: Holdings,
+  current: DrawingSet,
+  revised: Set<Sheet>,
+  needed: Map<Sheet, Reason>,
+) -> Transmittal {
+  // A needed sheet is delivered at its current revision unless that's already held, and nothing
+  // else is.
+  claim every sheet, _ in needed {
+    current.get(sheet) is some(newest)
+      and (held.get(sheet) == newest.label or result.deliveries.has(sheet))
+  }
+
+  claim every sheet, delivery in result.deliveries {
+    needed.get(sheet) == delivery.reason
+      and current.get(sheet)?.label == delivery.label
+      and held.get(sheet) != delivery.label
+  }
+
+  // An old revision is listed if this issue supersedes it or replaces it.
+  claim every sheet, label in held {
+    if (revised.has(sheet) or needed.has(sheet)) and current.get(sheet)?.label != label {
+      result.withdrawals.has(sheet)
+    }
+  }
+
+  // Nobody is told to withdraw a current revision, or one that they don't hold.
+  claim every sheet, withdrawal in result.withdrawals {
+    held.get(sheet) == withdrawal.label
+      and current.get(sheet)?.label == withdrawal.superseded_by
+      and withdrawal.label != withdrawal.superseded_by
+  }
+
+  var deliveries = Map<Sheet, Delivery>(), withdrawals = Map<Sheet, Withdrawal>()
+  for sheet, reason in needed {
+    label = current[sheet].label
+    if held.get(sheet) != label { deliveries[sheet] = Delivery { label, reason } }
+  }
+
+  for sheet, label in held {
+    if not revised.has(sheet) and not needed.has(sheet) { continue }
+    superseded_by = current[sheet].label
+    if label != superseded_by { withdrawals[sheet] = Withdrawal { label, superseded_by } }
+  }
+
+  Transmittal { deliveries, withdrawals }
+}
+
+pub fn Transmittal.size(self) -> Int { @deliveries.size + @withdrawals.size }
+
+// Both lists are in the order of their sheets.
+pub fn Transmittal.delivery_lines(self) -> List<Text> {
+  @deliveries.keys().sorted().map(sheet => {
+    Delivery { label, reason } = @deliveries[sheet]
+    match reason {
+      :chosen => "{sheet} {label} chosen"
+      :needed_by(source) => "{sheet} {label} needed-by {source}"
+      :follows(target) => "{sheet} {label} follows {target}"
+    }
+  })
+}
+
+pub fn Transmittal.withdrawal_lines(self) -> List<Text> {
+  @withdrawals.keys().sorted().map(sheet => {
+    Withdrawal { label, superseded_by } = @withdrawals[sheet]
+    status = if @deliveries.has(sheet) { "replaced" } else { "outstanding" }
+    "{sheet} {label} {status} {superseded_by}"
+  })
+}
