@@ -5,11 +5,11 @@ import ./names { Detail, Label, Sheet }
 // to whichever one its reader holds.
 pub data Reference { detail: Detail, sheet: Sheet }
 
-pub Reference is Shown {
-  fn text(self) -> Text { "{@detail}/{@sheet}" }
-}
+pub fn Reference.notation(self) -> Text { "{@detail}/{@sheet}" }
 
 pub data Revision { label: Label, details: Set<Detail>, references: List<Reference> }
+
+pub fn Revision.item_count(self) -> Int { @details.size + @references.size }
 
 // One revision of each of some sheets, such as those that a recipient holds.
 pub type DrawingSet = Map<Sheet, Frozen<Revision>>

@@ -1,7 +1,8 @@
 import ./samples { set_of }
 
 fn broken_in(lines: [Str], limit: Size = 100) -> List<Text> {
-  broken_references(set_of(lines), limit).map(broken => "{broken.from} {broken.reference}")
+  broken_references(set_of(lines), limit)
+    .map(broken => "{broken.from} {broken.reference.notation()}")
 }
 
 test "references may lead to other sheets, to their own, and around in a circle" {

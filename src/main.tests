@@ -22,6 +22,15 @@ fn open(connection: Str, drafter: Str = "ann") {
   expect send(connection, "OPEN token-for-tests-{drafter}") == "OK {drafter}"
 }
 
+// Sends each line that begins with "> ", and expects the lines below it as the reply. A request
+// with none below it has to get a plain OK.
+fn converse(transcript: Str, connection: Str = "ann") {
+  for exchange in transcript.trim_prefix("> ").split_text("\n> ") {
+    (request, reply) = exchange.cut('\n')
+    expect (request, send(connection, request)) == (request, reply else "OK")
+  }
+}
+
 test "nothing is run without a drafter's token" {
   with_server(() => {
     first_line = each("RECIPIENT acme", "OPEN", "OPEN guess", "OPEN token-for-tests-ann now")
@@ -53,7 +62,7 @@ test "a recipient is added once, however it's spelled, and survives a power fail
 test "a malformed request is told what's wrong" {
   with_server(() => {
     expect send("ann", "RECIPIENT") == "ERR syntax usage: RECIPIENT name"
-    expect send("ann", "RECIPIENT café") == "ERR syntax caf%C3%A9 isn't a recipient's name"
+    expect send("ann", "RECIPIENT café") == "ERR syntax 'caf%C3%A9' isn't a recipient's name"
     expect send("ann", "DRAW") == "ERR unknown that isn't a command"
     expect send("ann", "") == "ERR unknown that isn't a command"
     expect send("ann", "x".repeat(40_000)) == "BYE the line is too long"
@@ -68,5 +77,39 @@ test "a shutdown doesn't wait for an idle client" {
     expect since.exit_codes() == [0]
     elapsed_ms = checkpoint().at - since.at
     expect elapsed_ms < 1000
+  })
+}
+
+// ## Drafts
+
+test "a draft is edited, and belongs to its session" {
+  with_server(() => {
+    converse("""
+      > RECIPIENT acme
+      > RECIPIENT bolt
+      > STAGE wall a 5
+      > STAGE PLAN A 1 5/WALL
+      > STAGE PLAN B 1 5/WALL
+      > STAGE ROOF A
+      > UNSTAGE roof
+      > SELECT Bolt acme acme
+      > DESELECT bolt
+      > SELECT bolt nobody
+      ERR missing nobody isn't a recipient
+      > DESELECT acme bolt
+      ERR missing bolt isn't selected
+      > UNSTAGE ROOF
+      ERR missing ROOF isn't in the draft
+      > INCLUDE ROOF
+      ERR missing ROOF has never been issued
+      > DRAFT
+      LIST 3
+      staged PLAN B
+      staged WALL A
+      selected acme
+      """)
+    open("other")
+    expect send("other", "DRAFT") == "LIST 0"
+    converse("> DISCARD\n> DRAFT\nLIST 0")
   })
 }

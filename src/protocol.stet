@@ -1,12 +1,26 @@
 // Parses a line into a request, and writes a reply as lines. README.md lists the commands.
-import ./names { Recipient }
+import ./drafts { Edit }
+import ./drawings { Reference, Revision }
+import ./names { Detail, Label, Recipient, Sheet }
 import ./refusal { Refusal }
 
-pub type Request = quit | add_recipient(Recipient)
+const max_details = 250     // on one sheet
+const max_references = 250  // on one sheet
+
+pub type Request = quit | add_recipient(Recipient) | edit_draft(Edit) | show_draft
+
+pub type Reply = done | listing(List<Text>) | refused(Refusal) | bye
 
 table Verb  | arguments: Str {
   quit      | ""
   recipient | "name"
+  stage     | "sheet label [detail | detail/sheet]..."
+  include   | "sheet"
+  unstage   | "sheet"
+  select    | "recipient..."
+  deselect  | "recipient..."
+  discard   | ""
+  draft     | ""
 }
 
 // Returns the token in a connection's first line, which has to be "OPEN token".
@@ -24,8 +38,47 @@ pub fn parse(line: [u8]) -> Request {
   match (verb, words[1..]) {
     (:quit, []) => :quit
     (:recipient, [name]) => :add_recipient(parse_recipient(name))
+    (:stage, [sheet, label, ..]) =>
+      :edit_draft(:stage(parse_sheet(sheet), parse_revision(label, words[3..])))
+    (:include, [sheet]) => :edit_draft(:include(parse_sheet(sheet)))
+    (:unstage, [sheet]) => :edit_draft(:unstage(parse_sheet(sheet)))
+    (:select, [_, ..]) => :edit_draft(:select(words[1..].map(parse_recipient)))
+    (:deselect, [_, ..]) => :edit_draft(:deselect(words[1..].map(parse_recipient)))
+    (:discard, []) => :edit_draft(:discard)
+    (:draft, []) => :show_draft
     else => fail Refusal(:syntax, "usage: {verb.name.upper_ascii()} {verb.arguments}".trim_end())
   }
+}
+
+// A sheet often has the same callout several times, so a repeated item counts once.
+fn parse_revision(label: Str, items: [Str]) -> Revision {
+  var details = Set<Detail>(), references = Set<Reference>()
+  for item in items {
+    (detail, target) = item.cut('/')
+    if target is some(sheet) {
+      references.add(Reference { detail: parse_detail(detail), sheet: parse_sheet(sheet) })
+    } else {
+      details.add(parse_detail(detail))
+    }
+  }
+
+  if details.size > max_details or references.size > max_references {
+    fail Refusal(:limit, "a sheet can have {max_details} details and {max_references} references")
+  }
+
+  Revision { label: parse_label(label), details, references: references.into_list() }
+}
+
+fn parse_sheet(word: Str) -> Sheet {
+  Sheet.of(word.upper_ascii()) else fail malformed("a sheet number", word)
+}
+
+fn parse_label(word: Str) -> Label {
+  Label.of(word.upper_ascii()) else fail malformed("a revision label", word)
+}
+
+fn parse_detail(word: Str) -> Detail {
+  Detail.of(word.upper_ascii()) else fail malformed("a detail's name", word)
 }
 
 fn parse_recipient(word: Str) -> Recipient {
@@ -33,7 +86,20 @@ fn parse_recipient(word: Str) -> Recipient {
 }
 
 fn malformed(kind: Str, word: Str) -> Refusal {
-  Refusal(:syntax, "{word.first_bytes(64).percent_encode()} isn't {kind}")
+  Refusal(:syntax, "'{word.first_bytes(64).percent_encode()}' isn't {kind}")
 }
 
-pub fn refusal_line(refusal: Refusal) -> Text { "ERR {refusal.code.name} {refusal.explanation}\n" }
+pub fn Reply.encode(self) -> Text {
+  match self {
+    :done => "OK\n"
+    :listing(lines) => with_lines("LIST {lines.size}", lines)
+    :refused(refusal) => "ERR {refusal.code.name} {refusal.explanation}\n"
+    :bye => "BYE\n"
+  }
+}
+
+fn with_lines(header: Str, lines: [Text]) -> Text {
+  var text = "{header}\n"
+  for line in lines { text.add("{line}\n") }
+  text
+}

@@ -1,14 +1,23 @@
 // The stored data, and the rules that every change to it has to follow.
 import server/saved_state
 import server/store
-import ./names { Recipient }
+import ./drawings { Revision }
+import ./names { Label, Recipient, Sheet }
 import ./refusal { Refusal }
+import ./transmittals { Holdings }
 
+pub const max_sheets = 10_000
 const max_recipients = 1_000
 
-pub data Holdings {}
+pub type IssueNumber = distinct Int  // These count from 1.
 
-pub type Register { pub readonly recipients: store.Table<Recipient, Holdings> = store.Table() }
+pub data Issued { issue: IssueNumber, revision: Frozen<Revision> }
+
+pub type Register {
+  pub readonly sheets: store.Table<Sheet, Label> = store.Table(),  // Each sheet's current revision.
+  pub readonly revisions: store.Table<(Sheet, Label), Issued> = store.Table(),
+  pub readonly recipients: store.Table<Recipient, Holdings> = store.Table(),
+}
 
 pub Register is store.Tables
 
@@ -26,5 +35,18 @@ pub fn Register.add_recipient(edit self, recipient: Recipient) {
     fail Refusal(:limit, "the register has room for {max_recipients} recipients")
   }
 
-  @recipients.insert(recipient, Holdings {})
+  @recipients.insert(recipient, Holdings())
+}
+
+pub fn Register.check_recipient(self, recipient: Recipient) {
+  if not @recipients.has(recipient) { fail Refusal(:missing, "{recipient} isn't a recipient") }
+}
+
+pub fn Register.current_label(self, sheet: Sheet) -> Label {
+  @sheets.get(sheet) else fail Refusal(:missing, "{sheet} has never been issued")
+}
+
+pub fn Register.check_label_is_new(self, sheet: Sheet, label: Label) {
+  earlier = @revisions.get((sheet, label)) else return
+  fail Refusal(:used, "{sheet} {label} was in issue {earlier.issue}")
 }

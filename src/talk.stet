@@ -1,13 +1,12 @@
-// Handles one connection. A write gets its reply only once it's safely on disk.
+// Handles one connection: it signs the drafter in, and then passes each line to their session.
 import error
 import net
 import server/auth_throttle
 import server/config
 import server/listener
-import server/rules
-import ./protocol
+import ./protocol { Reply }
 import ./refusal { Refusal }
-import ./register { database }
+import ./session { Session }
 
 const max_open_line_size = 1_024
 const max_line_size = 32_768
@@ -25,17 +24,19 @@ pub fn handle_connection(edit connection: listener.Connection, drafters: config.
   connection.idle_timeout = session_idle_timeout
   connection.send("OK {drafter}\n")
 
+  var session = Session(drafter)
   loop {
     connection.mark_idle()  // A shutdown doesn't wait for a connection that is between requests.
     line = connection.read_line(max_line_size)
-    reply = respond(line) catch e {
+    reply: Reply = session.respond(line) catch e {
       match e {
-        Refusal(refusal) => protocol.refusal_line(refusal)
-        error.Error(failure) => failure_line(failure)
+        Refusal(refusal) => :refused(refusal)
+        error.Error(failure) => :refused(refusal_for(failure))
       }
     }
 
-    connection.send(reply else return connection.send("BYE\n"))
+    connection.send(reply.encode())
+    if reply is :bye { return }
   }
 }
 
@@ -56,21 +57,10 @@ fn sign_in(edit connection: listener.Connection, drafters: config.Tokens) -> Tex
   none
 }
 
-// Returns none if the drafter has quit.
-fn respond(line: [u8]) -> Text? {
-  match protocol.parse(line) {
-    :quit => none
-    :add_recipient(recipient) => {
-      database.change(rules.no_caller(), (register, _) => register.add_recipient(recipient))
-      "OK\n"
-    }
-  }
-}
-
-fn failure_line(failure: error.Error) -> Text {
+fn refusal_for(failure: error.Error) -> Refusal {
   Log.line("a request failed: {failure}")
-  if failure.had_no_effect() { return "ERR down nothing was saved\n" }
-  "ERR unsure it may have been saved\n"
+  if failure.had_no_effect() { return Refusal(:down, "nothing was saved") }
+  Refusal(:unsure, "it may have been saved")
 }
 
 // The listener calls this whenever a connection ends, unless handle_connection returned normally.

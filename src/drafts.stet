@@ -1,0 +1,95 @@
+// The issue that a drafter is preparing. It belongs to one session, and isn't saved.
+import ./drawings { Revision }
+import ./names { Label, Recipient, Sheet }
+import ./refusal { Refusal }
+import ./register { max_sheets, Register }
+
+const max_selected = 100
+const max_items = 500_000  // Details and references, over all of the staged sheets.
+
+pub type Edit =
+  | stage(Sheet, Revision)
+  | include(Sheet)
+  | unstage(Sheet)
+  | select(List<Recipient>)
+  | deselect(List<Recipient>)
+  | discard
+
+// `supersedes` is the revision that was current when this one was staged.
+pub data Staged { revision: Frozen<Revision>, supersedes: Label? }
+
+pub type Draft {
+  pub readonly staged: Map<Sheet, Staged> = Map(),
+  pub readonly included: Set<Sheet> = Set(),  // Sheets to send at their current revisions.
+  pub readonly selected: Set<Recipient> = Set(),
+  item_count: Int = 0,
+}
+
+pub fn Draft.new() -> Draft { Draft {} }
+
+pub fn Draft.apply(edit self, register: Register, change: Edit) {
+  claim if fails { identical(self, old self) }
+
+  match change {
+    :stage(sheet, revision) => @stage(register, sheet, revision)
+    :include(sheet) => {
+      _ = register.current_label(sheet)
+      if @staged.has(sheet) { fail Refusal(:exists, "{sheet} is already staged") }
+      @included.add(sheet)
+    }
+    :unstage(sheet) => {
+      if not @staged.has(sheet) and not @included.has(sheet) {
+        fail Refusal(:missing, "{sheet} isn't in the draft")
+      }
+
+      @item_count -= @items_on(sheet)
+      @staged.swap_remove(sheet)
+      @included.swap_remove(sheet)
+    }
+    :select(recipients) => {
+      for recipient in recipients { register.check_recipient(recipient) }
+      selected = Set.of(recipients).union(@selected)
+      if selected.size > max_selected {
+        fail Refusal(:limit, "an issue can go to {max_selected} recipients")
+      }
+
+      @selected = selected
+    }
+    :deselect(recipients) => {
+      for recipient in recipients {
+        if not @selected.has(recipient) { fail Refusal(:missing, "{recipient} isn't selected") }
+      }
+
+      @selected.remove_all(Set.of(recipients))
+    }
+    :discard => self = Draft()
+  }
+}
+
+// This replaces whatever the draft had for the sheet.
+fn Draft.stage(edit self, register: Register, sheet: Sheet, revision: Revision) {
+  register.check_label_is_new(sheet, revision.label)
+  if @staged.size >= max_sheets and not @staged.has(sheet) {
+    fail Refusal(:limit, "a draft can stage {max_sheets} sheets")
+  }
+
+  item_count = @item_count - @items_on(sheet) + revision.item_count()
+  if item_count > max_items {
+    fail Refusal(:limit, "a draft can have {max_items} details and references")
+  }
+
+  @staged[sheet] = Staged { revision: Frozen.of(revision), supersedes: register.sheets.get(sheet) }
+  @included.swap_remove(sheet)
+  @item_count = item_count
+}
+
+fn Draft.items_on(self, sheet: Sheet) -> Int {
+  staged = @staged.get(sheet) else return 0
+  staged.revision.item_count()
+}
+
+pub fn Draft.lines(self) -> List<Text> {
+  @staged.map((sheet, staged) => "staged {sheet} {staged.revision.label}").sorted()
+    + @included.map(sheet => "included {sheet}").sorted()
+    + @selected.map(recipient => "selected {recipient}").sorted()
+}

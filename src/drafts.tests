@@ -1,0 +1,27 @@
+import ./names { Detail }
+
+fn revision_with(detail_count: Size) -> Revision {
+  details = Set.of(List.filled_by(detail_count, i => Detail("{i}")))
+  Revision { label: "A", details, references: [] }
+}
+
+test "an issue goes to 100 recipients at most" {
+  var register = Register(), draft = Draft()
+  names = List.filled_by(101, i => Recipient("r{i}"))
+  for name in names { register.add_recipient(name) }
+
+  draft.apply(register, :select(names[..100]))
+  draft.apply(register, :select(["r0"]))
+  expect draft.apply(register, :select(["r100"])) fails Refusal { code: :limit, .. }
+}
+
+test "a sheet that's replaced or unstaged gives its room back" {
+  register = Register()
+  var draft = Draft { item_count: max_items - 3 }
+  draft.apply(register, :stage("PLAN", revision_with(3)))
+  draft.apply(register, :stage("PLAN", revision_with(2)))
+  expect draft.apply(register, :stage("WALL", revision_with(2))) fails Refusal { code: :limit, .. }
+
+  draft.apply(register, :unstage("PLAN"))
+  draft.apply(register, :stage("WALL", revision_with(3)))
+}

@@ -1,0 +1,27 @@
+fn staged(items: Str) -> Revision {
+  :edit_draft(:stage("PLAN", revision)) = parse("stage plan p1 {items}") else panic("not staged")
+  revision
+}
+
+test "a word with a slash is a reference, and a repeated item counts once" {
+  revision = staged(" b  5/wall 1\tB 5/WALL")
+  expect revision.label == "P1" and revision.details == Set.of(["1", "B"])
+  expect revision.references == [Reference { detail: "5", sheet: "WALL" }]
+}
+
+test "a malformed item is refused" {
+  item = each("/WALL", "5/", "5/WALL/A", "é", "12345678901234567", "5/W\u{1b}")
+  expect staged(item) fails Refusal { code: :syntax, .. }
+}
+
+test "a sheet has 250 details and 250 references at most" {
+  most = List.filled_by(250, i => "{i} {i}/WALL").join(" ")
+  expect staged(most).item_count() == 500
+  expect staged("{most} {each("X", "X/WALL")}") fails Refusal { code: :limit, .. }
+}
+
+test "whatever a line holds, a refusal is one printable line" (verb: Verb, rest: List<u8>) {
+  _ = parse(concat([verb.name, " ", rest])) catch refusal {
+    expect refusal.explanation.bytes.all(c => c is ' '..='~')
+  }
+}

@@ -1,0 +1,24 @@
+// Carries out one drafter's requests. A write gets its reply only once it's safely on disk.
+import server/rules
+import ./drafts { Draft }
+import ./protocol { Reply }
+import ./register { database }
+
+pub type Session { drafter: Text, draft: Draft = Draft() }
+
+pub fn Session.new(drafter: Str) -> Session { Session { drafter } }
+
+pub fn Session.respond(edit self, line: [u8]) -> Reply {
+  match protocol.parse(line) {
+    :quit => :bye
+    :add_recipient(recipient) => {
+      database.change(rules.no_caller(), (register, _) => register.add_recipient(recipient))
+      :done
+    }
+    :edit_draft(change) => {
+      @draft.apply(database.state(), change)
+      :done
+    }
+    :show_draft => :listing(@draft.lines())
+  }
+}
