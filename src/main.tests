@@ -113,3 +113,36 @@ test "a draft is edited, and belongs to its session" {
     converse("> DISCARD\n> DRAFT\nLIST 0")
   })
 }
+
+// ## Checks
+
+test "a check reports what leads nowhere, and what each recipient would get" {
+  with_server(() => converse("""
+    > RECIPIENT acme
+    > RECIPIENT bolt
+    > CHECK
+    LIST 0
+    > SELECT acme
+    > STAGE PLAN A 5/WALL 6/WALL 1/ROOF
+    > STAGE WALL A 5
+    > CHECK
+    LIST 4
+    broken acme PLAN 6/WALL no-such-detail
+    broken acme PLAN 1/ROOF no-such-sheet
+    deliver acme PLAN A chosen
+    deliver acme WALL A chosen
+    """))
+}
+
+test "a check says when there are more broken references than it lists" {
+  with_server(() => {
+    converse("> RECIPIENT acme\n> SELECT acme")
+    references = List.filled_by(250, i => "{i}/GONE").join(" ")
+    for sheet in 0..4 { converse("> STAGE {sheet} A {references}") }
+    expect send("ann", "CHECK").starts_with("LIST 1004\n")
+
+    converse("> STAGE 4 A 1/GONE")
+    reply = send("ann", "CHECK")
+    expect reply.starts_with("LIST 1006\n") and reply.contains("\nmore-broken acme\n")
+  })
+}

@@ -7,7 +7,7 @@ import ./refusal { Refusal }
 const max_details = 250     // on one sheet
 const max_references = 250  // on one sheet
 
-pub type Request = quit | add_recipient(Recipient) | edit_draft(Edit) | show_draft
+pub type Request = quit | add_recipient(Recipient) | edit_draft(Edit) | show_draft | check
 
 pub type Reply = done | listing(List<Text>) | refused(Refusal) | bye
 
@@ -20,6 +20,7 @@ table Verb  | arguments: Str {
   select    | "recipient..."
   deselect  | "recipient..."
   discard   | ""
+  check     | ""
   draft     | ""
 }
 
@@ -45,6 +46,7 @@ pub fn parse(line: [u8]) -> Request {
     (:select, [_, ..]) => :edit_draft(:select(words[1..].map(parse_recipient)))
     (:deselect, [_, ..]) => :edit_draft(:deselect(words[1..].map(parse_recipient)))
     (:discard, []) => :edit_draft(:discard)
+    (:check, []) => :check
     (:draft, []) => :show_draft
     else => fail Refusal(:syntax, "usage: {verb.name.upper_ascii()} {verb.arguments}".trim_end())
   }

@@ -1,7 +1,7 @@
 // The stored data, and the rules that every change to it has to follow.
 import server/saved_state
 import server/store
-import ./drawings { Revision }
+import ./drawings { DrawingSet, Revision }
 import ./names { Label, Recipient, Sheet }
 import ./refusal { Refusal }
 import ./transmittals { Holdings }
@@ -49,4 +49,14 @@ pub fn Register.current_label(self, sheet: Sheet) -> Label {
 pub fn Register.check_label_is_new(self, sheet: Sheet, label: Label) {
   earlier = @revisions.get((sheet, label)) else return
   fail Refusal(:used, "{sheet} {label} was in issue {earlier.issue}")
+}
+
+pub fn Register.set_of(self, labels: Map<Sheet, Label>) -> DrawingSet {
+  var set = DrawingSet()
+  for sheet, label in labels {
+    issued = @revisions.get((sheet, label)) else panic("a stored label is an issued revision's")
+    set[sheet] = issued.revision
+  }
+
+  set
 }

@@ -1,7 +1,10 @@
 // Carries out one drafter's requests. A write gets its reply only once it's safely on disk.
+import cores
 import server/rules
 import ./drafts { Draft }
+import ./plans { Plan }
 import ./protocol { Reply }
+import ./refusal { Refusal }
 import ./register { database }
 
 pub type Session { drafter: Text, draft: Draft = Draft() }
@@ -20,5 +23,11 @@ pub fn Session.respond(edit self, line: [u8]) -> Reply {
       :done
     }
     :show_draft => :listing(@draft.lines())
+    :check => {
+      register = database.state()
+      lines = cores.compute(() => Plan(register, @draft).lines())
+        else fail Refusal(:down, "the check was interrupted")
+      :listing(lines)
+    }
   }
 }
