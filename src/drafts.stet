@@ -1,5 +1,5 @@
 // The issue that a drafter is preparing. It belongs to one session, and isn't saved.
-import ./drawings { Revision }
+import ./drawings { DrawingSet, Revision }
 import ./names { Label, Recipient, Sheet }
 import ./refusal { Refusal }
 import ./register { max_sheets, Register }
@@ -86,6 +86,23 @@ fn Draft.stage(edit self, register: Register, sheet: Sheet, revision: Revision) 
 fn Draft.items_on(self, sheet: Sheet) -> Int {
   staged = @staged.get(sheet) else return 0
   staged.revision.item_count()
+}
+
+// Other sessions may have issued a sheet since this one staged it. Going ahead would supersede a
+// revision that this drafter has never seen.
+pub fn Draft.check_is_up_to_date(self, register: Register) {
+  for sheet, staged in @staged {
+    register.check_label_is_new(sheet, staged.revision.label)
+    if register.sheets.get(sheet) is some(label) and staged.supersedes != label {
+      fail Refusal(:outdated, "{sheet} {label} was issued after you staged {staged.revision.label}")
+    }
+  }
+}
+
+pub fn Draft.revisions(self) -> DrawingSet {
+  var set = DrawingSet()
+  for sheet, staged in @staged { set[sheet] = staged.revision }
+  set
 }
 
 pub fn Draft.lines(self) -> List<Text> {

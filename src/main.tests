@@ -1,4 +1,5 @@
 // These tests run the real main on a simulated network, disk and clock.
+import tasks
 import server/scenarios { checkpoint, power_loss, send_sigterm, start, wait, write_bytes }
 
 with scenarios
@@ -144,5 +145,131 @@ test "a check says when there are more broken references than it lists" {
     converse("> STAGE 4 A 1/GONE")
     reply = send("ann", "CHECK")
     expect reply.starts_with("LIST 1006\n") and reply.contains("\nmore-broken acme\n")
+  })
+}
+
+// ## Issues
+
+// After this, acme and bolt both hold PLAN A, WALL A and ROOF A, and cole holds nothing.
+fn with_first_issue(scenario: fn()) {
+  with_server(() => {
+    converse("""
+      > RECIPIENT acme
+      > RECIPIENT bolt
+      > RECIPIENT cole
+      > STAGE PLAN A 1 5/WALL
+      > STAGE WALL A 5
+      > STAGE ROOF A 1/PLAN
+      > SELECT acme bolt
+      > COMMIT
+      OK 1
+      """)
+    scenario()
+  })
+}
+
+test "each recipient is sent what its own set needs" {
+  with_first_issue(() => converse("""
+    > STAGE WALL B 5 6
+    > SELECT acme
+    > COMMIT
+    OK 2
+    > STAGE PLAN B 1 6/WALL
+    > SELECT acme bolt cole
+    > CHECK
+    LIST 8
+    deliver acme PLAN B chosen
+    withdraw acme PLAN A replaced B
+    deliver bolt PLAN B chosen
+    deliver bolt WALL B needed-by PLAN
+    withdraw bolt PLAN A replaced B
+    withdraw bolt WALL A replaced B
+    deliver cole PLAN B chosen
+    deliver cole WALL B needed-by PLAN
+    > COMMIT
+    OK 3
+    > DRAFT
+    LIST 0
+    """))
+}
+
+test "a detail can't be dropped until the sheets that refer to it are revised" {
+  with_first_issue(() => converse("""
+    > STAGE WALL B 6
+    > SELECT acme
+    > COMMIT
+    ERR broken 5/WALL on PLAN leads nowhere for acme
+    > STAGE PLAN B 1 6/WALL
+    > COMMIT
+    OK 2
+    > INCLUDE WALL
+    > SELECT bolt
+    > CHECK
+    LIST 4
+    deliver bolt PLAN B follows WALL
+    deliver bolt WALL B chosen
+    withdraw bolt PLAN A replaced B
+    withdraw bolt WALL A replaced B
+    > COMMIT
+    OK 3
+    """))
+}
+
+test "an issue has to send somebody something" {
+  with_first_issue(() => converse("""
+    > STAGE WALL B 5
+    > COMMIT
+    ERR empty nobody would be sent anything
+    > DISCARD
+    > INCLUDE WALL
+    > SELECT acme
+    > COMMIT
+    ERR empty nobody would be sent anything
+    """))
+}
+
+test "a label is never reused, even once it's superseded or in another case" {
+  with_first_issue(() => converse("""
+    > STAGE WALL B 5
+    > SELECT acme bolt
+    > COMMIT
+    OK 2
+    > STAGE wall a 5
+    ERR used WALL A was in issue 1
+    > STAGE WALL B 5
+    ERR used WALL B was in issue 2
+    """))
+}
+
+// Opens a session for each of the sheets, and commits them all to acme at once.
+fn commit_together(sheets: [Str]) -> List<Text> {
+  for i, sheet in sheets {
+    open("drafter-{i}")
+    converse("> STAGE {sheet}\n> SELECT acme", "drafter-{i}")
+  }
+
+  simulate(only: [], () => tasks.map_index(sheets.size, i => send("drafter-{i}", "COMMIT")))
+    .sorted()
+}
+
+test "of two drafters who issue the same label at once, one succeeds" {
+  with_first_issue(() => {
+    expect commit_together(["WALL B 5 6", "WALL B 5 7"])
+      == ["ERR used WALL B was in issue 2", "OK 2"]
+  })
+}
+
+test "a drafter can't supersede a revision that came out after they staged theirs" {
+  with_first_issue(() => {
+    replies = commit_together(["WALL B 5", "WALL C 5"])
+    expect replies[0].starts_with("ERR outdated WALL ") and replies[1] == "OK 2"
+  })
+}
+
+test "two issues that are each sound can't break a reference between them" {
+  with_first_issue(() => {
+    converse("> STAGE WALL B 5 6\n> SELECT acme\n> COMMIT\nOK 2")
+    expect commit_together(["WALL C 5", "DOOR A 6/WALL"])
+      == ["ERR broken 6/WALL on DOOR leads nowhere for acme", "OK 3"]
   })
 }

@@ -1,10 +1,10 @@
-// Works out what a draft would mean for every recipient, if it were issued now.
+// Works out what a draft would mean for every recipient, if it were issued now, and issues it.
 import ./drafts { Draft }
 import ./drawings { Broken, broken_references, DrawingSet }
 import ./names { Recipient }
 import ./needs { needed_sheets }
 import ./refusal { Refusal }
-import ./register { max_sheets, Register }
+import ./register { Issue, IssueNumber, max_sheets, Register }
 import ./transmittals { Transmittal }
 
 // These two keep an issue to a few seconds, during which other writers wait. Each is a total over
@@ -22,6 +22,8 @@ pub type Plan {
 }
 
 pub fn Plan.new(register: Register, draft: Draft) -> Plan {
+  draft.check_is_up_to_date(register)
+
   var plan = Plan { current: current_set_with(register, draft) }
   var reference_count = 0, line_count = 0
   revised = Set.of(draft.staged.keys())
@@ -65,6 +67,22 @@ fn current_set_with(register: Register, draft: Draft) -> DrawingSet {
   }
 
   current
+}
+
+// The plan is made here, and not taken from an earlier check, since other issues may have come
+// between the two.
+pub fn commit(edit register: Register, draft: Draft, issue: Issue) -> IssueNumber {
+  plan = Plan(register, draft)
+  for recipient, found in plan.broken {
+    Broken { from, reference } = found[0]
+    fail Refusal(:broken, "{reference.notation()} on {from} leads nowhere for {recipient}")
+  }
+
+  if plan.transmittals.all((_, transmittal) => transmittal.deliveries.is_empty()) {
+    fail Refusal(:empty, "nobody would be sent anything")
+  }
+
+  register.record(issue, draft.revisions(), plan.transmittals)
 }
 
 // The broken references come first, since they stop the issue.

@@ -7,9 +7,9 @@ import ./refusal { Refusal }
 const max_details = 250     // on one sheet
 const max_references = 250  // on one sheet
 
-pub type Request = quit | add_recipient(Recipient) | edit_draft(Edit) | show_draft | check
+pub type Request = quit | add_recipient(Recipient) | edit_draft(Edit) | show_draft | check | commit
 
-pub type Reply = done | listing(List<Text>) | refused(Refusal) | bye
+pub type Reply = done | number(Int) | listing(List<Text>) | refused(Refusal) | bye
 
 table Verb  | arguments: Str {
   quit      | ""
@@ -21,6 +21,7 @@ table Verb  | arguments: Str {
   deselect  | "recipient..."
   discard   | ""
   check     | ""
+  commit    | ""
   draft     | ""
 }
 
@@ -47,6 +48,7 @@ pub fn parse(line: [u8]) -> Request {
     (:deselect, [_, ..]) => :edit_draft(:deselect(words[1..].map(parse_recipient)))
     (:discard, []) => :edit_draft(:discard)
     (:check, []) => :check
+    (:commit, []) => :commit
     (:draft, []) => :show_draft
     else => fail Refusal(:syntax, "usage: {verb.name.upper_ascii()} {verb.arguments}".trim_end())
   }
@@ -94,6 +96,7 @@ fn malformed(kind: Str, word: Str) -> Refusal {
 pub fn Reply.encode(self) -> Text {
   match self {
     :done => "OK\n"
+    :number(number) => "OK {number}\n"
     :listing(lines) => with_lines("LIST {lines.size}", lines)
     :refused(refusal) => "ERR {refusal.code.name} {refusal.explanation}\n"
     :bye => "BYE\n"

@@ -1,14 +1,17 @@
 // Why a request was refused. The client gets "ERR", the code and the explanation.
 
 pub type Code =
-  | unknown  // There's no such command.
-  | syntax   // An argument is missing, extra or malformed.
-  | missing  // There's nothing by that name.
-  | used     // The sheet has already been issued with that label.
-  | exists   // That name is already in use.
-  | limit    // The request would go over one of the server's limits.
-  | down     // The server couldn't do it, and nothing was saved.
-  | unsure   // Saving failed partway, so it may or may not have happened.
+  | unknown   // There's no such command.
+  | syntax    // An argument is missing, extra or malformed.
+  | missing   // There's nothing by that name.
+  | used      // The sheet has already been issued with that label.
+  | exists    // That name is already in use.
+  | outdated  // Another issue has revised the sheet since it was staged.
+  | broken    // A reference would lead nowhere.
+  | empty     // Nobody would be sent anything.
+  | limit     // The request would go over one of the server's limits.
+  | down      // The server couldn't do it, and nothing was saved.
+  | unsure    // Saving failed partway, so it may or may not have happened.
 
 pub data Refusal { code: Code, explanation: Text }
 

@@ -4,7 +4,7 @@ import server/store
 import ./drawings { DrawingSet, Revision }
 import ./names { Label, Recipient, Sheet }
 import ./refusal { Refusal }
-import ./transmittals { Holdings }
+import ./transmittals { Holdings, Transmittal }
 
 pub const max_sheets = 10_000
 const max_recipients = 1_000
@@ -13,10 +13,14 @@ pub type IssueNumber = distinct Int  // These count from 1.
 
 pub data Issued { issue: IssueNumber, revision: Frozen<Revision> }
 
+pub data Issue { drafter: Text, at: Moment }
+
 pub type Register {
   pub readonly sheets: store.Table<Sheet, Label> = store.Table(),  // Each sheet's current revision.
   pub readonly revisions: store.Table<(Sheet, Label), Issued> = store.Table(),
   pub readonly recipients: store.Table<Recipient, Holdings> = store.Table(),
+  pub readonly issues: store.Table<IssueNumber, Issue> = store.Table(),
+  pub readonly transmittals: store.Table<(IssueNumber, Recipient), Transmittal> = store.Table(),
 }
 
 pub Register is store.Tables
@@ -59,4 +63,29 @@ pub fn Register.set_of(self, labels: Map<Sheet, Label>) -> DrawingSet {
   }
 
   set
+}
+
+pub fn Register.record(
+  edit self,
+  issue: Issue,
+  revised: DrawingSet,
+  prepared: Map<Recipient, Transmittal>,
+) -> IssueNumber {
+  number = IssueNumber(@issues.size() + 1)
+  @issues.insert(number, issue)
+  for sheet, revision in revised {
+    @revisions.insert((sheet, revision.label), Issued { issue: number, revision })
+    @sheets.put(sheet, revision.label)
+  }
+
+  for recipient, transmittal in prepared {
+    @transmittals.insert((number, recipient), transmittal)
+    if transmittal.deliveries.is_empty() { continue }
+
+    var holdings = @recipients.get(recipient) else panic("a transmittal is for a recipient")
+    for sheet, delivery in transmittal.deliveries { holdings[sheet] = delivery.label }
+    @recipients.put(recipient, holdings)
+  }
+
+  number
 }

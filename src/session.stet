@@ -5,7 +5,7 @@ import ./drafts { Draft }
 import ./plans { Plan }
 import ./protocol { Reply }
 import ./refusal { Refusal }
-import ./register { database }
+import ./register { database, Issue }
 
 pub type Session { drafter: Text, draft: Draft = Draft() }
 
@@ -29,5 +29,15 @@ pub fn Session.respond(edit self, line: [u8]) -> Reply {
         else fail Refusal(:down, "the check was interrupted")
       :listing(lines)
     }
+    :commit => @commit()
   }
+}
+
+fn Session.commit(edit self) -> Reply {
+  number = database.change(rules.no_caller(), (register, tx) => {
+    plans.commit(edit register, @draft, Issue { drafter: @drafter, at: tx.now })
+  })
+
+  @draft = Draft()
+  :number(Int(number))
 }
