@@ -200,6 +200,7 @@ test "a detail can't be dropped until the sheets that refer to it are revised" {
     > COMMIT
     ERR broken 5/WALL on PLAN leads nowhere for acme
     > STAGE PLAN B 1 6/WALL
+    > RESUME
     > COMMIT
     OK 2
     > INCLUDE WALL
@@ -239,6 +240,22 @@ test "a label is never reused, even once it's superseded or in another case" {
     > STAGE WALL B 5
     ERR used WALL B was in issue 2
     """))
+}
+
+test "a script with a mistake in it doesn't issue what's left" {
+  with_first_issue(() => {
+    mistake = each("STAGE ROOF A", "STAGE ROOF B 1/", "STGAE ROOF B", "SELECT blot", "COMMIT")
+    replies = send("ann", "{mistake}\nSTAGE WALL B 5\nSELECT acme\nCOMMIT\nCOMMIT").lines()
+    expect replies.size == 5 and replies[3..].all(reply => reply.starts_with("ERR held "))
+    converse("> RESUME\n> COMMIT\nOK 2")
+  })
+}
+
+test "a mistake that isn't about the draft doesn't hold it" {
+  with_first_issue(() => {
+    expect send("ann", each("", "RECIPIENT acme", "DRAFT 1")).starts_with("ERR ")
+    converse("> STAGE WALL B 5\n> SELECT acme\n> COMMIT\nOK 2")
+  })
 }
 
 // Opens a session for each of the sheets, and commits them all to acme at once.

@@ -7,28 +7,42 @@ import ./refusal { Refusal }
 const max_details = 250     // on one sheet
 const max_references = 250  // on one sheet
 
-pub type Request = quit | add_recipient(Recipient) | edit_draft(Edit) | show_draft | check | commit
+pub type Request =
+  | quit
+  | add_recipient(Recipient)
+  | edit_draft(Edit)
+  | show_draft
+  | check
+  | commit
+  | resume
 
 pub type Reply = done | number(Int) | listing(List<Text>) | refused(Refusal) | bye
 
-table Verb  | arguments: Str {
-  quit      | ""
-  recipient | "name"
-  stage     | "sheet label [detail | detail/sheet]..."
-  include   | "sheet"
-  unstage   | "sheet"
-  select    | "recipient..."
-  deselect  | "recipient..."
-  discard   | ""
-  check     | ""
-  commit    | ""
-  draft     | ""
+table Verb  | affects_draft: Bool | arguments: Str {
+  quit      | false               | ""
+  recipient | false               | "name"
+  stage     | true                | "sheet label [detail | detail/sheet]..."
+  include   | true                | "sheet"
+  unstage   | true                | "sheet"
+  select    | true                | "recipient..."
+  deselect  | true                | "recipient..."
+  discard   | true                | ""
+  check     | false               | ""
+  commit    | true                | ""
+  draft     | false               | ""
+  resume    | false               | ""
 }
 
 // Returns the token in a connection's first line, which has to be "OPEN token".
 pub fn parse_open(line: [u8]) -> Text? {
   [verb, token] = (try line.utf8()).words().list()[..] else return none
   if verb.equals_no_case_ascii("OPEN") { token } else { none }
+}
+
+// A word that isn't a command counts, since it may be a misspelling of one that does.
+pub fn may_affect_draft(line: [u8]) -> Bool {
+  word = line.words().first() else return false
+  Verb.from_name(word.utf8_lossy().lower_ascii())?.affects_draft else true
 }
 
 pub fn parse(line: [u8]) -> Request {
@@ -49,6 +63,7 @@ pub fn parse(line: [u8]) -> Request {
     (:discard, []) => :edit_draft(:discard)
     (:check, []) => :check
     (:commit, []) => :commit
+    (:resume, []) => :resume
     (:draft, []) => :show_draft
     else => fail Refusal(:syntax, "usage: {verb.name.upper_ascii()} {verb.arguments}".trim_end())
   }

@@ -3,16 +3,30 @@ import cores
 import server/rules
 import ./drafts { Draft }
 import ./plans { Plan }
-import ./protocol { Reply }
+import ./protocol { Reply, Request }
 import ./refusal { Refusal }
 import ./register { database, Issue }
 
-pub type Session { drafter: Text, draft: Draft = Draft() }
+pub type Session {
+  drafter: Text,
+  draft: Draft = Draft(),
+
+  // A client may send a whole issue without waiting for the replies. If part of it is refused, the
+  // COMMIT at the end mustn't issue the rest, since that can't be undone.
+  is_held: Bool = false,
+}
 
 pub fn Session.new(drafter: Str) -> Session { Session { drafter } }
 
 pub fn Session.respond(edit self, line: [u8]) -> Reply {
-  match protocol.parse(line) {
+  @carry_out(protocol.parse(line)) catch e {
+    if protocol.may_affect_draft(line) { @is_held = true }
+    fail e
+  }
+}
+
+fn Session.carry_out(edit self, request: Request) -> Reply {
+  match request {
     :quit => :bye
     :add_recipient(recipient) => {
       database.change(rules.no_caller(), (register, _) => register.add_recipient(recipient))
@@ -20,6 +34,11 @@ pub fn Session.respond(edit self, line: [u8]) -> Reply {
     }
     :edit_draft(change) => {
       @draft.apply(database.state(), change)
+      if change is :discard { @is_held = false }
+      :done
+    }
+    :resume => {
+      @is_held = false
       :done
     }
     :show_draft => :listing(@draft.lines())
@@ -34,6 +53,10 @@ pub fn Session.respond(edit self, line: [u8]) -> Reply {
 }
 
 fn Session.commit(edit self) -> Reply {
+  if @is_held {
+    fail Refusal(:held, "an earlier request failed, so send RESUME or DISCARD")
+  }
+
   number = database.change(rules.no_caller(), (register, tx) => {
     plans.commit(edit register, @draft, Issue { drafter: @drafter, at: tx.now })
   })
