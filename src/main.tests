@@ -290,3 +290,75 @@ test "two issues that are each sound can't break a reference between them" {
       == ["ERR broken 6/WALL on DOOR leads nowhere for acme", "OK 3"]
   })
 }
+
+// ## Cursors
+
+test "everyone who held a superseded sheet is on the withdrawal list, selected or not" {
+  with_first_issue(() => converse("""
+    > STAGE WALL B 5
+    > SELECT bolt cole
+    > COMMIT
+    OK 2
+    > WITHDRAWALS 2
+    OK 1
+    > FETCH 1 10
+    LIST 2 end
+    acme WALL A outstanding B
+    bolt WALL A replaced B
+    > DELIVERIES 2 cole
+    OK 2
+    > FETCH 2 10
+    LIST 1 end
+    cole WALL B chosen
+    > DELIVERIES 2 acme
+    OK 3
+    > FETCH 3 10
+    LIST 0 end
+    """))
+}
+
+test "a cursor keeps its place while other issues are made, and closes at its end" {
+  with_first_issue(() => converse("""
+    > DELIVERIES 1
+    OK 1
+    > FETCH 1 2
+    LIST 2 more
+    acme PLAN A chosen
+    acme ROOF A chosen
+    > STAGE WALL B 5
+    > SELECT acme bolt
+    > COMMIT
+    OK 2
+    > FETCH 1 1
+    LIST 1 more
+    acme WALL A chosen
+    > FETCH 1 3
+    LIST 3 end
+    bolt PLAN A chosen
+    bolt ROOF A chosen
+    bolt WALL A chosen
+    > FETCH 1 3
+    ERR missing cursor 1 isn't open
+    """))
+}
+
+test "a session has 16 cursors of its own, on lists that exist" {
+  with_first_issue(() => {
+    for id in 1..=16 { expect send("ann", "DELIVERIES 1") == "OK {id}" }
+    open("other")
+    expect send("other", "CLOSE 1") == "ERR missing cursor 1 isn't open"
+    converse("""
+      > DELIVERIES 1
+      ERR limit a session can have 16 cursors open
+      > CLOSE 3
+      > DELIVERIES 2
+      ERR missing there's no issue 2
+      > WITHDRAWALS 1 nobody
+      ERR missing nobody isn't a recipient
+      > FETCH 1 0
+      ERR syntax '0' isn't a count from 1 to 10000
+      > DELIVERIES 1
+      OK 17
+      """)
+  })
+}

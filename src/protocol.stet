@@ -1,8 +1,10 @@
 // Parses a line into a request, and writes a reply as lines. README.md lists the commands.
+import ./cursors { CursorId, ListKind, Page, PageSize, Selection }
 import ./drafts { Edit }
 import ./drawings { Reference, Revision }
 import ./names { Detail, Label, Recipient, Sheet }
 import ./refusal { Refusal }
+import ./register { IssueNumber }
 
 const max_details = 250     // on one sheet
 const max_references = 250  // on one sheet
@@ -15,22 +17,29 @@ pub type Request =
   | check
   | commit
   | resume
+  | open_cursor(Selection)
+  | fetch(CursorId, PageSize)
+  | close_cursor(CursorId)
 
-pub type Reply = done | number(Int) | listing(List<Text>) | refused(Refusal) | bye
+pub type Reply = done | number(Int) | listing(List<Text>) | page(Page) | refused(Refusal) | bye
 
-table Verb  | affects_draft: Bool | arguments: Str {
-  quit      | false               | ""
-  recipient | false               | "name"
-  stage     | true                | "sheet label [detail | detail/sheet]..."
-  include   | true                | "sheet"
-  unstage   | true                | "sheet"
-  select    | true                | "recipient..."
-  deselect  | true                | "recipient..."
-  discard   | true                | ""
-  check     | false               | ""
-  commit    | true                | ""
-  draft     | false               | ""
-  resume    | false               | ""
+table Verb    | affects_draft: Bool | arguments: Str {
+  quit        | false               | ""
+  recipient   | false               | "name"
+  stage       | true                | "sheet label [detail | detail/sheet]..."
+  include     | true                | "sheet"
+  unstage     | true                | "sheet"
+  select      | true                | "recipient..."
+  deselect    | true                | "recipient..."
+  discard     | true                | ""
+  check       | false               | ""
+  commit      | true                | ""
+  draft       | false               | ""
+  resume      | false               | ""
+  deliveries  | false               | "issue [recipient]"
+  withdrawals | false               | "issue [recipient]"
+  fetch       | false               | "cursor count"
+  close       | false               | "cursor"
 }
 
 // Returns the token in a connection's first line, which has to be "OPEN token".
@@ -65,6 +74,10 @@ pub fn parse(line: [u8]) -> Request {
     (:commit, []) => :commit
     (:resume, []) => :resume
     (:draft, []) => :show_draft
+    (:deliveries, [issue] | [issue, _]) => parse_selection(:deliveries, issue, words.get(2))
+    (:withdrawals, [issue] | [issue, _]) => parse_selection(:withdrawals, issue, words.get(2))
+    (:fetch, [id, count]) => :fetch(CursorId(parse_number(id)), parse_page_size(count))
+    (:close, [id]) => :close_cursor(CursorId(parse_number(id)))
     else => fail Refusal(:syntax, "usage: {verb.name.upper_ascii()} {verb.arguments}".trim_end())
   }
 }
@@ -86,6 +99,17 @@ fn parse_revision(label: Str, items: [Str]) -> Revision {
   }
 
   Revision { label: parse_label(label), details, references: references.into_list() }
+}
+
+fn parse_selection(kind: ListKind, issue: Str, name: Str?) -> Request {
+  recipient: Recipient? = if name is some(word) { parse_recipient(word) } else { none }
+  :open_cursor(Selection { kind, issue: IssueNumber(parse_number(issue)), recipient })
+}
+
+fn parse_number(word: Str) -> Int { word.parse_digits(10) else fail malformed("a number", word) }
+
+fn parse_page_size(word: Str) -> PageSize {
+  PageSize.of(parse_number(word)) else fail malformed("a count from 1 to 10000", word)
 }
 
 fn parse_sheet(word: Str) -> Sheet {
@@ -113,6 +137,8 @@ pub fn Reply.encode(self) -> Text {
     :done => "OK\n"
     :number(number) => "OK {number}\n"
     :listing(lines) => with_lines("LIST {lines.size}", lines)
+    :page(Page { lines, has_more }) =>
+      with_lines("LIST {lines.size} {if has_more { "more" } else { "end" }}", lines)
     :refused(refusal) => "ERR {refusal.code.name} {refusal.explanation}\n"
     :bye => "BYE\n"
   }

@@ -46,6 +46,10 @@ pub fn Register.check_recipient(self, recipient: Recipient) {
   if not @recipients.has(recipient) { fail Refusal(:missing, "{recipient} isn't a recipient") }
 }
 
+pub fn Register.issue(self, number: IssueNumber) -> Issue {
+  @issues.get(number) else fail Refusal(:missing, "there's no issue {number}")
+}
+
 pub fn Register.current_label(self, sheet: Sheet) -> Label {
   @sheets.get(sheet) else fail Refusal(:missing, "{sheet} has never been issued")
 }

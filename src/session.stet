@@ -1,6 +1,7 @@
 // Carries out one drafter's requests. A write gets its reply only once it's safely on disk.
 import cores
 import server/rules
+import ./cursors { Cursors }
 import ./drafts { Draft }
 import ./plans { Plan }
 import ./protocol { Reply, Request }
@@ -10,6 +11,7 @@ import ./register { database, Issue }
 pub type Session {
   drafter: Text,
   draft: Draft = Draft(),
+  cursors: Cursors = Cursors(),
 
   // A client may send a whole issue without waiting for the replies. If part of it is refused, the
   // COMMIT at the end mustn't issue the rest, since that can't be undone.
@@ -49,6 +51,12 @@ fn Session.carry_out(edit self, request: Request) -> Reply {
       :listing(lines)
     }
     :commit => @commit()
+    :open_cursor(selection) => :number(Int(@cursors.add(database.state(), selection)))
+    :fetch(id, size) => :page(@cursors.fetch(database.state(), id, size))
+    :close_cursor(id) => {
+      @cursors.close(id)
+      :done
+    }
   }
 }
 
