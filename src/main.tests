@@ -362,3 +362,65 @@ test "a session has 16 cursors of its own, on lists that exist" {
       """)
   })
 }
+
+// ## Queries
+
+test "a holder stays on a sheet's withdrawal list until they're sent its current revision" {
+  with_first_issue(() => converse("""
+    > STAGE WALL 2 5
+    > SELECT cole
+    > COMMIT
+    OK 2
+    > STAGE WALL 10 5
+    > SELECT bolt
+    > COMMIT
+    OK 3
+    > SUPERSEDED WALL
+    LIST 2
+    acme A
+    cole 2
+    > HOLDINGS acme
+    LIST 3
+    PLAN A current
+    ROOF A current
+    WALL A outstanding 10
+    > INCLUDE WALL
+    > SELECT acme bolt
+    > COMMIT
+    OK 4
+    > SUPERSEDED WALL
+    LIST 1
+    cole 2
+    > REVISIONS WALL
+    LIST 3
+    A 1
+    2 2
+    10 3
+    """))
+}
+
+test "the register lists its recipients, sheets and issues" {
+  with_first_issue(() => {
+    converse("""
+      > RECIPIENTS
+      LIST 3
+      acme
+      bolt
+      cole
+      > SHEETS
+      LIST 3
+      PLAN A
+      ROOF A
+      WALL A
+      > SHOW PLAN A
+      LIST 2
+      detail 1
+      reference 5/WALL
+      """)
+    issues = send("ann", "ISSUES")
+    expect issues.starts_with("LIST 1\n1 20") and issues.ends_with("Z ann")
+    for query in ["SHOW PLAN B", "HOLDINGS nobody", "REVISIONS DOOR", "SUPERSEDED DOOR"] {
+      expect send("ann", query).starts_with("ERR missing ")
+    }
+  })
+}

@@ -3,6 +3,7 @@ import ./cursors { CursorId, ListKind, Page, PageSize, Selection }
 import ./drafts { Edit }
 import ./drawings { Reference, Revision }
 import ./names { Detail, Label, Recipient, Sheet }
+import ./queries { Query }
 import ./refusal { Refusal }
 import ./register { IssueNumber }
 
@@ -20,6 +21,7 @@ pub type Request =
   | open_cursor(Selection)
   | fetch(CursorId, PageSize)
   | close_cursor(CursorId)
+  | query(Query)
 
 pub type Reply = done | number(Int) | listing(List<Text>) | page(Page) | refused(Refusal) | bye
 
@@ -40,6 +42,13 @@ table Verb    | affects_draft: Bool | arguments: Str {
   withdrawals | false               | "issue [recipient]"
   fetch       | false               | "cursor count"
   close       | false               | "cursor"
+  recipients  | false               | ""
+  holdings    | false               | "recipient"
+  sheets      | false               | ""
+  revisions   | false               | "sheet"
+  show        | false               | "sheet label"
+  superseded  | false               | "sheet"
+  issues      | false               | ""
 }
 
 // Returns the token in a connection's first line, which has to be "OPEN token".
@@ -78,6 +87,13 @@ pub fn parse(line: [u8]) -> Request {
     (:withdrawals, [issue] | [issue, _]) => parse_selection(:withdrawals, issue, words.get(2))
     (:fetch, [id, count]) => :fetch(CursorId(parse_number(id)), parse_page_size(count))
     (:close, [id]) => :close_cursor(CursorId(parse_number(id)))
+    (:recipients, []) => :query(:recipients)
+    (:holdings, [name]) => :query(:holdings(parse_recipient(name)))
+    (:sheets, []) => :query(:sheets)
+    (:revisions, [sheet]) => :query(:revisions(parse_sheet(sheet)))
+    (:show, [sheet, label]) => :query(:show(parse_sheet(sheet), parse_label(label)))
+    (:superseded, [sheet]) => :query(:superseded(parse_sheet(sheet)))
+    (:issues, []) => :query(:issues)
     else => fail Refusal(:syntax, "usage: {verb.name.upper_ascii()} {verb.arguments}".trim_end())
   }
 }

@@ -43,8 +43,14 @@ pub fn Register.add_recipient(edit self, recipient: Recipient) {
 }
 
 pub fn Register.check_recipient(self, recipient: Recipient) {
-  if not @recipients.has(recipient) { fail Refusal(:missing, "{recipient} isn't a recipient") }
+  if not @recipients.has(recipient) { fail no_such_recipient(recipient) }
 }
+
+pub fn Register.holdings(self, recipient: Recipient) -> Holdings {
+  @recipients.get(recipient) else fail no_such_recipient(recipient)
+}
+
+fn no_such_recipient(name: Recipient) -> Refusal { Refusal(:missing, "{name} isn't a recipient") }
 
 pub fn Register.issue(self, number: IssueNumber) -> Issue {
   @issues.get(number) else fail Refusal(:missing, "there's no issue {number}")

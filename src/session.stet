@@ -5,8 +5,9 @@ import ./cursors { Cursors }
 import ./drafts { Draft }
 import ./plans { Plan }
 import ./protocol { Reply, Request }
+import ./queries
 import ./refusal { Refusal }
-import ./register { database, Issue }
+import ./register { database, Issue, Register }
 
 pub type Session {
   drafter: Text,
@@ -44,12 +45,8 @@ fn Session.carry_out(edit self, request: Request) -> Reply {
       :done
     }
     :show_draft => :listing(@draft.lines())
-    :check => {
-      register = database.state()
-      lines = cores.compute(() => Plan(register, @draft).lines())
-        else fail Refusal(:down, "the check was interrupted")
-      :listing(lines)
-    }
+    :check => listing(register => Plan(register, @draft).lines())
+    :query(query) => listing(register => queries.run(register, query))
     :commit => @commit()
     :open_cursor(selection) => :number(Int(@cursors.add(database.state(), selection)))
     :fetch(id, size) => :page(@cursors.fetch(database.state(), id, size))
@@ -71,4 +68,10 @@ fn Session.commit(edit self) -> Reply {
 
   @draft = Draft()
   :number(Int(number))
+}
+
+// Lists one version of the register, and lets other sessions run meanwhile.
+fn listing(lines_of: pure fn(Register) -> List<Text> fails Refusal uses nothing) -> Reply {
+  register = database.state()
+  :listing(cores.compute(() => lines_of(register)) else fail Refusal(:down, "it was interrupted"))
 }
