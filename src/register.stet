@@ -1,6 +1,7 @@
 // The stored data, and the rules that every change to it has to follow.
 import server/saved_state
 import server/store
+import ./audit
 import ./drawings { DrawingSet, Revision }
 import ./names { Label, Recipient, Sheet }
 import ./refusal { Refusal }
@@ -30,7 +31,36 @@ pub const database = saved_state.Database<Register>.new()
 pub fn Register.new() -> Register { Register {} }
 
 pub Register is saved_state.Stored {
-  fn rules(_before: Register, _after: Register, edit _tx: saved_state.Tx) {}
+  // This runs after every change, and nothing is saved if a rule is broken.
+  fn rules(before: Register, after: Register, edit tx: saved_state.Tx) {
+    revisions_are_fixed = after.revisions.all_old_rows(before.revisions, _ => false)
+    tx.guard_rule("an issued revision never changes", revisions_are_fixed)
+
+    labels_are_new = after.sheets.all_changes(before.sheets, (sheet, _, current) => {
+      current is some(label)
+        and not before.revisions.has((sheet, label))
+        and after.revisions.has((sheet, label))
+    })
+
+    tx.guard_rule("a label is never reused", labels_are_new)
+
+    issues_are_fixed = after.issues.all_old_rows(before.issues, _ => false)
+      and after.transmittals.all_old_rows(before.transmittals, _ => false)
+    tx.guard_rule("an issue and its lists never change", issues_are_fixed)
+
+    tx.guard_rule(
+      "every reference leads to a detail that its recipient holds",
+      audit.sets_are_complete(before, after),
+    )
+    tx.guard_rule(
+      "everyone holding a superseded sheet is on its withdrawal list",
+      audit.superseded_sheets_are_listed(before, after),
+    )
+    tx.guard_rule(
+      "a recipient's set changes just as its lists say",
+      audit.holdings_match_lists(before, after),
+    )
+  }
 }
 
 pub fn Register.add_recipient(edit self, recipient: Recipient) {
@@ -51,6 +81,8 @@ pub fn Register.holdings(self, recipient: Recipient) -> Holdings {
 }
 
 fn no_such_recipient(name: Recipient) -> Refusal { Refusal(:missing, "{name} isn't a recipient") }
+
+pub fn Register.next_issue(self) -> IssueNumber { IssueNumber(@issues.size() + 1) }
 
 pub fn Register.issue(self, number: IssueNumber) -> Issue {
   @issues.get(number) else fail Refusal(:missing, "there's no issue {number}")
@@ -81,7 +113,7 @@ pub fn Register.record(
   revised: DrawingSet,
   prepared: Map<Recipient, Transmittal>,
 ) -> IssueNumber {
-  number = IssueNumber(@issues.size() + 1)
+  number = @next_issue()
   @issues.insert(number, issue)
   for sheet, revision in revised {
     @revisions.insert((sheet, revision.label), Issued { issue: number, revision })
