@@ -1,0 +1,167 @@
+// Compares the register with a model that follows no references. It tries every choice of sheets
+// to send, and takes the smallest that works.
+import random
+import server/saved_state
+import ./cursors { Cursors, ListKind, Selection }
+import ./names
+import ./protocol
+import ./queries
+
+const sheet_names: List<Text> = ["S0", "S1", "S2", "S3"]
+const recipient_names: List<Text> = ["acme", "bolt", "cole"]
+
+// `details` and `references` are both written as "1/S0".
+data Print { label: Text, details: List<Text>, references: List<Text> }
+type Prints = Map<Text, Print>
+
+type Model { newest: Prints = Map(), held: Map<Text, Prints> }
+data Proposal { staged: Prints, included: List<Text>, selected: List<Text> }
+data Lists { deliveries: List<Text> = [], withdrawals: List<Text> = [] }
+
+fn works(prints: Prints) -> Bool {
+  details = prints.values().flat_map(print => print.details)
+  prints.all((_, print) => print.references.all(reference => details.has(reference)))
+}
+
+fn smallest_working_set(held: Prints, newest: Prints, chosen: [Text]) -> Prints? {
+  var options = List<Prints>()
+  for choice in 0..(1 << newest.size) {
+    var prints = copy held
+    for i, sheet in newest.keys() {
+      if chosen.has(sheet) or ((choice >> i) & 1) == 1 { prints[sheet] = newest[sheet] }
+    }
+
+    if works(prints) { options.push(prints) }
+  }
+
+  try options.min_by(prints => prints.count((sheet, print) => held.get(sheet) != print))
+}
+
+// Returns the issue's lists, or fails with the code of its refusal.
+fn Model.issue(edit self, proposal: Proposal) -> Lists {
+  var after = copy self, lists = Lists {}
+  for sheet, print in proposal.staged { after.newest[sheet] = print }
+
+  chosen = proposal.staged.keys() + proposal.included
+  for name in proposal.selected {
+    after.held[name] =
+      smallest_working_set(@held[name], after.newest, chosen) else fail refusal.Code.broken
+  }
+
+  for name in recipient_names {
+    for sheet in sheet_names {
+      (had, has) = (@held[name].get(sheet)?.label, after.held[name].get(sheet)?.label)
+      if has is some(label) and had != has { lists.deliveries.push("{name} {sheet} {label}") }
+
+      label = had else continue
+      newest = after.newest[sheet].label
+      if had != has {
+        lists.withdrawals.push("{name} {sheet} {label} replaced {newest}")
+      } else if proposal.staged.has(sheet) {
+        lists.withdrawals.push("{name} {sheet} {label} outstanding {newest}")
+      }
+    }
+  }
+
+  if lists.deliveries.is_empty() { fail refusal.Code.empty }
+  self = after
+  lists
+}
+
+fn Model.superseded_holders(self, sheet: Str) -> List<Text> {
+  @held.filter_map((name, prints) => {
+    print = try prints.get(sheet)
+    if print == @newest[sheet] { none } else { "{name} {print.label}" }
+  })
+}
+
+// Most references are to details that exist, or few issues would get through.
+fn random_proposal(edit rng: random.Rng, model: Model, label: Str) -> Proposal {
+  var staged = Prints(), newest = copy model.newest
+  for sheet in sheet_names.filter(_ => rng.below(3) == 0) {
+    details = ["1", "2", "3"].filter(_ => rng.below(2) == 0).map(detail => "{detail}/{sheet}")
+    staged[sheet] = Print { label, details, references: [] }
+    newest[sheet] = staged[sheet]
+  }
+
+  targets = newest.values().flat_map(print => print.details)
+  for sheet in staged.keys() {
+    staged[sheet].references = targets.filter(_ => rng.below(4) == 0)
+    if rng.below(10) == 0 { staged[sheet].references.push("1/S{rng.below(4)}") }
+  }
+
+  Proposal {
+    staged,
+    included: model.newest.keys().filter(sheet => not staged.has(sheet) and rng.below(4) == 0),
+    selected: recipient_names.filter(_ => rng.below(2) == 0),
+  }
+}
+
+fn Proposal.draft(self, register: Register) -> Draft {
+  var lines = @included.map(sheet => "INCLUDE {sheet}") + @selected.map(name => "SELECT {name}")
+  for sheet, print in @staged {
+    items = print.details.map(detail => detail.trim_suffix("/{sheet}") + "") + print.references
+    lines.push("STAGE {sheet} {print.label} {items.join(" ")}")
+  }
+
+  var draft = Draft()
+  for line in lines {
+    :edit_draft(change) = protocol.parse(line) else panic("each line edits the draft")
+    draft.apply(register, change)
+  }
+
+  draft
+}
+
+fn read_list(register: Register, kind: ListKind, issue: IssueNumber) -> List<Text> {
+  var open = Cursors(), lines = List<Text>()
+  id = open.add(register, Selection { kind, issue, recipient: none })
+  loop {
+    page = open.fetch(register, id, 2)
+    lines += page.lines
+    if not page.has_more { return lines }
+  }
+}
+
+// Returns the refusals and the reasons for deliveries that came up.
+fn compare_with_model(seed: u64) -> Set<Text> {
+  var rng = random.new(seed), register = Register(), seen = Set<Text>()
+  var model = Model { held: Map.of(recipient_names, name => (name, Prints())) }
+  for name in recipient_names { register.add_recipient(Recipient(name)) }
+
+  for step in 0..30 {
+    proposal = random_proposal(edit rng, model, "R{step}")
+    draft = proposal.draft(register)
+    issue = Issue { drafter: "ann", at: Moment.epoch() }
+    expected = model.issue(proposal) catch code {
+      expect commit(edit register, draft, issue) fails Refusal { code: found, .. } and found == code
+      seen.add(code.name)
+      continue
+    }
+
+    before = copy register
+    number = commit(edit register, draft, issue)
+    var tx = saved_state.fake_tx("", Moment.epoch())
+    saved_state.run_rules(before, register, edit tx)
+    expect tx.broken_rule is none
+
+    deliveries = read_list(register, :deliveries, number)
+    expect deliveries.map(line => line.words().list()[..3].join(" ")) == expected.deliveries
+    expect read_list(register, :withdrawals, number) == expected.withdrawals
+    for line in deliveries { seen.add(line.words().list()[3]) }
+    for sheet, _ in model.newest {
+      expect queries.run(register, :superseded(names.Sheet(sheet)))
+        == model.superseded_holders(sheet)
+    }
+  }
+
+  seen
+}
+
+test "issues agree with the model" (seed: u64) { _ = compare_with_model(seed) }
+
+test "the comparison reaches every outcome" {
+  var seen = Set<Text>()
+  for seed in 0..20 { seen.add_all(compare_with_model(u64(seed))) }
+  expect seen.keys().sorted() == ["broken", "chosen", "empty", "follows", "needed-by"]
+}
