@@ -1,6 +1,8 @@
 // These tests run the real main on a simulated network, disk and clock.
 import tasks
-import server/scenarios { checkpoint, power_loss, send_sigterm, start, wait, write_bytes }
+import server/scenarios {
+  checkpoint, power_loss, send_sigterm, set_disk_fault, start, wait, write_bytes,
+}
 
 with scenarios
 
@@ -422,5 +424,86 @@ test "the register lists its recipients, sheets and issues" {
     for query in ["SHOW PLAN B", "HOLDINGS nobody", "REVISIONS DOOR", "SUPERSEDED DOOR"] {
       expect send("ann", query).starts_with("ERR missing ")
     }
+  })
+}
+
+// ## Failures
+
+// Everything that a second issue of WALL could change.
+fn wall_records(connection: Str) -> Text {
+  requests = ["REVISIONS WALL", "HOLDINGS acme", "WITHDRAWALS 2", "FETCH 1 10"]
+  requests.map(request => send(connection, request)).join("\n")
+}
+
+const wall_before = """
+  LIST 1
+  A 1
+  LIST 3
+  PLAN A current
+  ROOF A current
+  WALL A current
+  ERR missing there's no issue 2
+  ERR missing cursor 1 isn't open
+  """
+
+const wall_after = """
+  LIST 2
+  A 1
+  B 2
+  LIST 3
+  PLAN A current
+  ROOF A current
+  WALL B current
+  OK 1
+  LIST 2 end
+  acme WALL A replaced B
+  bolt WALL A outstanding B
+  """
+
+test "an issue survives a power failure, and so do its labels and references" {
+  with_first_issue(() => {
+    converse("> STAGE WALL B 5\n> SELECT acme\n> COMMIT\nOK 2")
+    power_loss()
+    start([])
+    open("after", "bob")
+    expect wall_records("after") == wall_after
+    converse(
+      transcript: """
+        > STAGE WALL C 6
+        > SELECT acme
+        > COMMIT
+        ERR broken 5/WALL on PLAN leads nowhere for acme
+        > STAGE WALL B 5
+        ERR used WALL B was in issue 2
+        """,
+      connection: "after",
+    )
+  })
+}
+
+test "a draft is kept when the disk is full, and can be committed later" {
+  with_first_issue(() => {
+    set_disk_fault(:full)
+    converse("> STAGE WALL B 5\n> SELECT acme\n> COMMIT\nERR down nothing was saved")
+    expect wall_records("ann") == wall_before
+
+    set_disk_fault(:ok)
+    converse("> RESUME\n> COMMIT\nOK 2")
+    expect wall_records("ann") == wall_after
+  })
+}
+
+// This runs many times, each with a different fault inside `simulate`: a crash, a power loss, a
+// full disk or a failed sync, at each write and sync in turn.
+test "whatever fails, an issue is recorded whole or not at all, and a confirmed one is kept" {
+  with_first_issue(() => {
+    converse("> STAGE WALL B 5\n> SELECT acme")
+    reply = simulate(() => send("ann", "COMMIT"))
+
+    open("reader")
+    records = wall_records("reader")
+    expect records == wall_after or records == wall_before
+    if reply == "OK 2" { expect records == wall_after }
+    if reply.starts_with("ERR down") { expect records == wall_before }
   })
 }
