@@ -11,6 +11,9 @@ import server/saved_state
 import ./register { database }
 import ./talk
 
+// An issue is one change, and the largest that the limits allow writes about 150 MB.
+const max_change_bytes = 256 << 20
+
 data Options is cli.Cli {
   listen: net.Address,  // where drafters connect
   data: cli.File?,      // the folder that holds the register (data by default)
@@ -35,7 +38,7 @@ fn main() {
   options = cli.read<Options>("register")
   drafters = config.tokens_from_env("DRAFTERS")
   folder: Path = options.data?.path() else "data"
-  with saved_state.Store = database.open_in(folder) {
+  with saved_state.Store = database.open_in(folder, saved_state.Options { max_change_bytes }) {
     database.upkeep().run(() => serve(options.listen, drafters))
   }
 }

@@ -8,7 +8,7 @@ import ./register { Issue, IssueNumber, max_sheets, Register }
 import ./transmittals { Transmittal }
 
 // These two keep an issue to a few seconds, during which other writers wait. Each is a total over
-// the recipients, so a larger issue can go out to a few of them at a time.
+// the recipients.
 const max_references = 20_000_000
 const max_list_lines = 500_000
 

@@ -17,6 +17,8 @@ const session_idle_timeout = 8h
 pub const options: listener.Options = listener.Options {
   request_read_timeout: 30s,
   shutdown_timeout: 4s,
+  files_per_connection: 0,
+  memory_per_connection: 1 << 20,  // for a usual draft
 }
 
 pub fn handle_connection(edit connection: listener.Connection, drafters: config.Tokens) {

@@ -1,0 +1,110 @@
+// Runs the built server at its largest sizes, on real sockets and a real disk: a full register with
+// the longest names, a full draft, and issues at both of their limits.
+import exec
+import net
+import settings
+import tasks
+import server/listener { Connection }
+
+const token: Literal = "token-for-the-largest-run"
+const sheet_count = 10_000
+
+fn sheet(number: Int) -> Text { (number % sheet_count).zero_pad(32) }
+fn recipients(count: Size) -> Text { List.filled_by(count, i => i.zero_pad(32)).join(" ") }
+
+// Returns the reply's first line, and skips the rest of a listing.
+fn ask(edit connection: Connection, request: Str) -> Text {
+  connection.send("{request}\n")
+  reply = connection.read_line(1_000).utf8_lossy()
+  if reply.words().list()[..] is ["LIST", count, ..] {
+    for _ in 0..(count.to_int() else panic("no count")) { _ = connection.read_line(1_000) }
+  }
+
+  reply
+}
+
+fn confirm(edit connection: Connection, request: Str, expected: Str = "OK") {
+  reply = ask(edit connection, request)
+  if reply != expected {
+    panic("{request.first_bytes(40)} got {reply}, and not {expected}")
+  }
+}
+
+fn with_session(port: net.Port, work: fn(edit Connection) fails listener.EndReason) {
+  socket = net.connect("127.0.0.1", port)
+  var connection = listener.wrap_outgoing(socket.id(), 2m)
+  confirm(edit connection, "OPEN {token}", "OK ann")
+  work(edit connection)
+}
+
+// Each sheet has one detail, and refers to the next 49 sheets, around in a circle.
+fn stage_every_sheet(edit connection: Connection, label: Int) {
+  detail = 1.zero_pad(16)
+  for number in 0..sheet_count {
+    references = List.filled_by(49, i => "{detail}/{sheet(number + i + 1)}").join(" ")
+    confirm(edit connection, "STAGE {sheet(number)} {label.zero_pad(16)} {detail} {references}")
+  }
+}
+
+fn issue_at_the_limits(edit connection: Connection) {
+  too_large = "ERR limit the issue is too large, so send fewer sheets or select fewer recipients"
+  for number in 0..1_000 { confirm(edit connection, "RECIPIENT {number.zero_pad(32)}") }
+  confirm(edit connection, "RECIPIENT extra", "ERR limit the register has room for 1000 recipients")
+
+  // Forty sets have 19,600,000 references.
+  stage_every_sheet(edit connection, 1)
+  confirm(edit connection, "STAGE EXTRA A", "ERR limit a draft can stage 10000 sheets")
+  confirm(edit connection, "SELECT {recipients(41)}")
+  confirm(edit connection, "CHECK", too_large)
+  confirm(edit connection, "DESELECT {40.zero_pad(32)}")
+  confirm(edit connection, "RESUME")
+  confirm(edit connection, "COMMIT", "OK 1")
+
+  // That makes 400,000 withdrawals, which leaves room for 100,000 deliveries.
+  stage_every_sheet(edit connection, 2)
+  confirm(edit connection, "SELECT {recipients(11)}")
+  confirm(edit connection, "CHECK", too_large)
+  confirm(edit connection, "DESELECT {10.zero_pad(32)}")
+  confirm(edit connection, "CHECK", "LIST 500000")
+  confirm(edit connection, "COMMIT", "OK 2")
+
+  confirm(edit connection, "STAGE EXTRA A")
+  confirm(edit connection, "CHECK", "ERR limit the register has room for 10000 sheets")
+}
+
+fn read_back(edit connection: Connection) {
+  confirm(edit connection, "SHEETS", "LIST 10000")
+  confirm(edit connection, "SUPERSEDED {sheet(0)}", "LIST 30")
+  confirm(edit connection, "WITHDRAWALS 2", "OK 1")
+  for _ in 0..39 { confirm(edit connection, "FETCH 1 10000", "LIST 10000 more") }
+  confirm(edit connection, "FETCH 1 10000", "LIST 10000 end")
+}
+
+// One sheet pulls in all of the others, for a recipient who has none.
+fn issue_to_newcomer(edit connection: Connection, number: Int) {
+  confirm(edit connection, "INCLUDE {sheet(0)}")
+  confirm(edit connection, "SELECT {number.zero_pad(32)}")
+  if not ask(edit connection, "COMMIT").starts_with("OK ") { panic("the issue was refused") }
+  confirm(edit connection, "HOLDINGS {number.zero_pad(32)}", "LIST 10000")
+}
+
+fn with_server<E>(port: net.Port, work: fn() fails E) {
+  program = Env.get("PROGRAM") else panic("PROGRAM isn't set")
+  command = exec.any_program(program, ["--listen", "127.0.0.1:{port}"])
+  drafters = exec.EnvVar { name: "DRAFTERS", value: "ann:{token}" }
+  start = exec.Start { output: :pipe, error: :inherit, settings: [drafters] }
+  :started(server) = exec.start(command, start) else panic("the server didn't start")
+  if Exec.stream(server, :output)?.next() is none { panic("the server didn't start") }
+
+  work()
+  if exec.stop(server, :term, 60s) is not :exited(0) { panic("the server didn't stop cleanly") }
+}
+
+fn main() {
+  port = settings.port("PORT") else panic("PORT isn't set")
+  with_server(port, () => with_session(port, issue_at_the_limits))
+  with_server(port, () => {
+    with_session(port, read_back)
+    _ = tasks.map_index(5, i => with_session(port, it => issue_to_newcomer(edit it, 100 + i)))
+  })
+}
