@@ -8,7 +8,7 @@
 //   has to be brought up to date too.
 // So there's nothing to search for. Following those two from the chosen sheets gives the smallest
 // issue that could work, and if that leaves a broken reference, so would any other.
-import ./drawings { DrawingSet, leads_somewhere }
+import ./drawings { DrawingSet, holds_detail, is_complete, leads_somewhere }
 import ./names { Sheet }
 
 pub type Reason =
@@ -16,42 +16,126 @@ pub type Reason =
   | needed_by(Sheet)  // That sheet refers to a detail on it which the recipient lacks.
   | follows(Sheet)    // The recipient's revision refers to a detail that's gone from that sheet.
 
+// Sending `sheet` means sending `target`, for a detail that only its current revision has.
+spec fn needs(held: DrawingSet, current: DrawingSet, sheet: Sheet, target: Sheet) -> Bool {
+  current.get(sheet) is some(revision) and any reference in revision.references {
+    reference.sheet == target
+      and not holds_detail(held, reference)
+      and holds_detail(current, reference)
+  }
+}
+
+// Sending `sheet` takes away a detail that the held revision of `source` refers to.
+spec fn strands(held: DrawingSet, current: DrawingSet, sheet: Sheet, source: Sheet) -> Bool {
+  held.get(source) is some(revision) and any reference in revision.references {
+    reference.sheet == sheet and not holds_detail(current, reference)
+  }
+}
+
+// Sending just these sheets would leave every reference leading somewhere.
+pub spec fn would_work(held: DrawingSet, current: DrawingSet, sent: Map<Sheet, Reason>) -> Bool {
+  every sheet: Sheet {
+    if (if sent.has(sheet) { current.get(sheet) } else { held.get(sheet) }) is some(revision) {
+      every reference in revision.references {
+        if sent.has(reference.sheet) {
+          holds_detail(current, reference)
+        } else {
+          holds_detail(held, reference)
+        }
+      }
+    }
+  }
+}
+
+// No issue of the chosen sheets works without this one.
+pub spec fn is_unavoidable(
+  held: DrawingSet,
+  current: DrawingSet,
+  chosen: [Sheet],
+  sheet: Sheet,
+) -> Bool {
+  every sent: Map<Sheet, Reason> {
+    if would_work(held, current, sent) and chosen.all(it => sent.has(it)) { sent.has(sheet) }
+  }
+}
+
 // `current` has the newest revision of every sheet, including those that are being issued.
 pub fn needed_sheets(held: DrawingSet, current: DrawingSet, chosen: [Sheet]) -> Map<Sheet, Reason> {
-  var needed = Map<Sheet, Reason>(), pending = List<Sheet>()
-  for sheet in chosen { add_need(edit needed, edit pending, sheet, :chosen) }
+  claim every sheet in chosen { result.has(sheet) }
 
-  stranded = stranded_sheets(held, current)
-  while pending.pop() is some(sheet) {
-    for target in missing_targets(held, current, sheet) {
-      add_need(edit needed, edit pending, target, :needed_by(sheet))
-    }
+  // Nothing is added that the issue could do without.
+  claim every sheet, _ in result { is_unavoidable(held, current, chosen, sheet) }
 
-    if stranded.get(sheet) is some(sources) {
-      for source in sources { add_need(edit needed, edit pending, source, :follows(sheet)) }
+  // If any choice of sheets would work, this one does.
+  claim every other: Map<Sheet, Reason> {
+    if is_complete(held) and would_work(held, current, other) and chosen.all(it => other.has(it)) {
+      would_work(held, current, result)
     }
   }
 
+  var needed = Map<Sheet, Reason>(), pending = List<Sheet>()
+  add_needs(edit needed, edit pending, Set.of(chosen), :chosen)
+
+  stranded = stranded_sheets(held, current)
+  while not pending.is_empty() {
+    invariant every sheet in chosen { needed.has(sheet) }
+    invariant every sheet in pending { needed.has(sheet) }
+    invariant every sheet, _ in needed { is_unavoidable(held, current, chosen, sheet) }
+    invariant every sheet, _ in needed {
+      pending.has(sheet) or is_followed(held, current, needed, sheet)
+    }
+
+    sheet = pending.pop() else panic("it isn't empty")
+    proof consequences_are_unavoidable(held, current, chosen, sheet)
+    add_needs(edit needed, edit pending, missing_targets(held, current, sheet), :needed_by(sheet))
+    if stranded.get(sheet) is some(sources) {
+      add_needs(edit needed, edit pending, sources, :follows(sheet))
+    }
+  }
+
+  proof works_if_anything_does(held, current, chosen, needed)
   needed
 }
 
-fn add_need(
+// A sheet keeps the first reason that's found for it.
+fn add_needs(
   edit needed: Map<Sheet, Reason>,
   edit pending: List<Sheet>,
-  sheet: Sheet,
+  sheets: Set<Sheet>,
   reason: Reason,
 ) {
-  if needed.has(sheet) { return }
-  needed[sheet] = reason
-  pending.push(sheet)
+  claim every sheet: Sheet {
+    needed.has(sheet) == ((old needed).has(sheet) or sheets.has(sheet))
+  }
+
+  claim every sheet: Sheet {
+    pending.has(sheet)
+      == ((old pending).has(sheet) or (sheets.has(sheet) and not (old needed).has(sheet)))
+  }
+
+  for sheet in sheets {
+    if needed.has(sheet) { continue }
+    needed[sheet] = reason
+    pending.push(sheet)
+  }
 }
 
 // Returns the sheets whose current revisions have details that this one refers to and the
 // recipient lacks.
 fn missing_targets(held: DrawingSet, current: DrawingSet, sheet: Sheet) -> Set<Sheet> {
+  claim every target: Sheet { result.has(target) == needs(held, current, sheet, target) }
+
   var targets = Set<Sheet>()
   revision = current.get(sheet) else return targets
-  for reference in revision.references {
+  for at, reference in revision.references {
+    invariant every target in targets { needs(held, current, sheet, target) }
+    invariant every i in 0..at {
+      if not holds_detail(held, revision.references[i])
+          and holds_detail(current, revision.references[i]) {
+        targets.has(revision.references[i].sheet)
+      }
+    }
+
     if not leads_somewhere(reference, held) and leads_somewhere(reference, current) {
       targets.add(reference.sheet)
     }
@@ -62,9 +146,43 @@ fn missing_targets(held: DrawingSet, current: DrawingSet, sheet: Sheet) -> Set<S
 
 // Returns, for each sheet that has dropped details, the held sheets that still refer to one.
 fn stranded_sheets(held: DrawingSet, current: DrawingSet) -> Map<Sheet, Set<Sheet>> {
+  claim every sheet: Sheet {
+    every source: Sheet {
+      is_listed(result, sheet, source) == strands(held, current, sheet, source)
+    }
+  }
+
   var stranded = Map<Sheet, Set<Sheet>>()
   for source, revision in held {
-    for reference in revision.references {
+    invariant every sheet: Sheet {
+      every other: Sheet {
+        is_listed(stranded, sheet, other)
+          == (not _rest.has(other) and strands(held, current, sheet, other))
+      }
+    }
+
+    spec before = stranded
+    for at, reference in revision.references {
+      invariant every sheet: Sheet {
+        every other: Sheet {
+          if is_listed(before, sheet, other) { is_listed(stranded, sheet, other) }
+        }
+      }
+
+      invariant every sheet: Sheet {
+        every other: Sheet {
+          if is_listed(stranded, sheet, other) {
+            is_listed(before, sheet, other)
+              or (other == source and strands(held, current, sheet, source))
+          }
+        }
+      }
+
+      invariant every i in 0..at {
+        holds_detail(current, revision.references[i])
+          or is_listed(stranded, revision.references[i].sheet, source)
+      }
+
       if not leads_somewhere(reference, current) {
         stranded.get_or_insert(reference.sheet, Set()).add(source)
       }
@@ -72,4 +190,53 @@ fn stranded_sheets(held: DrawingSet, current: DrawingSet) -> Map<Sheet, Set<Shee
   }
 
   stranded
+}
+
+// ## For the proofs
+
+spec fn is_listed(stranded: Map<Sheet, Set<Sheet>>, sheet: Sheet, source: Sheet) -> Bool {
+  stranded.get(sheet) is some(sources) and sources.has(source)
+}
+
+// Everything that has to go with this sheet is there.
+spec fn is_followed(
+  held: DrawingSet,
+  current: DrawingSet,
+  sent: Map<Sheet, Reason>,
+  sheet: Sheet,
+) -> Bool {
+  every other: Sheet {
+    if needs(held, current, sheet, other) or strands(held, current, sheet, other) {
+      sent.has(other)
+    }
+  }
+}
+
+proof fn consequences_are_unavoidable(
+  held: DrawingSet,
+  current: DrawingSet,
+  chosen: [Sheet],
+  sheet: Sheet,
+) {
+  require is_unavoidable(held, current, chosen, sheet)
+  claim every other: Sheet {
+    if needs(held, current, sheet, other) or strands(held, current, sheet, other) {
+      is_unavoidable(held, current, chosen, other)
+    }
+  }
+}
+
+proof fn works_if_anything_does(
+  held: DrawingSet,
+  current: DrawingSet,
+  chosen: [Sheet],
+  sent: Map<Sheet, Reason>,
+) {
+  require every sheet, _ in sent { is_unavoidable(held, current, chosen, sheet) }
+  require every sheet, _ in sent { is_followed(held, current, sent, sheet) }
+  claim every other: Map<Sheet, Reason> {
+    if is_complete(held) and would_work(held, current, other) and chosen.all(it => other.has(it)) {
+      would_work(held, current, sent)
+    }
+  }
 }
