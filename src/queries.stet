@@ -54,6 +54,19 @@ fn content_lines(register: Register, sheet: Sheet, label: Label) -> List<Text> {
 
 // The sheet's withdrawal list as it stands: everyone who still holds an old revision of it.
 fn superseded_holders(register: Register, sheet: Sheet) -> Map<Recipient, Label> {
+  claim if succeeds {
+    every recipient: Recipient {
+      every label: Label {
+        (result.get(recipient) == label)
+          == (register.recipients.row(recipient) is some(holdings)
+            and holdings.get(sheet) == label
+            and register.sheets.row(sheet) != label)
+      }
+    }
+  }
+
+  claim succeeds == (register.sheets.row(sheet) is not none)
+
   current = register.current_label(sheet)
   var holders = Map<Recipient, Label>()
   for row in register.recipients.all() {

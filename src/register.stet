@@ -34,7 +34,9 @@ pub Register is saved_state.Stored {
   // This runs after every change, and nothing is saved if a rule is broken.
   fn rules(before: Register, after: Register, edit tx: saved_state.Tx) {
     revisions_are_fixed = after.revisions.all_old_rows(before.revisions, _ => false)
-    tx.guard_rule("an issued revision never changes", revisions_are_fixed)
+    kept_revisions_are_fixed =
+      tx.keeps_rule("an issued revision never changes", revisions_are_fixed)
+    proved require kept_revisions_are_fixed
 
     labels_are_new = after.sheets.all_changes(before.sheets, (sheet, _, current) => {
       current is some(label)
@@ -42,11 +44,13 @@ pub Register is saved_state.Stored {
         and after.revisions.has((sheet, label))
     })
 
-    tx.guard_rule("a label is never reused", labels_are_new)
+    kept_labels_are_new = tx.keeps_rule("a label is never reused", labels_are_new)
+    proved require kept_labels_are_new
 
     issues_are_fixed = after.issues.all_old_rows(before.issues, _ => false)
       and after.transmittals.all_old_rows(before.transmittals, _ => false)
-    tx.guard_rule("an issue and its lists never change", issues_are_fixed)
+    kept_issues_are_fixed = tx.keeps_rule("an issue and its lists never change", issues_are_fixed)
+    proved require kept_issues_are_fixed
 
     tx.guard_rule(
       "every reference leads to a detail that its recipient holds",
@@ -113,14 +117,33 @@ pub fn Register.record(
   revised: DrawingSet,
   prepared: Map<Recipient, Transmittal>,
 ) -> IssueNumber {
+  // What's recorded is just what was given, and nothing earlier is disturbed.
+  claim every sheet, revision in revised { is_current(self, sheet, revision) }
+  claim every recipient, transmittal in prepared {
+    @transmittals.row((result, recipient)) is some(saved) and identical(saved, transmittal)
+  }
+
+  claim keeps_revisions(old self, self)
+  claim has_only_new_labels(old self, self)
+  claim keeps_transmittals(old self, self)
+
   number = @next_issue()
   @issues.insert(number, issue)
   for sheet, revision in revised {
+    invariant keeps_revisions(old self, self) and has_only_new_labels(old self, self)
+    invariant every done, given in revised { _rest.has(done) or is_current(self, done, given) }
+
     @revisions.insert((sheet, revision.label), Issued { issue: number, revision })
     @sheets.put(sheet, revision.label)
   }
 
   for recipient, transmittal in prepared {
+    invariant keeps_transmittals(old self, self)
+    invariant every done, given in prepared {
+      _rest.has(done)
+        or (@transmittals.row((number, done)) is some(saved) and identical(saved, given))
+    }
+
     @transmittals.insert((number, recipient), transmittal)
     if transmittal.deliveries.is_empty() { continue }
 
@@ -130,4 +153,35 @@ pub fn Register.record(
   }
 
   number
+}
+
+// ## For the proofs
+
+spec fn is_current(register: Register, sheet: Sheet, revision: Frozen<Revision>) -> Bool {
+  register.sheets.row(sheet) == revision.label
+    and register.revisions.row((sheet, revision.label)) is some(issued)
+    and identical(issued.revision, revision)
+}
+
+spec fn keeps_revisions(before: Register, after: Register) -> Bool {
+  every key: (Sheet, Label) {
+    before.revisions.row(key) is none
+      or identical(after.revisions.row(key), before.revisions.row(key))
+  }
+}
+
+spec fn has_only_new_labels(before: Register, after: Register) -> Bool {
+  every sheet: Sheet {
+    after.sheets.row(sheet) == before.sheets.row(sheet)
+      or (after.sheets.row(sheet) is some(label)
+        and before.revisions.row((sheet, label)) is none
+        and after.revisions.row((sheet, label)) is not none)
+  }
+}
+
+spec fn keeps_transmittals(before: Register, after: Register) -> Bool {
+  every key: (IssueNumber, Recipient) {
+    before.transmittals.row(key) is none
+      or identical(after.transmittals.row(key), before.transmittals.row(key))
+  }
 }
