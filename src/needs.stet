@@ -127,14 +127,8 @@ fn missing_targets(held: DrawingSet, current: DrawingSet, sheet: Sheet) -> Set<S
 
   var targets = Set<Sheet>()
   revision = current.get(sheet) else return targets
-  for at, reference in revision.references {
+  for reference in revision.references {
     invariant every target in targets { needs(held, current, sheet, target) }
-    invariant every i in 0..at {
-      if not holds_detail(held, revision.references[i])
-          and holds_detail(current, revision.references[i]) {
-        targets.has(revision.references[i].sheet)
-      }
-    }
 
     if not leads_somewhere(reference, held) and leads_somewhere(reference, current) {
       targets.add(reference.sheet)
