@@ -231,6 +231,27 @@ test "an issue has to send somebody something" {
     """))
 }
 
+test "a sheet is either staged or included, and an included one goes at its newest revision" {
+  with_first_issue(() => {
+    converse("""
+      > INCLUDE WALL
+      > INCLUDE ROOF
+      > STAGE ROOF B
+      > INCLUDE ROOF
+      ERR exists ROOF is already staged
+      > DRAFT
+      LIST 2
+      staged ROOF B
+      included WALL
+      > UNSTAGE ROOF
+      > SELECT cole
+      """)
+    open("other", "bob")
+    converse("> STAGE WALL B 5\n> SELECT acme\n> COMMIT\nOK 2", "other")
+    converse("> CHECK\nLIST 1\ndeliver cole WALL B chosen")
+  })
+}
+
 test "a label is never reused, even once it's superseded or in another case" {
   with_first_issue(() => converse("""
     > STAGE WALL B 5
