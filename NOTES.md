@@ -12,3 +12,19 @@
 4. A recipient is sent what the drafter chose and what its references need, and nothing else. Nobody is sent a superseded revision.
 5. The lists tell the truth: a recipient's set changes by exactly what its delivery and withdrawal lists say.
 6. An issue is recorded whole or not at all, and one that was confirmed is never lost.
+
+## Other rules
+- Every staged or included sheet goes to every selected recipient who doesn't already hold that revision. To send different sheets to different people, make several issues.
+- A recipient's old revision isn't replaced just for being old. It stays until it's chosen, or a reference needs the new one.
+- A reference is judged by what the recipient will hold, so it may lead to a detail that's only on their superseded revision of a sheet.
+- An issue's withdrawal list has the revisions that it supersedes or replaces. One that was superseded earlier and is still held is in SUPERSEDED and HOLDINGS, and isn't repeated in each later issue.
+- An issue that would send nobody anything is refused, so a revision can't be recorded without going to someone.
+- Labels needn't be in any order. A sheet's current revision is the one that was issued last. Two sheets may have the same label.
+- Sheets, labels and details are shown in upper case, and recipients in lower case.
+- Staging a sheet again replaces what the draft had for it. A detail or a reference that's repeated counts once.
+- If another issue revises a sheet after you staged it, CHECK and COMMIT refuse the draft until you stage that sheet again or unstage it.
+- COMMIT works the issue out afresh, so it can differ from an earlier CHECK if another issue came between them.
+- A draft and its cursors belong to one connection, and are lost when that ends. A session ends after 8 hours of silence, or at a line of over 32,768 bytes.
+- CHECK lists 1,000 broken references for each recipient, and then says `more-broken recipient`.
+- A session can have 16 cursors open. A draft can select 100 recipients, and stage 500,000 details and references in all.
+- An issue's lists can have 500,000 lines, and its recipients' resulting sets 20,000,000 references in all. An issue of that size takes some seconds, during which other writes wait.
