@@ -93,7 +93,7 @@ A request is one line of words. The reply is `OK …`, or `ERR code explanation`
 - Once a COMMIT, an edit of the draft or an unknown command has been refused, COMMIT gets `ERR held` until you send RESUME or DISCARD. So a script with a mistake in it can't issue what's left.
 - If a COMMIT gets `ERR unsure` or no reply, look in ISSUES. It's also safe to send the same issue again, since its labels would be refused as `used`, and nobody is sent a revision that they hold.
 
-Names are letters, digits, `-`, `.` and `_`, in either case: up to 32 for a sheet or a recipient, and 16 for a label or a detail. A register has room for 10,000 sheets and 1,000 recipients, and a sheet for 250 details and 250 references. NOTES.md has the other limits. The whole register is kept in memory as well as on disk.
+Names are letters, digits, `-`, `.` and `_`, in either case: up to 32 for a sheet or a recipient, and 16 for a label or a detail. A register has room for 10,000 sheets and 1,000 recipients, and a sheet for 250 details and 250 references. NOTES.md has the other limits. The whole register is kept in memory as well as on disk, which takes about 4 GB once 1,000 recipients each hold 10,000 sheets with the longest names.
 
 ## What's proved, checked and tested
 **Proved:**

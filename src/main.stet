@@ -11,7 +11,7 @@ import server/saved_state
 import ./register { database }
 import ./talk
 
-// An issue is one change, and the largest that the limits allow writes about 150 MB.
+// An issue is one change, and the largest that the limits allow is over the store's usual 64 MiB.
 const max_change_bytes = 256 << 20
 
 data Options is cli.Cli {
