@@ -46,6 +46,9 @@ pub fn prepare(
       and withdrawal.label != withdrawal.superseded_by
   }
 
+  // One that was superseded earlier isn't listed again, unless this issue replaces it.
+  claim every sheet, _ in result.withdrawals { revised.has(sheet) or result.deliveries.has(sheet) }
+
   var deliveries = Map<Sheet, Delivery>(), withdrawals = Map<Sheet, Withdrawal>()
   for sheet, reason in needed {
     label = current[sheet].label
