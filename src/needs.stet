@@ -32,6 +32,22 @@ spec fn strands(held: DrawingSet, current: DrawingSet, sheet: Sheet, source: She
   }
 }
 
+// A sheet that the drafter chose says so. Any other names the sent sheet that it has to go with.
+spec fn has_true_reasons(
+  held: DrawingSet,
+  current: DrawingSet,
+  chosen: [Sheet],
+  sent: Map<Sheet, Reason>,
+) -> Bool {
+  every sheet, reason in sent {
+    (reason == :chosen) == chosen.has(sheet) and match reason {
+      :chosen => true
+      :needed_by(source) => sent.has(source) and needs(held, current, source, sheet)
+      :follows(target) => sent.has(target) and strands(held, current, target, sheet)
+    }
+  }
+}
+
 // Sending just these sheets would leave every reference leading somewhere.
 pub spec fn would_work(held: DrawingSet, current: DrawingSet, sent: Map<Sheet, Reason>) -> Bool {
   every sheet: Sheet {
@@ -62,6 +78,7 @@ pub spec fn is_unavoidable(
 // `current` has the newest revision of every sheet, including those that are being issued.
 pub fn needed_sheets(held: DrawingSet, current: DrawingSet, chosen: [Sheet]) -> Map<Sheet, Reason> {
   claim every sheet in chosen { result.has(sheet) }
+  claim has_true_reasons(held, current, chosen, result)
 
   // Nothing is added that the issue could do without.
   claim every sheet, _ in result { is_unavoidable(held, current, chosen, sheet) }
@@ -80,6 +97,7 @@ pub fn needed_sheets(held: DrawingSet, current: DrawingSet, chosen: [Sheet]) -> 
   while not pending.is_empty() {
     invariant every sheet in chosen { needed.has(sheet) }
     invariant every sheet in pending { needed.has(sheet) }
+    invariant has_true_reasons(held, current, chosen, needed)
     invariant every sheet, _ in needed { is_unavoidable(held, current, chosen, sheet) }
     invariant every sheet, _ in needed {
       pending.has(sheet) or is_followed(held, current, needed, sheet)
@@ -105,7 +123,12 @@ fn add_needs(
   reason: Reason,
 ) {
   claim every sheet: Sheet {
-    needed.has(sheet) == ((old needed).has(sheet) or sheets.has(sheet))
+    needed.get(sheet)
+      == if sheets.has(sheet) and not (old needed).has(sheet) {
+        some(reason)
+      } else {
+        (old needed).get(sheet)
+      }
   }
 
   claim every sheet: Sheet {
