@@ -16,11 +16,20 @@ type Prints = Map<Text, Print>
 
 type Model { newest: Prints = Map(), held: Map<Text, Prints> }
 data Proposal { staged: Prints, included: List<Text>, selected: List<Text> }
-data Lists { deliveries: List<Text> = [], withdrawals: List<Text> = [] }
+
+// A delivery is written without its reason, since several can be true. `reasons` has them all.
+data Lists {
+  deliveries: List<Text> = [],
+  reasons: Map<Text, List<Text>> = Map(),
+  withdrawals: List<Text> = [],
+}
+
+fn has_detail(prints: Prints, detail: Str) -> Bool {
+  prints.any((_, print) => print.details.has(detail))
+}
 
 fn works(prints: Prints) -> Bool {
-  details = prints.values().flat_map(print => print.details)
-  prints.all((_, print) => print.references.all(reference => details.has(reference)))
+  prints.all((_, print) => print.references.all(reference => has_detail(prints, reference)))
 }
 
 fn smallest_working_set(held: Prints, newest: Prints, chosen: [Text]) -> Prints? {
@@ -37,6 +46,22 @@ fn smallest_working_set(held: Prints, newest: Prints, chosen: [Text]) -> Prints?
   try options.min_by(prints => prints.count((sheet, print) => held.get(sheet) != print))
 }
 
+// Returns all that README.md would let a list say of a delivered sheet that wasn't chosen.
+fn reasons_for_adding(sheet: Str, had: Prints, has: Prints) -> List<Text> {
+  gained = has[sheet].details.filter(detail => not has_detail(had, detail))
+  old_references = had.get(sheet)?.references else List<Text>()
+  var reasons = List<Text>()
+  for other, print in has {
+    if had.get(other) == print { continue }
+    if print.references.any(it => gained.has(it)) { reasons.push("needed-by {other}") }
+    if old_references.any(it => it.ends_with("/{other}") and not print.details.has(it)) {
+      reasons.push("follows {other}")
+    }
+  }
+
+  reasons
+}
+
 // Returns the issue's lists, or fails with the code of its refusal.
 fn Model.issue(edit self, proposal: Proposal) -> Lists {
   var after = copy self, lists = Lists {}
@@ -51,7 +76,15 @@ fn Model.issue(edit self, proposal: Proposal) -> Lists {
   for name in recipient_names {
     for sheet in sheet_names {
       (had, has) = (@held[name].get(sheet)?.label, after.held[name].get(sheet)?.label)
-      if has is some(label) and had != has { lists.deliveries.push("{name} {sheet} {label}") }
+      if has is some(label) and had != has {
+        delivery = "{name} {sheet} {label}"
+        lists.deliveries.push(delivery)
+        lists.reasons[delivery] = if chosen.has(sheet) {
+          ["chosen"]
+        } else {
+          reasons_for_adding(sheet, @held[name], after.held[name])
+        }
+      }
 
       label = had else continue
       newest = after.newest[sheet].label
@@ -123,6 +156,26 @@ fn read_list(register: Register, kind: ListKind, issue: IssueNumber) -> List<Tex
   }
 }
 
+// Each line has to give a true reason, and the sheets that those name have to lead back to a chosen
+// one, so that two sheets can't just account for each other.
+fn expect_deliveries(lines: [Text], expected: Lists) {
+  var deliveries = List<Text>(), causes = Map<Text, Text>()
+  for line in lines {
+    words = line.words().list()
+    (delivery, reason) = (words[..3].join(" "), words[3..].join(" "))
+    expect expected.reasons.get(delivery)?.has(reason) == true
+    deliveries.push(delivery)
+    if words.get(4) is some(cause) { causes["{words[0]} {words[1]}"] = "{words[0]} {cause}" }
+  }
+
+  expect deliveries == expected.deliveries
+  for start, _ in causes {
+    var at = copy start
+    for _ in sheet_names { at = causes.get(at) else break }
+    expect not causes.has(at)
+  }
+}
+
 // Returns the refusals and the reasons for deliveries that came up.
 fn compare_with_model(seed: u64) -> Set<Text> {
   var rng = random.new(seed), register = Register(), seen = Set<Text>()
@@ -146,7 +199,7 @@ fn compare_with_model(seed: u64) -> Set<Text> {
     expect tx.broken_rule is none
 
     deliveries = read_list(register, :deliveries, number)
-    expect deliveries.map(line => line.words().list()[..3].join(" ")) == expected.deliveries
+    expect_deliveries(deliveries, expected)
     expect read_list(register, :withdrawals, number) == expected.withdrawals
     for line in deliveries { seen.add(line.words().list()[3]) }
     for sheet, _ in model.newest {
