@@ -19,6 +19,7 @@ data Proposal { staged: Prints, included: List<Text>, selected: List<Text> }
 
 // A delivery is written without its reason, since several can be true. `reasons` has them all.
 data Lists {
+  broken: List<Text> = [],
   deliveries: List<Text> = [],
   reasons: Map<Text, List<Text>> = Map(),
   withdrawals: List<Text> = [],
@@ -32,7 +33,33 @@ fn works(prints: Prints) -> Bool {
   prints.all((_, print) => print.references.all(reference => has_detail(prints, reference)))
 }
 
-fn smallest_working_set(held: Prints, newest: Prints, chosen: [Text]) -> Prints? {
+// Whatever is still broken, the drafter has to mend it, since no newer sheet would.
+fn is_past_help(prints: Prints, newest: Prints) -> Bool {
+  prints.all((sheet, print) => print.references.all(reference => {
+    has_detail(prints, reference) or (print == newest[sheet] and not has_detail(newest, reference))
+  }))
+}
+
+fn broken_lines(name: Str, prints: Prints, newest: Prints) -> List<Text> {
+  var lines = List<Text>()
+  for sheet in sheet_names {
+    print = prints.get(sheet) else continue
+    for reference in print.references.filter(it => not has_detail(prints, it)) {
+      has_target = newest.any((target, _) => reference.ends_with("/{target}"))
+      cause = if has_target { "no-such-detail" } else { "no-such-sheet" }
+      lines.push_unique("{name} {sheet} {reference} {cause}")
+    }
+  }
+
+  lines
+}
+
+fn smallest_set(
+  held: Prints,
+  newest: Prints,
+  chosen: [Text],
+  suits: fn(Prints) -> Bool,
+) -> Prints? {
   var options = List<Prints>()
   for choice in 0..(1 << newest.size) {
     var prints = copy held
@@ -40,7 +67,7 @@ fn smallest_working_set(held: Prints, newest: Prints, chosen: [Text]) -> Prints?
       if chosen.has(sheet) or ((choice >> i) & 1) == 1 { prints[sheet] = newest[sheet] }
     }
 
-    if works(prints) { options.push(prints) }
+    if suits(prints) { options.push(prints) }
   }
 
   try options.min_by(prints => prints.count((sheet, print) => held.get(sheet) != print))
@@ -62,15 +89,18 @@ fn reasons_for_adding(sheet: Str, had: Prints, has: Prints) -> List<Text> {
   reasons
 }
 
-// Returns the issue's lists, or fails with the code of its refusal.
-fn Model.issue(edit self, proposal: Proposal) -> Lists {
+// Returns the issue's lists, and what the model would be afterward.
+fn Model.plan(self, proposal: Proposal) -> (Lists, Model) {
   var after = copy self, lists = Lists {}
   for sheet, print in proposal.staged { after.newest[sheet] = print }
 
   chosen = proposal.staged.keys() + proposal.included
   for name in proposal.selected {
-    after.held[name] =
-      smallest_working_set(@held[name], after.newest, chosen) else fail refusal.Code.broken
+    prints = smallest_set(@held[name], after.newest, chosen, works)
+      else smallest_set(@held[name], after.newest, chosen, it => is_past_help(it, after.newest))
+      else panic("sending every sheet leaves nothing to send")
+    lists.broken += broken_lines(name, prints, after.newest)
+    after.held[name] = prints
   }
 
   for name in recipient_names {
@@ -96,9 +126,11 @@ fn Model.issue(edit self, proposal: Proposal) -> Lists {
     }
   }
 
-  if lists.deliveries.is_empty() { fail refusal.Code.empty }
-  self = after
-  lists
+  (lists, after)
+}
+
+fn Lists.refusal(self) -> refusal.Code? {
+  if not @broken.is_empty() { :broken } else if @deliveries.is_empty() { :empty } else { none }
 }
 
 fn Model.superseded_holders(self, sheet: Str) -> List<Text> {
@@ -176,7 +208,34 @@ fn expect_deliveries(lines: [Text], expected: Lists) {
   }
 }
 
-// Returns the refusals and the reasons for deliveries that came up.
+fn lines_of_kind(lines: [Text], kind: Str) -> List<Text> {
+  lines.filter_map(line => Text(try line.strip_prefix("{kind} ")))
+}
+
+// Returns CHECK's delivery and withdrawal lines.
+fn expect_check(register: Register, draft: Draft, expected: Lists) -> (List<Text>, List<Text>) {
+  lines = Plan(register, draft).lines()
+  (deliveries, withdrawals) = (lines_of_kind(lines, "deliver"), lines_of_kind(lines, "withdraw"))
+  expect lines.size == expected.broken.size + deliveries.size + withdrawals.size
+  expect lines.first_items(expected.broken.size) == expected.broken.map(line => "broken {line}")
+  expect_deliveries(deliveries, expected)
+  expect withdrawals == expected.withdrawals
+  (deliveries, withdrawals)
+}
+
+// The explanation has to name one of the references that CHECK lists.
+fn expect_refusal(found: Refusal, expected: Lists) {
+  expect found.code == expected.refusal()
+  if found.code is :broken {
+    expect expected.broken.any(line => {
+      words = line.words().list()
+      found.explanation == "{words[2]} on {words[1]} leads nowhere for {words[0]}"
+    })
+  }
+}
+
+// Returns the refusals, the causes of broken references and the reasons for deliveries that came
+// up.
 fn compare_with_model(seed: u64) -> Set<Text> {
   var rng = random.new(seed), register = Register(), seen = Set<Text>()
   var model = Model { held: Map.of(recipient_names, name => (name, Prints())) }
@@ -185,22 +244,27 @@ fn compare_with_model(seed: u64) -> Set<Text> {
   for step in 0..30 {
     proposal = random_proposal(edit rng, model, "R{step}")
     draft = proposal.draft(register)
+    (expected, after) = model.plan(proposal)
+    (deliveries, withdrawals) = expect_check(register, draft, expected)
+    for line in expected.broken { seen.add(line.words().list()[3]) }
+
+    before = copy register
     issue = Issue { drafter: "ann", at: Moment.epoch() }
-    expected = model.issue(proposal) catch code {
-      expect commit(edit register, draft, issue) fails Refusal { code: found, .. } and found == code
-      seen.add(code.name)
+    number = commit(edit register, draft, issue) catch found {
+      expect_refusal(found, expected)
+      seen.add(found.code.name)
       continue
     }
 
-    before = copy register
-    number = commit(edit register, draft, issue)
+    expect expected.refusal() is none
+    model = after
     var tx = saved_state.fake_tx("", Moment.epoch())
     saved_state.run_rules(before, register, edit tx)
     expect tx.broken_rule is none
 
-    deliveries = read_list(register, :deliveries, number)
-    expect_deliveries(deliveries, expected)
-    expect read_list(register, :withdrawals, number) == expected.withdrawals
+    // COMMIT records just what CHECK listed.
+    expect read_list(register, :deliveries, number) == deliveries
+    expect read_list(register, :withdrawals, number) == withdrawals
     for line in deliveries { seen.add(line.words().list()[3]) }
     for sheet, _ in model.newest {
       expect queries.run(register, :superseded(names.Sheet(sheet)))
@@ -211,10 +275,11 @@ fn compare_with_model(seed: u64) -> Set<Text> {
   seen
 }
 
-test "issues agree with the model" (seed: u64) { _ = compare_with_model(seed) }
+test "checks and issues agree with the model" (seed: u64) { _ = compare_with_model(seed) }
 
 test "the comparison reaches every outcome" {
   var seen = Set<Text>()
   for seed in 0..20 { seen.add_all(compare_with_model(u64(seed))) }
-  expect seen.keys().sorted() == ["broken", "chosen", "empty", "follows", "needed-by"]
+  expect seen.keys().sorted()
+    == ["broken", "chosen", "empty", "follows", "needed-by", "no-such-detail", "no-such-sheet"]
 }
