@@ -123,6 +123,15 @@ pub fn Register.record(
     @transmittals.row((result, recipient)) is some(saved) and identical(saved, transmittal)
   }
 
+  // A recipient gets what its transmittal delivers, and keeps the rest.
+  claim every recipient: Recipient {
+    has_received(
+      old @recipients.row(recipient),
+      @recipients.row(recipient),
+      prepared.get(recipient),
+    )
+  }
+
   claim keeps_revisions(old self, self)
   claim has_only_new_labels(old self, self)
   claim keeps_transmittals(old self, self)
@@ -144,11 +153,19 @@ pub fn Register.record(
         or (@transmittals.row((number, done)) is some(saved) and identical(saved, given))
     }
 
+    invariant every name: Recipient {
+      if _rest.has(name) {
+        identical(@recipients.row(name), old @recipients.row(name))
+      } else {
+        has_received(old @recipients.row(name), @recipients.row(name), prepared.get(name))
+      }
+    }
+
     @transmittals.insert((number, recipient), transmittal)
     if transmittal.deliveries.is_empty() { continue }
 
     var holdings = @recipients.get(recipient) else panic("a transmittal is for a recipient")
-    for sheet, delivery in transmittal.deliveries { holdings[sheet] = delivery.label }
+    transmittal.deliver_to(edit holdings)
     @recipients.put(recipient, holdings)
   }
 
@@ -161,6 +178,12 @@ spec fn is_current(register: Register, sheet: Sheet, revision: Frozen<Revision>)
   register.sheets.row(sheet) == revision.label
     and register.revisions.row((sheet, revision.label)) is some(issued)
     and identical(issued.revision, revision)
+}
+
+spec fn has_received(before: Holdings?, after: Holdings?, transmittal: Transmittal?) -> Bool {
+  (after is none) == (before is none) and every sheet: Sheet {
+    after?.get(sheet) == (transmittal?.deliveries.get(sheet)?.label else before?.get(sheet))
+  }
 }
 
 spec fn keeps_revisions(before: Register, after: Register) -> Bool {

@@ -64,6 +64,14 @@ pub fn prepare(
   Transmittal { deliveries, withdrawals }
 }
 
+pub fn Transmittal.deliver_to(self, edit holdings: Holdings) {
+  claim every sheet: Sheet {
+    holdings.get(sheet) == (@deliveries.get(sheet)?.label else (old holdings).get(sheet))
+  }
+
+  for sheet, delivery in @deliveries { holdings[sheet] = delivery.label }
+}
+
 pub fn Transmittal.size(self) -> Int { @deliveries.size + @withdrawals.size }
 
 // Both lists are in the order of their sheets.
