@@ -53,6 +53,5 @@ fn matches_lists(before: Register, after: Register, recipient: Recipient) -> Boo
 
 // It's empty if this change has none for the recipient.
 fn new_transmittal(before: Register, after: Register, recipient: Recipient) -> Transmittal {
-  after.transmittals.get((before.next_issue(), recipient))
-    else Transmittal { deliveries: Map(), withdrawals: Map() }
+  after.transmittals.get((before.next_issue(), recipient)) else Transmittal.empty()
 }

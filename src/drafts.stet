@@ -100,6 +100,8 @@ pub fn Draft.check_is_up_to_date(self, register: Register) {
 }
 
 pub fn Draft.revisions(self) -> DrawingSet {
+  claim every sheet: Sheet { identical(result.get(sheet), @staged.get(sheet)?.revision) }
+
   var set = DrawingSet()
   for sheet, staged in @staged { set[sheet] = staged.revision }
   set

@@ -1,11 +1,13 @@
 // Works out what a draft would mean for every recipient, if it were issued now, and issues it.
 import ./drafts { Draft }
 import ./drawings { Broken, broken_references, DrawingSet }
-import ./names { Recipient }
+import ./names { Recipient, Sheet }
 import ./needs { needed_sheets }
+import ./outcomes { newest_revision, resulting_revision, sends_only_newest, would_be_whole }
+import ./promises { current_revision, is_valid, is_whole }
 import ./refusal { Refusal }
 import ./register { Issue, IssueNumber, max_sheets, Register }
-import ./transmittals { Transmittal }
+import ./transmittals { Holdings, Transmittal }
 
 // These two keep an issue to a few seconds, during which other writers wait. Each is a total over
 // the recipients.
@@ -18,34 +20,41 @@ const max_broken_listed = 1_000  // for each recipient
 pub type Plan {
   pub readonly transmittals: Map<Recipient, Transmittal> = Map(),
   pub readonly broken: Map<Recipient, List<Broken>> = Map(),
-  current: DrawingSet,  // The newest revision of every sheet, once the staged ones are issued.
+  sheets: Sheets,
 }
 
+// The part of a plan that's the same for every recipient.
+type Sheets {
+  current: DrawingSet,  // The newest revision of every sheet, once the staged ones are issued.
+  revised: Set<Sheet>,
+  chosen: List<Sheet>,
+}
+
+// One recipient's part of a plan.
+type Outcome { transmittal: Transmittal, broken: List<Broken> = [], reference_count: Int = 0 }
+
 pub fn Plan.new(register: Register, draft: Draft) -> Plan {
+  claim if succeeds and is_valid(register) {
+    every recipient: Recipient { result.is_right_for(register, draft, recipient) }
+  }
+
   draft.check_is_up_to_date(register)
 
-  var plan = Plan { current: current_set_with(register, draft) }
+  var plan = Plan { sheets: Sheets(register, draft) }
   var reference_count = 0, line_count = 0
-  revised = Set.of(draft.staged.keys())
-  chosen = (revised.keys() + draft.included.keys()).sorted()
   for row in register.recipients.all() {
-    (recipient, holdings) = (row.key(), row.value())
-    transmittal = if draft.selected.has(recipient) {
-      var set = register.set_of(holdings)
-      needed = needed_sheets(set, plan.current, chosen)
-      prepared = transmittals.prepare(holdings, plan.current, revised, needed)
-      for sheet, _ in prepared.deliveries { set[sheet] = plan.current[sheet] }
-
-      // One more than is listed shows whether the list is whole.
-      broken = broken_references(set, max_broken_listed + 1)
-      if not broken.is_empty() { plan.broken[recipient] = broken }
-      for _, revision in set { reference_count += revision.references.size }
-      prepared
-    } else {
-      transmittals.prepare(holdings, plan.current, revised, Map())
+    invariant every name: Recipient {
+      if _rest.rows_left().has(name) {
+        not plan.transmittals.has(name) and not plan.broken.has(name)
+      } else {
+        not is_valid(register) or plan.is_right_for(register, draft, name)
+      }
     }
 
-    line_count += transmittal.size()
+    recipient = row.key()
+    outcome = plan.sheets.outcome_for(register, draft, recipient, row.value())
+    reference_count += outcome.reference_count
+    line_count += outcome.transmittal.size()
     if reference_count > max_references or line_count > max_list_lines {
       fail Refusal(
         :limit,
@@ -53,25 +62,83 @@ pub fn Plan.new(register: Register, draft: Draft) -> Plan {
       )
     }
 
-    if transmittal.size() > 0 { plan.transmittals[recipient] = transmittal }
+    if not outcome.broken.is_empty() { plan.broken[recipient] = outcome.broken }
+    if outcome.transmittal.size() > 0 { plan.transmittals[recipient] = outcome.transmittal }
   }
 
   plan
 }
 
-fn current_set_with(register: Register, draft: Draft) -> DrawingSet {
+fn Sheets.new(register: Register, draft: Draft) -> Sheets {
+  claim if succeeds { result.describe(register, draft) }
+
   var current = register.set_of(register.sheets.all().to_map())
-  for sheet, staged in draft.staged { current[sheet] = staged.revision }
+  for sheet, staged in draft.staged {
+    invariant every other: Sheet {
+      identical(
+        current.get(other),
+        if _rest.has(other) {
+          current_revision(register, other)
+        } else {
+          newest_revision(register, draft, other)
+        },
+      )
+    }
+
+    current[sheet] = staged.revision
+  }
+
   if current.size > max_sheets {
     fail Refusal(:limit, "the register has room for {max_sheets} sheets")
   }
 
-  current
+  revised = Set.of(draft.staged.keys())
+  chosen = (revised.keys() + draft.included.keys()).sorted()
+  Sheets { current, revised, chosen }
+}
+
+fn Sheets.outcome_for(
+  self,
+  register: Register,
+  draft: Draft,
+  recipient: Recipient,
+  holdings: Holdings,
+) -> Outcome {
+  proved require @describe(register, draft)
+  claim sends_only_newest(register, draft, holdings, result.transmittal)
+  claim if is_whole(register, holdings) {
+    result.broken.is_empty()
+      == would_be_whole(register, draft, holdings, result.transmittal.deliveries)
+  }
+
+  if not draft.selected.has(recipient) {
+    return Outcome { transmittal: transmittals.prepare(holdings, @current, @revised, Map()) }
+  }
+
+  var set = register.set_of(holdings)
+  needed = needed_sheets(set, @current, @chosen)
+  transmittal = transmittals.prepare(holdings, @current, @revised, needed)
+  for sheet, _ in transmittal.deliveries { set[sheet] = @current[sheet] }
+  prove every sheet: Sheet {
+    identical(
+      set.get(sheet),
+      resulting_revision(register, draft, holdings, transmittal.deliveries, sheet),
+    )
+  }
+
+  var reference_count = 0
+  for _, revision in set { reference_count += revision.references.size }
+
+  // One more than is listed shows whether the list is whole.
+  broken = broken_references(set, max_broken_listed + 1)
+  Outcome { transmittal, broken, reference_count }
 }
 
 // The plan is made here, and not taken from an earlier check, since other issues may have come
 // between the two.
 pub fn commit(edit register: Register, draft: Draft, issue: Issue) -> IssueNumber {
+  claim if is_valid(old register) { is_valid(register) }
+
   plan = Plan(register, draft)
   for recipient, found in plan.broken {
     Broken { from, reference } = found[0]
@@ -91,7 +158,7 @@ pub fn Plan.lines(self) -> List<Text> {
   for recipient, found in @broken {
     for Broken { from, reference } in found.first_items(max_broken_listed)
         .sorted_by(it => it.from[..]) {
-      cause = if @current.has(reference.sheet) { "no-such-detail" } else { "no-such-sheet" }
+      cause = if @sheets.current.has(reference.sheet) { "no-such-detail" } else { "no-such-sheet" }
       lines.push("broken {recipient} {from} {reference.notation()} {cause}")
     }
 
@@ -104,4 +171,22 @@ pub fn Plan.lines(self) -> List<Text> {
   }
 
   lines
+}
+
+// ## For the proofs
+
+spec fn Sheets.describe(self, register: Register, draft: Draft) -> Bool {
+  every sheet: Sheet {
+    identical(@current.get(sheet), newest_revision(register, draft, sheet))
+      and @revised.has(sheet) == draft.staged.has(sheet)
+      and @chosen.has(sheet) == (draft.staged.has(sheet) or draft.included.has(sheet))
+  }
+}
+
+spec fn Plan.is_right_for(self, register: Register, draft: Draft, recipient: Recipient) -> Bool {
+  holdings = register.recipients.row(recipient)
+    else return not @transmittals.has(recipient) and not @broken.has(recipient)
+  lists = @transmittals.get(recipient) else Transmittal.empty()
+  sends_only_newest(register, draft, holdings, lists)
+    and @broken.has(recipient) != would_be_whole(register, draft, holdings, lists.deliveries)
 }

@@ -4,6 +4,7 @@ import server/store
 import ./audit
 import ./drawings { DrawingSet, Revision }
 import ./names { Label, Recipient, Sheet }
+import ./promises { is_valid, revision_of }
 import ./refusal { Refusal }
 import ./transmittals { Holdings, Transmittal }
 
@@ -64,6 +65,12 @@ pub Register is saved_state.Stored {
       "a recipient's set changes just as its lists say",
       audit.holdings_match_lists(before, after),
     )
+
+    // The guards above also cover rows that are damaged, or older than these proofs. Only a test
+    // may skip a proof (package.stet).
+    if not tx.skips_proof {
+      proved require if is_valid(before) { is_valid(after) }
+    }
   }
 }
 
@@ -102,6 +109,10 @@ pub fn Register.check_label_is_new(self, sheet: Sheet, label: Label) {
 }
 
 pub fn Register.set_of(self, labels: Map<Sheet, Label>) -> DrawingSet {
+  claim every sheet: Sheet {
+    identical(result.get(sheet), revision_of(self, sheet, labels.get(sheet)))
+  }
+
   var set = DrawingSet()
   for sheet, label in labels {
     issued = @revisions.get((sheet, label)) else panic("a stored label is an issued revision's")
@@ -132,6 +143,7 @@ pub fn Register.record(
     )
   }
 
+  claim revises_only(old self, self, revised)
   claim keeps_revisions(old self, self)
   claim has_only_new_labels(old self, self)
   claim keeps_transmittals(old self, self)
@@ -140,6 +152,7 @@ pub fn Register.record(
   @issues.insert(number, issue)
   for sheet, revision in revised {
     invariant keeps_revisions(old self, self) and has_only_new_labels(old self, self)
+    invariant revises_only(old self, self, revised)
     invariant every done, given in revised { _rest.has(done) or is_current(self, done, given) }
 
     @revisions.insert((sheet, revision.label), Issued { issue: number, revision })
@@ -183,6 +196,16 @@ spec fn is_current(register: Register, sheet: Sheet, revision: Frozen<Revision>)
 spec fn has_received(before: Holdings?, after: Holdings?, transmittal: Transmittal?) -> Bool {
   (after is none) == (before is none) and every sheet: Sheet {
     after?.get(sheet) == (transmittal?.deliveries.get(sheet)?.label else before?.get(sheet))
+  }
+}
+
+spec fn revises_only(before: Register, after: Register, revised: DrawingSet) -> Bool {
+  every sheet: Sheet {
+    (revised.has(sheet) or after.sheets.row(sheet) == before.sheets.row(sheet))
+      and every label: Label {
+        revised.get(sheet)?.label == label
+          or identical(after.revisions.row((sheet, label)), before.revisions.row((sheet, label)))
+      }
   }
 }
 

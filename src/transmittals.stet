@@ -11,6 +11,8 @@ pub data Withdrawal { label: Label, superseded_by: Label }
 
 pub data Transmittal { deliveries: Map<Sheet, Delivery>, withdrawals: Map<Sheet, Withdrawal> }
 
+pub fn Transmittal.empty() -> Transmittal { Transmittal { deliveries: Map(), withdrawals: Map() } }
+
 // `revised` has the sheets that get a new revision in this issue. `needed` is empty for someone who
 // wasn't selected, who is still told which of their sheets have been superseded.
 pub fn prepare(
