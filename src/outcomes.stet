@@ -12,6 +12,12 @@ pub spec fn newest_revision(register: Register, draft: Draft, sheet: Sheet) -> F
   draft.staged.get(sheet)?.revision else current_revision(register, sheet)
 }
 
+pub spec fn has_new_labels(register: Register, draft: Draft) -> Bool {
+  every sheet, staged in draft.staged {
+    register.revisions.row((sheet, staged.revision.label)) is none
+  }
+}
+
 // What the recipient would hold, if it were sent the newest revisions of the sheets in `sent`.
 pub spec fn resulting_revision<T>(
   register: Register,
@@ -57,4 +63,22 @@ pub spec fn sends_only_newest(
     newest_revision(register, draft, sheet)?.label == delivery.label
       and holdings.get(sheet) != delivery.label
   }
+}
+
+// A held revision is withdrawn just if the issue supersedes it or replaces it.
+pub spec fn withdraws_just_old(
+  register: Register,
+  draft: Draft,
+  holdings: Holdings,
+  lists: Transmittal,
+) -> Bool {
+  every sheet: Sheet {
+    lists.withdrawals.has(sheet)
+      == (holdings.has(sheet) and (draft.staged.has(sheet) or lists.deliveries.has(sheet)))
+  }
+    and every sheet, withdrawal in lists.withdrawals {
+      holdings.get(sheet) == withdrawal.label
+        and newest_revision(register, draft, sheet)?.label == withdrawal.superseded_by
+        and withdrawal.label != withdrawal.superseded_by
+    }
 }

@@ -3,7 +3,10 @@ import ./drafts { Draft }
 import ./drawings { Broken, broken_references, DrawingSet }
 import ./names { Recipient, Sheet }
 import ./needs { needed_sheets }
-import ./outcomes { newest_revision, resulting_revision, sends_only_newest, would_be_whole }
+import ./outcomes {
+  has_new_labels, withdraws_just_old, newest_revision, resulting_revision, sends_only_newest,
+  would_be_whole,
+}
 import ./promises { current_revision, is_valid, is_whole }
 import ./refusal { Refusal }
 import ./register { Issue, IssueNumber, max_sheets, Register }
@@ -105,7 +108,12 @@ fn Sheets.outcome_for(
   holdings: Holdings,
 ) -> Outcome {
   proved require @describe(register, draft)
+  proved require has_new_labels(register, draft)
   claim sends_only_newest(register, draft, holdings, result.transmittal)
+  claim if is_whole(register, holdings) {
+    withdraws_just_old(register, draft, holdings, result.transmittal)
+  }
+
   claim if is_whole(register, holdings) {
     result.broken.is_empty()
       == would_be_whole(register, draft, holdings, result.transmittal.deliveries)
@@ -188,5 +196,6 @@ spec fn Plan.is_right_for(self, register: Register, draft: Draft, recipient: Rec
     else return not @transmittals.has(recipient) and not @broken.has(recipient)
   lists = @transmittals.get(recipient) else Transmittal.empty()
   sends_only_newest(register, draft, holdings, lists)
+    and withdraws_just_old(register, draft, holdings, lists)
     and @broken.has(recipient) != would_be_whole(register, draft, holdings, lists.deliveries)
 }

@@ -44,6 +44,33 @@ pub spec fn every_set_is_whole(register: Register) -> Bool {
   }
 }
 
+// The issue that brought out the sheet's current revision tells the recipient to withdraw this one.
+pub spec fn is_told_to_withdraw(
+  register: Register,
+  recipient: Recipient,
+  sheet: Sheet,
+  label: Label,
+) -> Bool {
+  register.sheets.row(sheet) is some(current)
+    and register.revisions.row((sheet, current)) is some(issued)
+    and register.transmittals.row((issued.issue, recipient)) is some(lists)
+    and lists.withdrawals.get(sheet) is some(withdrawal)
+    and withdrawal.label == label
+    and withdrawal.superseded_by == current
+}
+
+// Rule 2.
+pub spec fn every_holder_is_told(register: Register) -> Bool {
+  every recipient: Recipient {
+    every sheet: Sheet {
+      if register.recipients.row(recipient)?.get(sheet) is some(label) {
+        register.sheets.row(sheet) == label
+          or is_told_to_withdraw(register, recipient, sheet, label)
+      }
+    }
+  }
+}
+
 // Each revision is filed under its own label, and a sheet has a current one once it has any.
 pub spec fn is_filed(register: Register) -> Bool {
   every sheet: Sheet {
@@ -58,7 +85,7 @@ pub spec fn is_filed(register: Register) -> Bool {
 
 // This is true of a new register, and every change is proved to keep it true.
 pub spec fn is_valid(register: Register) -> Bool {
-  is_filed(register) and every_set_is_whole(register)
+  is_filed(register) and every_set_is_whole(register) and every_holder_is_told(register)
 }
 
 pub proof fn new_register_is_valid() { claim is_valid(Register()) }

@@ -129,7 +129,7 @@ pub fn Register.record(
   prepared: Map<Recipient, Transmittal>,
 ) -> IssueNumber {
   // What's recorded is just what was given, and nothing earlier is disturbed.
-  claim every sheet, revision in revised { is_current(self, sheet, revision) }
+  claim every sheet, revision in revised { is_current(self, result, sheet, revision) }
   claim every recipient, transmittal in prepared {
     @transmittals.row((result, recipient)) is some(saved) and identical(saved, transmittal)
   }
@@ -153,7 +153,9 @@ pub fn Register.record(
   for sheet, revision in revised {
     invariant keeps_revisions(old self, self) and has_only_new_labels(old self, self)
     invariant revises_only(old self, self, revised)
-    invariant every done, given in revised { _rest.has(done) or is_current(self, done, given) }
+    invariant every done, given in revised {
+      _rest.has(done) or is_current(self, number, done, given)
+    }
 
     @revisions.insert((sheet, revision.label), Issued { issue: number, revision })
     @sheets.put(sheet, revision.label)
@@ -187,9 +189,15 @@ pub fn Register.record(
 
 // ## For the proofs
 
-spec fn is_current(register: Register, sheet: Sheet, revision: Frozen<Revision>) -> Bool {
+spec fn is_current(
+  register: Register,
+  number: IssueNumber,
+  sheet: Sheet,
+  revision: Frozen<Revision>,
+) -> Bool {
   register.sheets.row(sheet) == revision.label
     and register.revisions.row((sheet, revision.label)) is some(issued)
+    and issued.issue == number
     and identical(issued.revision, revision)
 }
 
