@@ -7,7 +7,9 @@ import ./outcomes {
   has_new_labels, withdraws_just_old, newest_revision, resulting_revision, sends_only_newest,
   would_be_whole,
 }
-import ./promises { current_revision, is_valid, is_whole }
+import ./promises {
+  all_lists_are_true, earlier_lists_are_fixed, current_revision, is_valid, is_whole,
+}
 import ./refusal { Refusal }
 import ./register { Issue, IssueNumber, max_sheets, Register }
 import ./transmittals { Holdings, Transmittal }
@@ -146,6 +148,9 @@ fn Sheets.outcome_for(
 // between the two.
 pub fn commit(edit register: Register, draft: Draft, issue: Issue) -> IssueNumber {
   claim if is_valid(old register) { is_valid(register) }
+  claim if is_valid(old register) { all_lists_are_true(old register, register) }
+  claim earlier_lists_are_fixed(old register, register)
+  claim if fails { identical(register, old register) }
 
   plan = Plan(register, draft)
   for recipient, found in plan.broken {

@@ -2,8 +2,10 @@
 // call none of the code that they judge.
 import ./drawings { Revision }
 import ./names { Detail, Label, Recipient, Sheet }
-import ./register { Register }
-import ./transmittals { Holdings }
+import ./register { IssueNumber, Register }
+import ./transmittals { Holdings, Transmittal }
+
+// ## What's true of the register at any time
 
 pub spec fn revision_of(register: Register, sheet: Sheet, label: Label?) -> Frozen<Revision>? {
   register.revisions.row((sheet, try label))?.revision
@@ -83,9 +85,70 @@ pub spec fn is_filed(register: Register) -> Bool {
   }
 }
 
+// There are no lists yet for an issue that's still to come.
+pub spec fn has_no_early_lists(register: Register) -> Bool {
+  every key: (IssueNumber, Recipient) {
+    register.transmittals.row(key) is none or Int(key.0) <= register.issues.size()
+  }
+}
+
 // This is true of a new register, and every change is proved to keep it true.
 pub spec fn is_valid(register: Register) -> Bool {
-  is_filed(register) and every_set_is_whole(register) and every_holder_is_told(register)
+  is_filed(register)
+    and has_no_early_lists(register)
+    and every_set_is_whole(register)
+    and every_holder_is_told(register)
 }
 
 pub proof fn new_register_is_valid() { claim is_valid(Register()) }
+
+// ## What's true of each change
+
+// They're empty if the issue has none for the recipient.
+pub spec fn lists_of(register: Register, number: IssueNumber, recipient: Recipient) -> Transmittal {
+  register.transmittals.row((number, recipient)) else Transmittal.empty()
+}
+
+// The delivery list has just the sheets that change hands, each at its current revision. The
+// withdrawal list has just the held revisions that are superseded or replaced.
+pub spec fn lists_are_true(
+  before: Register,
+  after: Register,
+  recipient: Recipient,
+  sheet: Sheet,
+) -> Bool {
+  had = before.recipients.row(recipient)?.get(sheet)
+  has = after.recipients.row(recipient)?.get(sheet)
+  current = after.sheets.row(sheet)
+  lists = lists_of(after, before.next_issue(), recipient)
+  is_delivery_true = match lists.deliveries.get(sheet) {
+    some(delivery) => has != had and has == delivery.label and current == delivery.label
+    none => has == had
+  }
+
+  is_outdated = had is not none and (has != had or current != before.sheets.row(sheet))
+  is_withdrawal_true = match lists.withdrawals.get(sheet) {
+    some(withdrawal) => is_outdated
+      and had == withdrawal.label
+      and current == withdrawal.superseded_by
+      and had != current
+    none => not is_outdated
+  }
+
+  is_delivery_true and is_withdrawal_true
+}
+
+// Rule 5, and rule 2 for someone whose old revision is replaced at once.
+pub spec fn all_lists_are_true(before: Register, after: Register) -> Bool {
+  every recipient: Recipient {
+    every sheet: Sheet { lists_are_true(before, after, recipient, sheet) }
+  }
+}
+
+// An earlier issue can't gain a list for someone who had none.
+pub spec fn earlier_lists_are_fixed(before: Register, after: Register) -> Bool {
+  every key: (IssueNumber, Recipient) {
+    key.0 == before.next_issue()
+      or identical(after.transmittals.row(key), before.transmittals.row(key))
+  }
+}

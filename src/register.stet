@@ -4,7 +4,7 @@ import server/store
 import ./audit
 import ./drawings { DrawingSet, Revision }
 import ./names { Label, Recipient, Sheet }
-import ./promises { is_valid, revision_of }
+import ./promises { all_lists_are_true, earlier_lists_are_fixed, is_valid, revision_of }
 import ./refusal { Refusal }
 import ./transmittals { Holdings, Transmittal }
 
@@ -70,6 +70,8 @@ pub Register is saved_state.Stored {
     // may skip a proof (package.stet).
     if not tx.skips_proof {
       proved require if is_valid(before) { is_valid(after) }
+      proved require if is_valid(before) { all_lists_are_true(before, after) }
+      proved require earlier_lists_are_fixed(before, after)
     }
   }
 }
@@ -143,6 +145,8 @@ pub fn Register.record(
     )
   }
 
+  claim result == (old self).next_issue() and @issues.size() == Int(result)
+  claim adds_only_lists(old self, self, result, prepared)
   claim revises_only(old self, self, revised)
   claim keeps_revisions(old self, self)
   claim has_only_new_labels(old self, self)
@@ -163,6 +167,7 @@ pub fn Register.record(
 
   for recipient, transmittal in prepared {
     invariant keeps_transmittals(old self, self)
+    invariant adds_only_lists(old self, self, number, prepared)
     invariant every done, given in prepared {
       _rest.has(done)
         or (@transmittals.row((number, done)) is some(saved) and identical(saved, given))
@@ -214,6 +219,18 @@ spec fn revises_only(before: Register, after: Register, revised: DrawingSet) -> 
         revised.get(sheet)?.label == label
           or identical(after.revisions.row((sheet, label)), before.revisions.row((sheet, label)))
       }
+  }
+}
+
+spec fn adds_only_lists(
+  before: Register,
+  after: Register,
+  number: IssueNumber,
+  prepared: Map<Recipient, Transmittal>,
+) -> Bool {
+  every key: (IssueNumber, Recipient) {
+    (key.0 == number and prepared.has(key.1))
+      or identical(after.transmittals.row(key), before.transmittals.row(key))
   }
 }
 
