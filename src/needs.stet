@@ -33,7 +33,7 @@ spec fn strands(held: DrawingSet, current: DrawingSet, sheet: Sheet, source: She
 }
 
 // A sheet that the drafter chose says so. Any other names the sent sheet that it has to go with.
-spec fn has_true_reasons(
+pub spec fn has_true_reasons(
   held: DrawingSet,
   current: DrawingSet,
   chosen: [Sheet],

@@ -2,7 +2,8 @@
 // before the issue. Only proofs read these, and they call none of the code that they judge.
 import ./drafts { Draft }
 import ./drawings { Revision }
-import ./names { Sheet }
+import ./names { Recipient, Sheet }
+import ./needs { Reason }
 import ./promises { current_revision, has_detail, held_revision }
 import ./register { Register }
 import ./transmittals { Holdings, Transmittal }
@@ -16,6 +17,10 @@ pub spec fn has_new_labels(register: Register, draft: Draft) -> Bool {
   every sheet, staged in draft.staged {
     register.revisions.row((sheet, staged.revision.label)) is none
   }
+}
+
+pub spec fn is_chosen(draft: Draft, sheet: Sheet) -> Bool {
+  draft.staged.has(sheet) or draft.included.has(sheet)
 }
 
 // What the recipient would hold, if it were sent the newest revisions of the sheets in `sent`.
@@ -52,6 +57,37 @@ pub spec fn would_be_whole<T>(
   }
 }
 
+// This is one way to send the chosen sheets with no broken reference. Only its keys matter.
+pub spec fn is_workable(
+  register: Register,
+  draft: Draft,
+  holdings: Holdings,
+  sent: Map<Sheet, Reason>,
+) -> Bool {
+  would_be_whole(register, draft, holdings, sent)
+    and every sheet: Sheet { not is_chosen(draft, sheet) or sent.has(sheet) }
+}
+
+// ## The lists
+
+pub spec fn are_right(
+  register: Register,
+  draft: Draft,
+  recipient: Recipient,
+  holdings: Holdings,
+  lists: Transmittal,
+) -> Bool {
+  sends_only_newest(register, draft, holdings, lists)
+    and withdraws_just_old(register, draft, holdings, lists)
+    and gives_true_reasons(register, draft, holdings, lists)
+    and sends_nothing_spare(register, draft, holdings, lists)
+    and if draft.selected.has(recipient) {
+      sends_all_chosen(register, draft, holdings, lists)
+    } else {
+      lists.deliveries.is_empty()
+    }
+}
+
 // Each delivery is of the newest revision, to a recipient who doesn't hold that yet.
 pub spec fn sends_only_newest(
   register: Register,
@@ -80,5 +116,82 @@ pub spec fn withdraws_just_old(
       holdings.get(sheet) == withdrawal.label
         and newest_revision(register, draft, sheet)?.label == withdrawal.superseded_by
         and withdrawal.label != withdrawal.superseded_by
+    }
+}
+
+pub spec fn sends_all_chosen(
+  register: Register,
+  draft: Draft,
+  holdings: Holdings,
+  lists: Transmittal,
+) -> Bool {
+  every sheet: Sheet {
+    if is_chosen(draft, sheet) {
+      newest_revision(register, draft, sheet) is some(newest)
+        and (lists.deliveries.has(sheet) or holdings.get(sheet) == newest.label)
+    }
+  }
+}
+
+// No way of sending the chosen sheets works without each of these.
+pub spec fn sends_nothing_spare(
+  register: Register,
+  draft: Draft,
+  holdings: Holdings,
+  lists: Transmittal,
+) -> Bool {
+  every other: Map<Sheet, Reason> {
+    if is_workable(register, draft, holdings, other) {
+      every sheet, _ in lists.deliveries { other.has(sheet) }
+    }
+  }
+}
+
+// A chosen sheet says so, and any other names a sheet that's in the same delivery.
+pub spec fn gives_true_reasons(
+  register: Register,
+  draft: Draft,
+  holdings: Holdings,
+  lists: Transmittal,
+) -> Bool {
+  every sheet, delivery in lists.deliveries {
+    (delivery.reason == :chosen) == is_chosen(draft, sheet) and match delivery.reason {
+      :chosen => true
+      :needed_by(source) =>
+        lists.deliveries.has(source) and is_needed_by(register, draft, holdings, sheet, source)
+      :follows(target) =>
+        lists.deliveries.has(target) and has_to_follow(register, draft, holdings, sheet, target)
+    }
+  }
+}
+
+// The newest `source` refers to a detail that the newest `sheet` has, and the recipient lacks.
+pub spec fn is_needed_by(
+  register: Register,
+  draft: Draft,
+  holdings: Holdings,
+  sheet: Sheet,
+  source: Sheet,
+) -> Bool {
+  newest_revision(register, draft, source) is some(revision)
+    and any reference in revision.references {
+      reference.sheet == sheet
+        and has_detail(newest_revision(register, draft, sheet), reference.detail)
+        and not has_detail(held_revision(register, holdings, sheet), reference.detail)
+    }
+}
+
+// The recipient's `sheet` refers to a detail that the newest `target` lacks.
+pub spec fn has_to_follow(
+  register: Register,
+  draft: Draft,
+  holdings: Holdings,
+  sheet: Sheet,
+  target: Sheet,
+) -> Bool {
+  held_revision(register, holdings, sheet) is some(revision)
+    and any reference in revision.references {
+      reference.sheet == target
+        and not has_detail(newest_revision(register, draft, target), reference.detail)
     }
 }

@@ -1,14 +1,16 @@
 // Works out what a draft would mean for every recipient, if it were issued now, and issues it.
+part proofs/plans
+
 import ./drafts { Draft }
 import ./drawings { Broken, broken_references, DrawingSet }
 import ./names { Recipient, Sheet }
 import ./needs { needed_sheets }
 import ./outcomes {
-  has_new_labels, withdraws_just_old, newest_revision, resulting_revision, sends_only_newest,
-  would_be_whole,
+  are_right, has_new_labels, is_chosen, newest_revision, resulting_revision, would_be_whole,
 }
 import ./promises {
-  all_lists_are_true, earlier_lists_are_fixed, current_revision, is_valid, is_whole,
+  is_filed, lists_of, all_lists_are_true, earlier_lists_are_fixed, current_revision, is_valid,
+  is_whole,
 }
 import ./refusal { Refusal }
 import ./register { Issue, IssueNumber, max_sheets, Register }
@@ -111,9 +113,8 @@ fn Sheets.outcome_for(
 ) -> Outcome {
   proved require @describe(register, draft)
   proved require has_new_labels(register, draft)
-  claim sends_only_newest(register, draft, holdings, result.transmittal)
-  claim if is_whole(register, holdings) {
-    withdraws_just_old(register, draft, holdings, result.transmittal)
+  claim if is_filed(register) and is_whole(register, holdings) {
+    are_right(register, draft, recipient, holdings, result.transmittal)
   }
 
   claim if is_whole(register, holdings) {
@@ -128,13 +129,11 @@ fn Sheets.outcome_for(
   var set = register.set_of(holdings)
   needed = needed_sheets(set, @current, @chosen)
   transmittal = transmittals.prepare(holdings, @current, @revised, needed)
+  proof reasons_are_true(self, register, draft, holdings, set, needed, transmittal)
+  proof nothing_is_spare(self, register, draft, holdings, set, needed, transmittal)
+
   for sheet, _ in transmittal.deliveries { set[sheet] = @current[sheet] }
-  prove every sheet: Sheet {
-    identical(
-      set.get(sheet),
-      resulting_revision(register, draft, holdings, transmittal.deliveries, sheet),
-    )
-  }
+  proof is_whole_if_complete(register, draft, holdings, transmittal, set)
 
   var reference_count = 0
   for _, revision in set { reference_count += revision.references.size }
@@ -151,6 +150,21 @@ pub fn commit(edit register: Register, draft: Draft, issue: Issue) -> IssueNumbe
   claim if is_valid(old register) { all_lists_are_true(old register, register) }
   claim earlier_lists_are_fixed(old register, register)
   claim if fails { identical(register, old register) }
+
+  // What's issued is what was staged, and each recipient's saved lists are right for the draft.
+  claim if succeeds {
+    every sheet: Sheet {
+      identical(current_revision(register, sheet), newest_revision(old register, draft, sheet))
+    }
+  }
+
+  claim if succeeds and is_valid(old register) {
+    every recipient: Recipient {
+      if old register.recipients.row(recipient) is some(holdings) {
+        are_right(old register, draft, recipient, holdings, lists_of(register, result, recipient))
+      }
+    }
+  }
 
   plan = Plan(register, draft)
   for recipient, found in plan.broken {
@@ -184,23 +198,4 @@ pub fn Plan.lines(self) -> List<Text> {
   }
 
   lines
-}
-
-// ## For the proofs
-
-spec fn Sheets.describe(self, register: Register, draft: Draft) -> Bool {
-  every sheet: Sheet {
-    identical(@current.get(sheet), newest_revision(register, draft, sheet))
-      and @revised.has(sheet) == draft.staged.has(sheet)
-      and @chosen.has(sheet) == (draft.staged.has(sheet) or draft.included.has(sheet))
-  }
-}
-
-spec fn Plan.is_right_for(self, register: Register, draft: Draft, recipient: Recipient) -> Bool {
-  holdings = register.recipients.row(recipient)
-    else return not @transmittals.has(recipient) and not @broken.has(recipient)
-  lists = @transmittals.get(recipient) else Transmittal.empty()
-  sends_only_newest(register, draft, holdings, lists)
-    and withdraws_just_old(register, draft, holdings, lists)
-    and @broken.has(recipient) != would_be_whole(register, draft, holdings, lists.deliveries)
 }

@@ -1,0 +1,137 @@
+// These lemmas carry what's proved of drawing sets over to the stored rows that they were read
+// from.
+part of plans
+
+import ../drawings { is_complete }
+import ../needs { has_true_reasons, is_unavoidable, Reason, would_work }
+import ../outcomes { gives_true_reasons, sends_nothing_spare, resulting_revision, is_workable }
+import ../promises { held_revision }
+
+spec fn Sheets.describe(self, register: Register, draft: Draft) -> Bool {
+  every sheet: Sheet {
+    identical(@current.get(sheet), newest_revision(register, draft, sheet))
+      and @revised.has(sheet) == draft.staged.has(sheet)
+      and @chosen.has(sheet) == is_chosen(draft, sheet)
+  }
+}
+
+spec fn Plan.is_right_for(self, register: Register, draft: Draft, recipient: Recipient) -> Bool {
+  holdings = register.recipients.row(recipient)
+    else return not @transmittals.has(recipient) and not @broken.has(recipient)
+  lists = @transmittals.get(recipient) else Transmittal.empty()
+  are_right(register, draft, recipient, holdings, lists)
+    and @broken.has(recipient) != would_be_whole(register, draft, holdings, lists.deliveries)
+}
+
+spec fn is_read_from(set: DrawingSet, register: Register, holdings: Holdings) -> Bool {
+  every sheet: Sheet {
+    identical(set.get(sheet), held_revision(register, holdings, sheet))
+  }
+}
+
+// The lists deliver each needed sheet that isn't already held at its newest revision.
+spec fn delivers(
+  lists: Transmittal,
+  holdings: Holdings,
+  current: DrawingSet,
+  needed: Map<Sheet, Reason>,
+) -> Bool {
+  every sheet, _ in needed {
+    current.get(sheet) is some(newest)
+      and (holdings.get(sheet) == newest.label or lists.deliveries.has(sheet))
+  } and every sheet, delivery in lists.deliveries { needed.get(sheet) == delivery.reason }
+}
+
+proof fn undelivered_sheets_are_held(
+  sheets: Sheets,
+  register: Register,
+  draft: Draft,
+  holdings: Holdings,
+  needed: Map<Sheet, Reason>,
+  lists: Transmittal,
+) {
+  require sheets.describe(register, draft), has_new_labels(register, draft)
+  require delivers(lists, holdings, sheets.current, needed)
+  require is_filed(register), is_whole(register, holdings)
+  claim every sheet, _ in needed {
+    lists.deliveries.has(sheet)
+      or identical(
+        held_revision(register, holdings, sheet),
+        newest_revision(register, draft, sheet),
+      )
+  }
+}
+
+proof fn reasons_are_true(
+  sheets: Sheets,
+  register: Register,
+  draft: Draft,
+  holdings: Holdings,
+  held: DrawingSet,
+  needed: Map<Sheet, Reason>,
+  lists: Transmittal,
+) {
+  require sheets.describe(register, draft), has_new_labels(register, draft)
+  require is_read_from(held, register, holdings), delivers(lists, holdings, sheets.current, needed)
+  require has_true_reasons(held, sheets.current, sheets.chosen, needed)
+  claim if is_filed(register) and is_whole(register, holdings) {
+    gives_true_reasons(register, draft, holdings, lists)
+  }
+
+  if is_filed(register) and is_whole(register, holdings) {
+    undelivered_sheets_are_held(sheets, register, draft, holdings, needed, lists)
+  }
+}
+
+proof fn workable_choices_work(
+  sheets: Sheets,
+  register: Register,
+  draft: Draft,
+  holdings: Holdings,
+  held: DrawingSet,
+  sent: Map<Sheet, Reason>,
+) {
+  require sheets.describe(register, draft), is_read_from(held, register, holdings)
+  claim would_be_whole(register, draft, holdings, sent) == would_work(held, sheets.current, sent)
+  claim if is_workable(register, draft, holdings, sent) { sheets.chosen.all(it => sent.has(it)) }
+}
+
+proof fn nothing_is_spare(
+  sheets: Sheets,
+  register: Register,
+  draft: Draft,
+  holdings: Holdings,
+  held: DrawingSet,
+  needed: Map<Sheet, Reason>,
+  lists: Transmittal,
+) {
+  require sheets.describe(register, draft)
+  require is_read_from(held, register, holdings), delivers(lists, holdings, sheets.current, needed)
+  require every sheet, _ in needed { is_unavoidable(held, sheets.current, sheets.chosen, sheet) }
+  claim sends_nothing_spare(register, draft, holdings, lists)
+
+  prove every other: Map<Sheet, Reason> {
+    if is_workable(register, draft, holdings, other) {
+      every sheet, _ in needed { other.has(sheet) }
+    }
+  } by {
+    workable_choices_work(sheets, register, draft, holdings, held, other)
+  }
+}
+
+proof fn is_whole_if_complete(
+  register: Register,
+  draft: Draft,
+  holdings: Holdings,
+  lists: Transmittal,
+  set: DrawingSet,
+) {
+  require every sheet: Sheet {
+    identical(
+      set.get(sheet),
+      resulting_revision(register, draft, holdings, lists.deliveries, sheet),
+    )
+  }
+
+  claim is_complete(set) == would_be_whole(register, draft, holdings, lists.deliveries)
+}
