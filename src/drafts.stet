@@ -1,7 +1,7 @@
 // The issue that a drafter is preparing. It belongs to one session, and isn't saved.
 import ./drawings { DrawingSet, Revision }
 import ./names { Label, Recipient, Sheet }
-import ./outcomes { has_new_labels }
+import ./outcomes { is_up_to_date }
 import ./refusal { Refusal }
 import ./register { max_sheets, Register }
 
@@ -92,7 +92,7 @@ fn Draft.items_on(self, sheet: Sheet) -> Int {
 // Other sessions may have issued a sheet since this one staged it. Going ahead would supersede a
 // revision that this drafter has never seen.
 pub fn Draft.check_is_up_to_date(self, register: Register) {
-  claim if succeeds { has_new_labels(register, self) }
+  claim succeeds == is_up_to_date(register, self)
 
   for sheet, staged in @staged {
     register.check_label_is_new(sheet, staged.revision.label)

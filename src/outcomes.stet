@@ -19,6 +19,13 @@ pub spec fn has_new_labels(register: Register, draft: Draft) -> Bool {
   }
 }
 
+// No other issue has revised a sheet since it was staged.
+pub spec fn is_up_to_date(register: Register, draft: Draft) -> Bool {
+  has_new_labels(register, draft) and every sheet, staged in draft.staged {
+    register.sheets.row(sheet) is none or register.sheets.row(sheet) == staged.supersedes
+  }
+}
+
 pub spec fn is_chosen(draft: Draft, sheet: Sheet) -> Bool {
   draft.staged.has(sheet) or draft.included.has(sheet)
 }
@@ -66,6 +73,10 @@ pub spec fn is_workable(
 ) -> Bool {
   would_be_whole(register, draft, holdings, sent)
     and every sheet: Sheet { not is_chosen(draft, sheet) or sent.has(sheet) }
+}
+
+pub spec fn can_be_sent(register: Register, draft: Draft, holdings: Holdings) -> Bool {
+  any sent: Map<Sheet, Reason> { is_workable(register, draft, holdings, sent) }
 }
 
 // ## The lists
@@ -194,4 +205,24 @@ pub spec fn has_to_follow(
       reference.sheet == target
         and not has_detail(newest_revision(register, draft, target), reference.detail)
     }
+}
+
+// ## The whole issue
+
+// For one of the selected recipients, every choice of sheets leaves a broken reference.
+pub spec fn is_unworkable(register: Register, draft: Draft) -> Bool {
+  any recipient in draft.selected {
+    register.recipients.row(recipient) is some(holdings)
+      and not can_be_sent(register, draft, holdings)
+  }
+}
+
+// One of the selected recipients lacks the newest revision of a chosen sheet.
+pub spec fn has_something_to_send(register: Register, draft: Draft) -> Bool {
+  any recipient in draft.selected {
+    register.recipients.row(recipient) is some(holdings) and any sheet: Sheet {
+      is_chosen(draft, sheet)
+        and holdings.get(sheet) != newest_revision(register, draft, sheet)?.label
+    }
+  }
 }

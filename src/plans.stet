@@ -6,7 +6,8 @@ import ./drawings { Broken, broken_references, DrawingSet }
 import ./names { Recipient, Sheet }
 import ./needs { needed_sheets }
 import ./outcomes {
-  are_right, has_new_labels, is_chosen, newest_revision, resulting_revision, would_be_whole,
+  can_be_sent, is_up_to_date, is_unworkable, has_something_to_send, are_right, has_new_labels,
+  is_chosen, newest_revision, resulting_revision, would_be_whole,
 }
 import ./promises {
   is_filed, lists_of, all_lists_are_true, earlier_lists_are_fixed, current_revision, is_valid,
@@ -43,6 +44,12 @@ type Outcome { transmittal: Transmittal, broken: List<Broken> = [], reference_co
 pub fn Plan.new(register: Register, draft: Draft) -> Plan {
   claim if succeeds and is_valid(register) {
     every recipient: Recipient { result.is_right_for(register, draft, recipient) }
+  }
+
+  claim if is_up_to_date(register, draft) {
+    succeeds or fails Refusal { code: :limit, .. }
+  } else {
+    fails
   }
 
   draft.check_is_up_to_date(register)
@@ -122,6 +129,10 @@ fn Sheets.outcome_for(
       == would_be_whole(register, draft, holdings, result.transmittal.deliveries)
   }
 
+  claim if is_filed(register) and is_whole(register, holdings) and not result.broken.is_empty() {
+    draft.selected.has(recipient) and not can_be_sent(register, draft, holdings)
+  }
+
   if not draft.selected.has(recipient) {
     return Outcome { transmittal: transmittals.prepare(holdings, @current, @revised, Map()) }
   }
@@ -131,6 +142,7 @@ fn Sheets.outcome_for(
   transmittal = transmittals.prepare(holdings, @current, @revised, needed)
   proof reasons_are_true(self, register, draft, holdings, set, needed, transmittal)
   proof nothing_is_spare(self, register, draft, holdings, set, needed, transmittal)
+  proof works_if_anything_does(self, register, draft, holdings, set, needed, transmittal)
 
   for sheet, _ in transmittal.deliveries { set[sheet] = @current[sheet] }
   proof is_whole_if_complete(register, draft, holdings, transmittal, set)
@@ -164,6 +176,22 @@ pub fn commit(edit register: Register, draft: Draft, issue: Issue) -> IssueNumbe
         are_right(old register, draft, recipient, holdings, lists_of(register, result, recipient))
       }
     }
+  }
+
+  // A draft that's out of date or sends nothing is refused. A sound one is only refused for its
+  // size.
+  claim if succeeds { is_up_to_date(old register, draft) }
+  claim if succeeds {
+    any recipient: Recipient {
+      not lists_of(register, result, recipient).deliveries.is_empty()
+    }
+  }
+
+  claim if is_valid(old register)
+      and is_up_to_date(old register, draft)
+      and has_something_to_send(old register, draft)
+      and not is_unworkable(old register, draft) {
+    succeeds or fails Refusal { code: :limit, .. }
   }
 
   plan = Plan(register, draft)

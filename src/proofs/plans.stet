@@ -21,6 +21,9 @@ spec fn Plan.is_right_for(self, register: Register, draft: Draft, recipient: Rec
   lists = @transmittals.get(recipient) else Transmittal.empty()
   are_right(register, draft, recipient, holdings, lists)
     and @broken.has(recipient) != would_be_whole(register, draft, holdings, lists.deliveries)
+    and if @broken.has(recipient) {
+      draft.selected.has(recipient) and not can_be_sent(register, draft, holdings)
+    }
 }
 
 spec fn is_read_from(set: DrawingSet, register: Register, holdings: Holdings) -> Bool {
@@ -116,6 +119,50 @@ proof fn nothing_is_spare(
     }
   } by {
     workable_choices_work(sheets, register, draft, holdings, held, other)
+  }
+}
+
+proof fn works_if_anything_does(
+  sheets: Sheets,
+  register: Register,
+  draft: Draft,
+  holdings: Holdings,
+  held: DrawingSet,
+  needed: Map<Sheet, Reason>,
+  lists: Transmittal,
+) {
+  require sheets.describe(register, draft), has_new_labels(register, draft)
+  require is_read_from(held, register, holdings), delivers(lists, holdings, sheets.current, needed)
+  require every other: Map<Sheet, Reason> {
+    if is_complete(held)
+        and would_work(held, sheets.current, other)
+        and sheets.chosen.all(it => other.has(it)) {
+      would_work(held, sheets.current, needed)
+    }
+  }
+
+  claim if is_filed(register)
+      and is_whole(register, holdings)
+      and can_be_sent(register, draft, holdings) {
+    would_be_whole(register, draft, holdings, lists.deliveries)
+  }
+
+  if is_filed(register) and is_whole(register, holdings) {
+    prove is_complete(held)
+    prove every other: Map<Sheet, Reason> {
+      if is_workable(register, draft, holdings, other) { would_work(held, sheets.current, needed) }
+    } by {
+      workable_choices_work(sheets, register, draft, holdings, held, other)
+    }
+
+    workable_choices_work(sheets, register, draft, holdings, held, needed)
+    undelivered_sheets_are_held(sheets, register, draft, holdings, needed, lists)
+    prove every sheet: Sheet {
+      identical(
+        resulting_revision(register, draft, holdings, needed, sheet),
+        resulting_revision(register, draft, holdings, lists.deliveries, sheet),
+      )
+    }
   }
 }
 
