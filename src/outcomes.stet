@@ -1,7 +1,7 @@
 // What a draft has to mean for one recipient, stated on the draft and on the register's rows from
 // before the issue. Only proofs read these, and they call none of the code that they judge.
 import ./drafts { Draft }
-import ./drawings { Revision }
+import ./drawings { Broken, Revision }
 import ./names { Recipient, Sheet }
 import ./needs { Reason }
 import ./promises { current_revision, has_detail, held_revision }
@@ -205,6 +205,35 @@ pub spec fn has_to_follow(
       reference.sheet == target
         and not has_detail(newest_revision(register, draft, target), reference.detail)
     }
+}
+
+// ## Broken references
+
+pub spec fn would_be_broken(
+  register: Register,
+  draft: Draft,
+  holdings: Holdings,
+  lists: Transmittal,
+  broken: Broken,
+) -> Bool {
+  target = resulting_revision(register, draft, holdings, lists.deliveries, broken.reference.sheet)
+  resulting_revision(register, draft, holdings, lists.deliveries, broken.from) is some(revision)
+    and revision.references.has(broken.reference)
+    and not has_detail(target, broken.reference.detail)
+}
+
+// Nothing is reported wrongly, and unless there are over 1,000, nothing is left out.
+pub spec fn reports_broken(
+  register: Register,
+  draft: Draft,
+  holdings: Holdings,
+  lists: Transmittal,
+  found: [Broken],
+) -> Bool {
+  every broken in found { would_be_broken(register, draft, holdings, lists, broken) }
+    and (found.size > 1_000 or every broken: Broken {
+      if would_be_broken(register, draft, holdings, lists, broken) { found.has(broken) }
+    })
 }
 
 // ## The whole issue

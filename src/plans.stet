@@ -6,8 +6,8 @@ import ./drawings { Broken, broken_references, DrawingSet }
 import ./names { Recipient, Sheet }
 import ./needs { needed_sheets }
 import ./outcomes {
-  can_be_sent, is_up_to_date, is_unworkable, has_something_to_send, are_right, has_new_labels,
-  is_chosen, newest_revision, resulting_revision, would_be_whole,
+  reports_broken, can_be_sent, is_up_to_date, is_unworkable, has_something_to_send, are_right,
+  has_new_labels, is_chosen, newest_revision, resulting_revision, would_be_whole,
 }
 import ./promises {
   is_filed, lists_of, all_lists_are_true, earlier_lists_are_fixed, current_revision, is_valid,
@@ -131,6 +131,10 @@ fn Sheets.outcome_for(
 
   claim if is_filed(register) and is_whole(register, holdings) and not result.broken.is_empty() {
     draft.selected.has(recipient) and not can_be_sent(register, draft, holdings)
+  }
+
+  claim if is_whole(register, holdings) {
+    reports_broken(register, draft, holdings, result.transmittal, result.broken)
   }
 
   if not draft.selected.has(recipient) {

@@ -21,8 +21,10 @@ spec fn Plan.is_right_for(self, register: Register, draft: Draft, recipient: Rec
   lists = @transmittals.get(recipient) else Transmittal.empty()
   are_right(register, draft, recipient, holdings, lists)
     and @broken.has(recipient) != would_be_whole(register, draft, holdings, lists.deliveries)
-    and if @broken.has(recipient) {
-      draft.selected.has(recipient) and not can_be_sent(register, draft, holdings)
+    and if @broken.get(recipient) is some(found) {
+      draft.selected.has(recipient)
+        and not can_be_sent(register, draft, holdings)
+        and reports_broken(register, draft, holdings, lists, found)
     }
 }
 
