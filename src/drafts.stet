@@ -30,6 +30,8 @@ pub fn Draft.new() -> Draft { Draft {} }
 
 pub fn Draft.apply(edit self, register: Register, change: Edit) {
   claim if fails { identical(self, old self) }
+  claim if succeeds { edits_sheets(old self, self, register, change) }
+  claim if succeeds { edits_selection(old self, self, change) }
 
   match change {
     :stage(sheet, revision) => @stage(register, sheet, revision)
@@ -114,4 +116,34 @@ pub fn Draft.lines(self) -> List<Text> {
   @staged.map((sheet, staged) => "staged {sheet} {staged.revision.label}").sorted()
     + @included.map(sheet => "included {sheet}").sorted()
     + @selected.map(recipient => "selected {recipient}").sorted()
+}
+
+// ## For the proofs
+
+spec fn edits_sheets(before: Draft, after: Draft, register: Register, change: Edit) -> Bool {
+  every sheet: Sheet {
+    (staged, is_included) = (after.staged.get(sheet), after.included.has(sheet))
+    match change {
+      :stage(named, revision) if named == sheet => staged is some(found)
+        and identical(found.revision, Frozen.of(revision))
+        and found.supersedes == register.sheets.row(sheet)
+        and not is_included
+      :include(named) if named == sheet => staged is none and is_included
+      :unstage(named) if named == sheet => staged is none and not is_included
+      :discard => staged is none and not is_included
+      else =>
+        identical(staged, before.staged.get(sheet)) and is_included == before.included.has(sheet)
+    }
+  }
+}
+
+spec fn edits_selection(before: Draft, after: Draft, change: Edit) -> Bool {
+  every recipient: Recipient {
+    after.selected.has(recipient) == match change {
+      :select(named) => before.selected.has(recipient) or named.has(recipient)
+      :deselect(named) => before.selected.has(recipient) and not named.has(recipient)
+      :discard => false
+      :stage(_, _) | :include(_) | :unstage(_) => before.selected.has(recipient)
+    }
+  }
 }

@@ -25,3 +25,9 @@ test "a sheet that's replaced or unstaged gives its room back" {
   draft.apply(register, :unstage("PLAN"))
   draft.apply(register, :stage("WALL", revision_with(3)))
 }
+
+test "a draft that's discarded gives all of its room back" {
+  var draft = Draft { item_count: max_items }
+  draft.apply(Register(), :discard)
+  expect draft.apply(Register(), :stage("PLAN", revision_with(3))) succeeds
+}
