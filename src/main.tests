@@ -274,6 +274,23 @@ test "a script with a mistake in it doesn't issue what's left" {
   })
 }
 
+test "a refusal holds the draft just if its command could have changed the issue" {
+  holding = "STAGE INCLUDE UNSTAGE SELECT DESELECT DISCARD COMMIT"
+  harmless = """
+    QUIT RECIPIENT CHECK DRAFT RESUME DELIVERIES WITHDRAWALS FETCH CLOSE
+    RECIPIENTS HOLDINGS SHEETS REVISIONS SHOW SUPERSEDED ISSUES
+    """
+  with_server(() => {
+    for (commands, code) in [(holding, "held"), (harmless, "empty")] {
+      for command in commands.words() {
+        expect send("ann", "{command} ? ? ?").starts_with("ERR syntax ")
+        expect (command, send("ann", "COMMIT").words().get(1)) == (command, code)
+        converse("> RESUME")
+      }
+    }
+  })
+}
+
 test "a mistake that isn't about the draft doesn't hold it" {
   with_first_issue(() => {
     expect send("ann", each("", "RECIPIENT acme", "DRAFT 1")).starts_with("ERR ")

@@ -1,6 +1,7 @@
 // Carries out one drafter's requests. A write gets its reply only once it's safely on disk.
 import cores
 import server/rules
+import server/saved_state
 import ./cursors { Cursors }
 import ./drafts { Draft }
 import ./plans { Plan }
@@ -29,6 +30,10 @@ pub fn Session.respond(edit self, line: [u8]) -> Reply {
 }
 
 fn Session.carry_out(edit self, request: Request) -> Reply {
+  // Only RESUME and DISCARD end a hold, and no COMMIT gets past one.
+  claim @is_held == (old @is_held and request is not :resume | :edit_draft(:discard))
+  claim if old @is_held and request is :commit { fails Refusal { code: :held, .. } }
+
   match request {
     :quit => :bye
     :add_recipient(recipient) => {
@@ -58,6 +63,9 @@ fn Session.carry_out(edit self, request: Request) -> Reply {
 }
 
 fn Session.commit(edit self) -> Reply {
+  claim if old @is_held { saved_state.Database.change never called }
+  claim if fails { identical(self, old self) }
+
   if @is_held {
     fail Refusal(:held, "an earlier request failed, so send RESUME or DISCARD")
   }
