@@ -3,12 +3,13 @@
 import random
 import server/saved_state
 import ./cursors { Cursors, ListKind, Selection }
-import ./names
 import ./protocol
 import ./queries
 
 const sheet_names: List<Text> = ["S0", "S1", "S2", "S3"]
-const recipient_names: List<Text> = ["acme", "bolt", "cole"]
+
+// One name begins with another, which a lookup mustn't confuse.
+const recipient_names: List<Text> = ["acme", "acme2", "bolt"]
 
 // `details` and `references` are both written as "1/S0".
 data Print { label: Text, details: List<Text>, references: List<Text> }
@@ -140,6 +141,18 @@ fn Model.superseded_holders(self, sheet: Str) -> List<Text> {
   })
 }
 
+fn Model.holdings(self, name: Str) -> List<Text> {
+  sheet_names.filter_map(sheet => {
+    (label, newest) = ((try @held[name].get(sheet)).label, @newest[sheet].label)
+    if label == newest { "{sheet} {label} current" } else { "{sheet} {label} outstanding {newest}" }
+  })
+}
+
+fn Print.lines(self, sheet: Str) -> List<Text> {
+  @details.map(detail => "detail {detail.trim_suffix("/{sheet}")}")
+    + Set.of(@references).map(reference => "reference {reference}")
+}
+
 // Most references are to details that exist, or few issues would get through.
 fn random_proposal(edit rng: random.Rng, model: Model, label: Str) -> Proposal {
   var staged = Prints(), newest = copy model.newest
@@ -178,9 +191,14 @@ fn Proposal.draft(self, register: Register) -> Draft {
   draft
 }
 
-fn read_list(register: Register, kind: ListKind, issue: IssueNumber) -> List<Text> {
+fn read_list(
+  register: Register,
+  kind: ListKind,
+  issue: IssueNumber,
+  recipient: Recipient? = none,
+) -> List<Text> {
   var open = Cursors(), lines = List<Text>()
-  id = open.add(register, Selection { kind, issue, recipient: none })
+  id = open.add(register, Selection { kind, issue, recipient })
   loop {
     page = open.fetch(register, id, 2)
     lines += page.lines
@@ -234,11 +252,57 @@ fn expect_refusal(found: Refusal, expected: Lists) {
   }
 }
 
+fn ask(register: Register, line: Str) -> List<Text> {
+  :query(query) = protocol.parse(line) else panic("it's a query")
+  queries.run(register, query)
+}
+
+fn expect_listings(register: Register, model: Model) {
+  sheets = model.newest.keys().sorted()
+  expect ask(register, "SHEETS") == sheets.map(sheet => "{sheet} {model.newest[sheet].label}")
+  for sheet in sheets {
+    expect ask(register, "SUPERSEDED {sheet}") == model.superseded_holders(sheet)
+  }
+
+  for name in recipient_names {
+    expect ask(register, "HOLDINGS {name}") == model.holdings(name)
+  }
+}
+
+// An issue as it was when it was committed.
+data PastIssue { staged: Prints, deliveries: List<Text>, withdrawals: List<Text> }
+
+// However many issues have come since, each one's revisions and lists read just as they did.
+fn expect_history(register: Register, history: [PastIssue]) {
+  var revisions = Map<Text, List<Text>>()
+  for at, past in history {
+    number = IssueNumber(at + 1)
+    for (kind, lines) in [
+      (ListKind.deliveries, past.deliveries),
+      (ListKind.withdrawals, past.withdrawals),
+    ] {
+      expect read_list(register, kind, number) == lines
+      for name in recipient_names {
+        expect read_list(register, kind, number, Recipient(name))
+          == lines.filter(line => line.starts_with("{name} "))
+      }
+    }
+
+    for sheet, print in past.staged {
+      expect ask(register, "SHOW {sheet} {print.label}") == print.lines(sheet)
+      revisions.get_or_insert(sheet, []).push("{print.label} {number}")
+    }
+  }
+
+  for sheet, lines in revisions { expect ask(register, "REVISIONS {sheet}") == lines }
+}
+
 // Returns the refusals, the causes of broken references and the reasons for deliveries that came
 // up.
 fn compare_with_model(seed: u64) -> Set<Text> {
   var rng = random.new(seed), register = Register(), seen = Set<Text>()
   var model = Model { held: Map.of(recipient_names, name => (name, Prints())) }
+  var history = List<PastIssue>()
   for name in recipient_names { register.add_recipient(Recipient(name)) }
 
   for step in 0..30 {
@@ -266,12 +330,11 @@ fn compare_with_model(seed: u64) -> Set<Text> {
     expect read_list(register, :deliveries, number) == deliveries
     expect read_list(register, :withdrawals, number) == withdrawals
     for line in deliveries { seen.add(line.words().list()[3]) }
-    for sheet, _ in model.newest {
-      expect queries.run(register, :superseded(names.Sheet(sheet)))
-        == model.superseded_holders(sheet)
-    }
+    expect_listings(register, model)
+    history.push(PastIssue { staged: proposal.staged, deliveries, withdrawals })
   }
 
+  expect_history(register, history)
   seen
 }
 
