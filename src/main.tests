@@ -1,7 +1,8 @@
 // These tests run the real main on a simulated network, disk and clock.
 import tasks
+import time
 import server/scenarios {
-  checkpoint, power_loss, send_sigterm, set_disk_fault, start, wait, write_bytes,
+  checkpoint, kill, power_loss, send_sigterm, set_disk_fault, start, wait, write_bytes,
 }
 
 with scenarios
@@ -323,6 +324,21 @@ test "a drafter can't supersede a revision that came out after they staged their
   })
 }
 
+test "a draft that's out of date is refused until its sheet is staged again or unstaged" {
+  with_first_issue(() => {
+    converse("> STAGE WALL C 5\n> STAGE DOOR A\n> SELECT acme")
+    open("other", "bob")
+    converse("> STAGE WALL B 5\n> SELECT acme\n> COMMIT\nOK 2", "other")
+    converse("""
+      > CHECK
+      ERR outdated WALL B was issued after you staged C
+      > {each("STAGE WALL C 5", "UNSTAGE WALL")}
+      > COMMIT
+      OK 3
+      """)
+  })
+}
+
 test "two issues that are each sound can't break a reference between them" {
   with_first_issue(() => {
     converse("> STAGE WALL B 5 6\n> SELECT acme\n> COMMIT\nOK 2")
@@ -465,6 +481,21 @@ test "the register lists its recipients, sheets and issues" {
   })
 }
 
+test "an issue is recorded with its own drafter, and the time of its commit" {
+  with_first_issue(() => {
+    open("other", "bob")
+    converse("> STAGE WALL B 5\n> SELECT acme", "other")
+    wait(1m)
+    earliest = Clock.now()
+    converse("> COMMIT\nOK 2", "other")
+    latest = Clock.now()
+
+    words = send("ann", "ISSUES").lines()[2].words().map(word => Text(word))
+    expect words[0] == "2" and words[2] == "bob"
+    expect time.parse(words[1]) is some(at) and earliest <= at <= latest
+  })
+}
+
 // ## Failures
 
 // Everything that a second issue of WALL could change.
@@ -528,6 +559,22 @@ test "a draft is kept when the disk is full, and can be committed later" {
     set_disk_fault(:ok)
     converse("> RESUME\n> COMMIT\nOK 2")
     expect wall_records("ann") == wall_after
+  })
+}
+
+test "a commit whose sync fails isn't said to have saved nothing, and is safe to send again" {
+  with_first_issue(() => {
+    converse("> STAGE WALL B 5\n> SELECT acme")
+    set_disk_fault(:error)
+    converse("> COMMIT\nERR unsure it may have been saved")
+
+    set_disk_fault(:ok)
+    if each(false, true) { power_loss() } else { kill() }
+    start([])
+    open("after")
+    _ = send("after", "STAGE WALL B 5\nSELECT acme\nCOMMIT")
+    expect wall_records("after") == wall_after
+    expect send("after", "ISSUES").starts_with("LIST 2\n")
   })
 }
 
