@@ -53,6 +53,23 @@ test "a session outlasts a lunch break, and ends with QUIT" {
   })
 }
 
+test "a session ends after 8 hours of silence, and not before" {
+  with_server(() => {
+    wait(8h - 1m, jumps: 10)
+    converse("> RESUME")
+    wait(8h + 1m, jumps: 10)
+    reply = write_bytes("ann", "", 1s)
+    expect reply.bytes() == "BYE the connection was idle for too long\n" and reply.is_closed()
+  })
+}
+
+test "a line can have 32,768 bytes" {
+  with_server(() => {
+    expect send("ann", "RESUME".pad_end(32_768)) == "OK"
+    expect send("ann", "RESUME".pad_end(32_769)) == "BYE the line is too long"
+  })
+}
+
 test "a recipient is added once, however it's spelled, and survives a power failure" {
   with_server(() => {
     expect send("ann", "RECIPIENT acme") == "OK"

@@ -20,6 +20,13 @@ test "a sheet has 250 details and 250 references at most" {
   expect staged("{most} {each("X", "X/WALL")}") fails Refusal { code: :limit, .. }
 }
 
+test "each kind of name has its longest size" {
+  (request, most) =
+    each(("RECIPIENT ", 32), ("INCLUDE ", 32), ("STAGE PLAN ", 16), ("STAGE PLAN A ", 16))
+  expect parse(request + "x".repeat(most)) succeeds
+  expect parse(request + "x".repeat(most + 1)) fails Refusal { code: :syntax, .. }
+}
+
 test "whatever a line holds, a refusal is one printable line" (verb: Verb, rest: List<u8>) {
   _ = parse(concat([verb.name, " ", rest])) catch refusal {
     expect refusal.explanation.bytes.all(c => c is ' '..='~')
