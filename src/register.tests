@@ -60,6 +60,10 @@ test "a recipient's set can't change behind its lists, or go back to an old revi
     .contains("as its lists say")
 }
 
+test "a revision can't be replaced without being withdrawn" {
+  expect rule_broken_by_issue([], transmittal([("WALL", "B")], [])).contains("as its lists say")
+}
+
 test "an issued revision can't be changed, removed or made current again" {
   changed = Issued { issue: IssueNumber(1), revision: set_of(["WALL A 5 6"])["WALL"] }
   expect rule_broken_by(register => register.revisions.put(("WALL", "A"), changed))
@@ -72,4 +76,12 @@ test "an issued revision can't be changed, removed or made current again" {
 test "an issue's lists can't be changed" {
   expect rule_broken_by(register => register.transmittals.remove((IssueNumber(1), "acme")))
     .contains("its lists never change")
+}
+
+test "an earlier issue can't gain a list" {
+  lists = transmittal([], [("WALL", "B")])
+  expect rule_broken_by(register => {
+    register.recipients.put("bolt", Holdings())
+    register.transmittals.put((IssueNumber(1), "bolt"), lists)
+  }).contains("as its lists say")
 }
