@@ -22,6 +22,9 @@ pub const options: listener.Options = listener.Options {
 }
 
 pub fn handle_connection(edit connection: listener.Connection, drafters: config.Tokens) {
+  // No request is carried out until a token has been accepted.
+  claim before Session.respond(_, _) { auth_throttle.verify_token_text returned :valid(_) }
+
   drafter = sign_in(edit connection, drafters) else return
   connection.idle_timeout = session_idle_timeout
   connection.send("OK {drafter}\n")
