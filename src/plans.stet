@@ -6,12 +6,12 @@ import ./drawings { Broken, broken_references, DrawingSet }
 import ./names { Recipient, Sheet }
 import ./needs { needed_sheets }
 import ./outcomes {
-  reports_broken, can_be_sent, is_up_to_date, is_unworkable, has_something_to_send, are_right,
-  has_new_labels, is_chosen, newest_revision, resulting_revision, would_be_whole,
+  are_right, can_be_sent, has_new_labels, has_something_to_send, is_chosen, is_unworkable,
+  is_up_to_date, newest_revision, reports_broken, would_be_whole,
 }
 import ./promises {
-  is_filed, lists_of, all_lists_are_true, earlier_lists_are_fixed, current_revision, is_valid,
-  is_whole,
+  all_lists_are_true, current_revision, earlier_lists_are_fixed, is_filed, is_valid, is_whole,
+  lists_of,
 }
 import ./refusal { Refusal }
 import ./register { Issue, IssueNumber, max_sheets, Register }
@@ -162,6 +162,7 @@ fn Sheets.outcome_for(
 // The plan is made here, and not taken from an earlier check, since other issues may have come
 // between the two.
 pub fn commit(edit register: Register, draft: Draft, issue: Issue) -> IssueNumber {
+  // The store's rules rest on these.
   claim if is_valid(old register) { is_valid(register) }
   claim if is_valid(old register) { all_lists_are_true(old register, register) }
   claim earlier_lists_are_fixed(old register, register)
@@ -182,8 +183,7 @@ pub fn commit(edit register: Register, draft: Draft, issue: Issue) -> IssueNumbe
     }
   }
 
-  // A draft that's out of date or sends nothing is refused. A sound one is only refused for its
-  // size.
+  // A draft that's out of date or sends nothing is refused.
   claim if succeeds { is_up_to_date(old register, draft) }
   claim if succeeds {
     any recipient: Recipient {
@@ -191,6 +191,7 @@ pub fn commit(edit register: Register, draft: Draft, issue: Issue) -> IssueNumbe
     }
   }
 
+  // A sound draft is only refused for its size.
   claim if is_valid(old register)
       and is_up_to_date(old register, draft)
       and has_something_to_send(old register, draft)
@@ -230,4 +231,28 @@ pub fn Plan.lines(self) -> List<Text> {
   }
 
   lines
+}
+
+// ## For the proofs
+
+spec fn Sheets.describe(self, register: Register, draft: Draft) -> Bool {
+  every sheet: Sheet {
+    identical(@current.get(sheet), newest_revision(register, draft, sheet))
+      and @revised.has(sheet) == draft.staged.has(sheet)
+      and @chosen.has(sheet) == is_chosen(draft, sheet)
+  }
+}
+
+// The lists are right, and references are reported as broken just if no choice of sheets would do.
+spec fn Plan.is_right_for(self, register: Register, draft: Draft, recipient: Recipient) -> Bool {
+  holdings = register.recipients.row(recipient)
+    else return not @transmittals.has(recipient) and not @broken.has(recipient)
+  lists = @transmittals.get(recipient) else Transmittal.empty()
+  are_right(register, draft, recipient, holdings, lists)
+    and @broken.has(recipient) != would_be_whole(register, draft, holdings, lists.deliveries)
+    and if @broken.get(recipient) is some(found) {
+      draft.selected.has(recipient)
+        and not can_be_sent(register, draft, holdings)
+        and reports_broken(register, draft, holdings, lists, found)
+    }
 }

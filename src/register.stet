@@ -130,7 +130,7 @@ pub fn Register.record(
   revised: DrawingSet,
   prepared: Map<Recipient, Transmittal>,
 ) -> IssueNumber {
-  // What's recorded is just what was given, and nothing earlier is disturbed.
+  // What's recorded is just what was given.
   claim every sheet, revision in revised { is_current(self, result, sheet, revision) }
   claim every recipient, transmittal in prepared {
     @transmittals.row((result, recipient)) is some(saved) and identical(saved, transmittal)
@@ -145,6 +145,7 @@ pub fn Register.record(
     )
   }
 
+  // Nothing else is added or changed.
   claim result == (old self).next_issue() and @issues.size() == Int(result)
   claim adds_only_lists(old self, self, result, prepared)
   claim revises_only(old self, self, revised)

@@ -1,32 +1,10 @@
-// These lemmas carry what's proved of drawing sets over to the stored rows that they were read
-// from.
+// These lemmas carry what's proved of drawing sets over to the rows that they were read from.
 part of plans
 
 import ../drawings { is_complete }
 import ../needs { has_true_reasons, is_unavoidable, Reason, would_work }
-import ../outcomes { gives_true_reasons, sends_nothing_spare, resulting_revision, is_workable }
+import ../outcomes { gives_true_reasons, is_workable, resulting_revision, sends_nothing_spare }
 import ../promises { held_revision }
-
-spec fn Sheets.describe(self, register: Register, draft: Draft) -> Bool {
-  every sheet: Sheet {
-    identical(@current.get(sheet), newest_revision(register, draft, sheet))
-      and @revised.has(sheet) == draft.staged.has(sheet)
-      and @chosen.has(sheet) == is_chosen(draft, sheet)
-  }
-}
-
-spec fn Plan.is_right_for(self, register: Register, draft: Draft, recipient: Recipient) -> Bool {
-  holdings = register.recipients.row(recipient)
-    else return not @transmittals.has(recipient) and not @broken.has(recipient)
-  lists = @transmittals.get(recipient) else Transmittal.empty()
-  are_right(register, draft, recipient, holdings, lists)
-    and @broken.has(recipient) != would_be_whole(register, draft, holdings, lists.deliveries)
-    and if @broken.get(recipient) is some(found) {
-      draft.selected.has(recipient)
-        and not can_be_sent(register, draft, holdings)
-        and reports_broken(register, draft, holdings, lists, found)
-    }
-}
 
 spec fn is_read_from(set: DrawingSet, register: Register, holdings: Holdings) -> Bool {
   every sheet: Sheet {
