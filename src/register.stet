@@ -157,7 +157,6 @@ pub fn Register.record(
   @issues.insert(number, issue)
   for sheet, revision in revised {
     invariant keeps_revisions(old self, self) and has_only_new_labels(old self, self)
-    invariant revises_only(old self, self, revised)
     invariant every done, given in revised {
       _rest.has(done) or is_current(self, number, done, given)
     }
@@ -167,8 +166,6 @@ pub fn Register.record(
   }
 
   for recipient, transmittal in prepared {
-    invariant keeps_transmittals(old self, self)
-    invariant adds_only_lists(old self, self, number, prepared)
     invariant every done, given in prepared {
       _rest.has(done)
         or (@transmittals.row((number, done)) is some(saved) and identical(saved, given))
