@@ -23,6 +23,10 @@ pub type Session {
 pub fn Session.new(drafter: Str) -> Session { Session { drafter } }
 
 pub fn Session.respond(edit self, line: [u8]) -> Reply {
+  claim if old @is_held and not @is_held {
+    succeeds and protocol.parse(line) is :resume | :edit_draft(:discard)
+  }
+
   @carry_out(protocol.parse(line)) catch e {
     if protocol.may_affect_draft(line) { @is_held = true }
     fail e
