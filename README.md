@@ -96,17 +96,27 @@ A request is one line of words. The reply is `OK …`, or `ERR code explanation`
 Names are letters, digits, `-`, `.` and `_`, in either case: up to 32 for a sheet or a recipient, and 16 for a label or a detail. A register has room for 10,000 sheets and 1,000 recipients, and a sheet for 250 details and 250 references. NOTES.md has the other limits. The whole register is kept in memory as well as on disk, which takes about 4 GB once 1,000 recipients each hold 10,000 sheets with the longest names.
 
 ## What's proved, checked and tested
-**Proved:**
-- No command changes or removes an issued revision or an issue's lists, or gives a sheet a label that it has had before.
-- Given a drawing set, the reference check reports something exactly when a reference leads nowhere. It reports nothing wrongly, and short of its limit it misses nothing.
-- Given a recipient's set with no broken references, the sheets that are added to the drafter's choice can't be done without. They're also enough, if any choice of current sheets would be.
-- Given those sheets and what a recipient holds, the delivery list has just the ones that it lacks at their current revisions. The withdrawal list has every revision that the issue supersedes or replaces, and none that's current or isn't held.
-- The list behind SUPERSEDED has exactly the recipients who are recorded as holding an old revision of the sheet.
-- An edit that's refused leaves the draft as it was.
-
-**Checked on every change,** which isn't saved if the check fails:
+**Proved of every change to the register,** including any command that's added later (src/promises.stet):
 - Every reference in a recipient's set leads to a detail that the recipient holds.
-- Everyone who held a sheet that the issue revises is on the issue's withdrawal list.
-- A recipient's set changes just as its lists say, and only to current revisions.
+- Everyone who held a sheet when it was revised is on that issue's withdrawal list. So whoever still holds an old revision is on the list of the issue that brought out the current one.
+- A recipient's set changes by exactly its delivery list, and only to current revisions. Its withdrawal list has just the revisions that the issue supersedes or replaces.
+- An issued revision or an issue's lists are never changed, added to or removed, and no sheet gets a label that it has had before.
 
-**Only tested:** that CHECK and COMMIT give the proved functions the right sets, which is compared with a model that tries every choice of sheets. So are parsing, the wording of replies, signing in, cursors, the limits, drafters who commit at once, and that an issue is saved whole and survives a crash.
+**Proved of a draft** (src/outcomes.stet). The first two are true both of the plan behind CHECK and of what COMMIT records:
+- A selected recipient is sent each chosen sheet that it doesn't hold at the newest revision, and no other sheet that the issue could do without. Nobody else is sent anything.
+- Each delivery's reason is true, and a sheet that it names is in the same delivery.
+- A recipient has broken references just if no choice of sheets would work for it. Each one that's reported is broken, and up to 1,000 for a recipient, none is missed.
+- COMMIT issues the revisions just as they were staged. It refuses a draft that's out of date or sends nothing, and it refuses a sound one only as over a limit.
+- An edit changes just the sheet or the recipients that it names, in the way that it says, and one that's refused changes nothing.
+- No COMMIT gets past a hold, and no request but RESUME or DISCARD ends one.
+
+It's also proved that no request is carried out before a token is accepted, and that the list behind SUPERSEDED has exactly those who hold an old revision.
+
+**Where the proofs stop.** They begin with a parsed request and end with the register's rows or a plan, so they say nothing about the text that's read or sent. They cover calls that return, and don't rule out a panic. They trust Stet's store, and its check of a token. Most of them also suppose that the register began empty and that only this program has changed it.
+
+**Also checked on every change,** which isn't saved if the check fails: that the references in each changed set lead somewhere, that the holders of each revised sheet are on the withdrawal list, that sets change as their lists say, and that revisions, labels and lists stay as they were issued. That these checks let a sound issue through is only tested.
+
+**Only tested:**
+- Against a model that tries every choice of sheets: the lines of CHECK, and that COMMIT then records the same ones, that the reasons lead back to a chosen sheet, and the lines of cursors, HOLDINGS, SUPERSEDED, SHEETS, SHOW and REVISIONS.
+- By examples: parsing, that a session gives its own draft to the proved code, the other replies, which edits are refused, which refusals start a hold, where the limits lie, an issue's drafter and time, and drafters who commit at once.
+- By simulated crashes and disk faults: that an issue is saved whole or not at all, and that a confirmed one is kept.
