@@ -3,6 +3,7 @@ import tasks
 import time
 import server/scenarios {
   checkpoint, kill, power_loss, send_sigterm, set_disk_fault, start, wait, write_bytes,
+  write_bytes_until,
 }
 
 with scenarios
@@ -592,6 +593,16 @@ test "a commit whose sync fails isn't said to have saved nothing, and is safe to
     _ = send("after", "STAGE WALL B 5\nSELECT acme\nCOMMIT")
     expect wall_records("after") == wall_after
     expect send("after", "ISSUES").starts_with("LIST 2\n")
+  })
+}
+
+test "an issue is confirmed once it's saved, without waiting for the rest of its script" {
+  with_first_issue(() => {
+    set_disk_fault(:slow(3s))
+    script = "STAGE WALL B 5\nSELECT acme\nCOMMIT\nINCLUDE WALL\nSELECT bolt\nCOMMIT\n"
+    replies = write_bytes_until("ann", script, 1m, reply => reply.bytes().contains("OK 2\n"))
+    expect replies.bytes().utf8_lossy() == "OK\nOK\nOK 2\nOK\nOK\n"
+    expect write_bytes("ann", "", 1m).bytes() == "OK 3\n"
   })
 }
 
