@@ -25,6 +25,11 @@ pub fn handle_connection(edit connection: listener.Connection, drafters: config.
   // No request is carried out until a token has been accepted.
   claim before Session.respond(_, _) { auth_throttle.verify_token_text returned :valid(_) }
 
+  // No reply waits behind a later request, which may be slow or may end the session.
+  claim before Session.respond(_, _) {
+    after listener.Connection.send(_, _) returned _ { listener.Connection.flush returned _ }
+  }
+
   drafter = sign_in(edit connection, drafters) else return
   connection.idle_timeout = session_idle_timeout
   connection.send("OK {drafter}\n")
