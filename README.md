@@ -110,7 +110,7 @@ Names are letters, digits, `-`, `.` and `_`, in either case: up to 32 for a shee
 - An edit changes just the sheet or the recipients that it names, in the way that it says, and one that's refused changes nothing.
 - No COMMIT gets past a hold, and no request but RESUME or DISCARD ends one.
 
-It's also proved that no request is carried out before a token is accepted, and that the list behind SUPERSEDED has exactly those who hold an old revision.
+It's also proved that no request is carried out before a token is accepted or before the earlier replies have been sent, and that the list behind SUPERSEDED has exactly those who hold an old revision.
 
 **Where the proofs stop.** They begin with a parsed request and end with the register's rows or a plan, so they say nothing about the text that's read or sent. They cover calls that return, and don't rule out a panic. They trust Stet's store, and its check of a token. Most of them also suppose that the register began empty and that only this program has changed it.
 

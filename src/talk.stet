@@ -38,6 +38,7 @@ pub fn handle_connection(edit connection: listener.Connection, drafters: config.
   loop {
     connection.mark_idle()  // A shutdown doesn't wait for a connection that is between requests.
     line = connection.read_line(max_line_size)
+    connection.flush()  // Replies are held back if this request had already arrived.
     reply: Reply = session.respond(line) catch e {
       match e {
         Refusal(refusal) => :refused(refusal)
