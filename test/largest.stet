@@ -1,41 +1,14 @@
 // Runs the built server at its largest sizes, on real sockets and a real disk: a full register with
 // the longest names, a full draft, and issues at both of their limits.
-import exec
-import net
 import settings
 import tasks
 import server/listener { Connection }
+import ./client { ask, confirm, with_server, with_session }
 
-const token: Literal = "token-for-the-largest-run"
 const sheet_count = 10_000
 
 fn sheet(number: Int) -> Text { (number % sheet_count).zero_pad(32) }
 fn recipients(count: Size) -> Text { List.filled_by(count, i => i.zero_pad(32)).join(" ") }
-
-// Returns the reply's first line, and skips the rest of a listing.
-fn ask(edit connection: Connection, request: Str) -> Text {
-  connection.send("{request}\n")
-  reply = connection.read_line(1_000).utf8_lossy()
-  if reply.words().list()[..] is ["LIST", count, ..] {
-    for _ in 0..(count.to_int() else panic("no count")) { _ = connection.read_line(1_000) }
-  }
-
-  reply
-}
-
-fn confirm(edit connection: Connection, request: Str, expected: Str = "OK") {
-  reply = ask(edit connection, request)
-  if reply != expected {
-    panic("{request.first_bytes(40)} got {reply}, and not {expected}")
-  }
-}
-
-fn with_session(port: net.Port, work: fn(edit Connection) fails listener.EndReason) {
-  socket = net.connect("127.0.0.1", port)
-  var connection = listener.wrap_outgoing(socket.id(), 2m)
-  confirm(edit connection, "OPEN {token}", "OK ann")
-  work(edit connection)
-}
 
 // Each sheet has one detail, and refers to the next 49 sheets, around in a circle.
 fn stage_every_sheet(edit connection: Connection, label: Int) {
@@ -86,18 +59,6 @@ fn issue_to_newcomer(edit connection: Connection, number: Int) {
   confirm(edit connection, "SELECT {number.zero_pad(32)}")
   if not ask(edit connection, "COMMIT").starts_with("OK ") { panic("the issue was refused") }
   confirm(edit connection, "HOLDINGS {number.zero_pad(32)}", "LIST 10000")
-}
-
-fn with_server<E>(port: net.Port, work: fn() fails E) {
-  program = Env.get("PROGRAM") else panic("PROGRAM isn't set")
-  command = exec.any_program(program, ["--listen", "127.0.0.1:{port}"])
-  drafters = exec.EnvVar { name: "DRAFTERS", value: "ann:{token}" }
-  start = exec.Start { output: :pipe, error: :inherit, settings: [drafters] }
-  :started(server) = exec.start(command, start) else panic("the server didn't start")
-  if Exec.stream(server, :output)?.next() is none { panic("the server didn't start") }
-
-  work()
-  if exec.stop(server, :term, 60s) is not :exited(0) { panic("the server didn't stop cleanly") }
 }
 
 fn main() {
