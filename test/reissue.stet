@@ -1,5 +1,5 @@
 // Times a reissue on the built server. The limits that keep an issue short count the references in
-// the resulting sets, so those on the revisions that it replaces mustn't add to its time.
+// the resulting sets, so those on the old revisions of its chosen sheets mustn't add to its time.
 import settings
 import server/listener { Connection }
 import ./client { confirm, with_server, with_session }
@@ -25,22 +25,21 @@ fn issue_to(edit connection: Connection, name: Str, reference_count: Size, issue
   confirm(edit connection, "COMMIT", "OK {issue}")
 }
 
-// The group is sent every sheet, and both groups withdraw every sheet.
-fn time_check(edit connection: Connection, name: Str) -> Duration {
+fn time_check(edit connection: Connection, name: Str, line_count: Int) -> Duration {
   confirm(edit connection, "SELECT {group(name).join(" ")}")
   start = Clock.monotonic()
-  confirm(edit connection, "CHECK", "LIST {3 * group_size * sheet_count}")
+  confirm(edit connection, "CHECK", "LIST {line_count}")
   elapsed = Clock.monotonic() - start
   confirm(edit connection, "DESELECT {group(name).join(" ")}")
   elapsed
 }
 
 // The groups take turns and their best times count, since the machine may be busy.
-fn compare_groups(edit connection: Connection, what: Str) {
+fn compare_groups(edit connection: Connection, what: Str, line_count: Int) {
   var plain: Duration = forever, dense: Duration = forever
   for _ in 0..5 {
-    plain = min(plain, time_check(edit connection, "plain"))
-    dense = min(dense, time_check(edit connection, "dense"))
+    plain = min(plain, time_check(edit connection, "plain", line_count))
+    dense = min(dense, time_check(edit connection, "dense", line_count))
   }
 
   if dense > plain * 3 {
@@ -52,8 +51,19 @@ fn reissue(edit connection: Connection) {
   issue_to(edit connection, "plain", reference_count: 0, issue: 1)
   issue_to(edit connection, "dense", reference_count: 249, issue: 2)
 
-  stage_every_sheet(edit connection, "3", detail: 2, reference_count: 1)
-  compare_groups(edit connection, "renumbering the details")
+  // One group is sent every sheet, and both groups withdraw every sheet.
+  list_size = group_size * sheet_count
+  for (what, detail) in [("keeping the details", 1), ("renumbering the details", 2)] {
+    stage_every_sheet(edit connection, "3", detail, reference_count: 1)
+    compare_groups(edit connection, what, line_count: 3 * list_size)
+  }
+
+  // Once someone else has been issued them, only the group that's sent them withdraws anything.
+  confirm(edit connection, "RECIPIENT other")
+  confirm(edit connection, "SELECT other")
+  confirm(edit connection, "COMMIT", "OK 3")
+  for number in 0..sheet_count { confirm(edit connection, "INCLUDE {number}") }
+  compare_groups(edit connection, "including the renumbered sheets", line_count: 2 * list_size)
 }
 
 fn main() {
