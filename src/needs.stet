@@ -91,9 +91,10 @@ pub fn needed_sheets(held: DrawingSet, current: DrawingSet, chosen: [Sheet]) -> 
   }
 
   var needed = Map<Sheet, Reason>(), pending = List<Sheet>()
-  add_needs(edit needed, edit pending, Set.of(chosen), :chosen)
+  chosen_set = Set.of(chosen)
+  add_needs(edit needed, edit pending, chosen_set, :chosen)
 
-  stranded = stranded_sheets(held, current)
+  stranded = stranded_sheets(held, current, chosen_set)
   while not pending.is_empty() {
     invariant every sheet in chosen { needed.has(sheet) }
     invariant every sheet in pending { needed.has(sheet) }
@@ -161,11 +162,17 @@ fn missing_targets(held: DrawingSet, current: DrawingSet, sheet: Sheet) -> Set<S
   targets
 }
 
-// Returns, for each sheet that has dropped details, the held sheets that still refer to one.
-fn stranded_sheets(held: DrawingSet, current: DrawingSet) -> Map<Sheet, Set<Sheet>> {
+// Returns, for each sheet that has dropped details, the held sheets that still refer to one. The
+// chosen sheets go anyway, so they're left out, which spares a reissue most of its work.
+fn stranded_sheets(
+  held: DrawingSet,
+  current: DrawingSet,
+  chosen: Set<Sheet>,
+) -> Map<Sheet, Set<Sheet>> {
   claim every sheet: Sheet {
     every source: Sheet {
-      is_listed(result, sheet, source) == strands(held, current, sheet, source)
+      is_listed(result, sheet, source)
+        == (not chosen.has(source) and strands(held, current, sheet, source))
     }
   }
 
@@ -174,9 +181,13 @@ fn stranded_sheets(held: DrawingSet, current: DrawingSet) -> Map<Sheet, Set<Shee
     invariant every sheet: Sheet {
       every other: Sheet {
         is_listed(stranded, sheet, other)
-          == (not _rest.has(other) and strands(held, current, sheet, other))
+          == (not _rest.has(other)
+            and not chosen.has(other)
+            and strands(held, current, sheet, other))
       }
     }
+
+    if chosen.has(source) { continue }
 
     spec before = stranded
     for at, reference in revision.references {
