@@ -91,7 +91,7 @@ A request is one line of words. The reply is `OK …`, or `ERR code explanation`
 - A delivery's reason is `chosen` by the drafter, `needed-by S` if sheet S refers to a detail on it that the recipient lacks, or `follows S` if the recipient's old revision refers to a detail that S no longer has.
 - A withdrawal's status is `replaced` if the issue delivers the new revision, and otherwise `outstanding`.
 - Once a COMMIT, an edit of the draft or an unknown command has been refused, COMMIT gets `ERR held` until you send RESUME or DISCARD. So a script with a mistake in it can't issue what's left.
-- If a COMMIT gets `ERR unsure` or no reply, look in ISSUES. It's also safe to send the same issue again, since its labels would be refused as `used`, and nobody is sent a revision that they hold.
+- If a COMMIT gets `ERR unsure` or no reply, send the same issue again. That's safe, since its labels would be refused as `used`, and nobody is sent a revision that they hold. ISSUES can't tell you that it failed, because it leaves out an issue that's still being saved.
 
 Names are letters, digits, `-`, `.` and `_`, in either case: up to 32 for a sheet or a recipient, and 16 for a label or a detail. A register has room for 10,000 sheets and 1,000 recipients, and a sheet for 250 details and 250 references. NOTES.md has the other limits. The whole register is kept in memory as well as on disk, which takes about 4 GB once 1,000 recipients each hold 10,000 sheets with the longest names.
 

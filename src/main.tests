@@ -2,7 +2,7 @@
 import tasks
 import time
 import server/scenarios {
-  checkpoint, kill, power_loss, send_sigterm, set_disk_fault, start, wait, write_bytes,
+  checkpoint, close, kill, power_loss, send_sigterm, set_disk_fault, start, wait, write_bytes,
   write_bytes_until,
 }
 
@@ -603,6 +603,20 @@ test "an issue is confirmed once it's saved, without waiting for the rest of its
     replies = write_bytes_until("ann", script, 1m, reply => reply.bytes().contains("OK 2\n"))
     expect replies.bytes().utf8_lossy() == "OK\nOK\nOK 2\nOK\nOK\n"
     expect write_bytes("ann", "", 1m).bytes() == "OK 3\n"
+  })
+}
+
+test "an issue that's still being saved isn't listed yet, and is safe to send again" {
+  with_first_issue(() => {
+    converse("> STAGE WALL B 5\n> SELECT acme")
+    set_disk_fault(:slow(3s))
+    expect write_bytes("ann", "COMMIT\n", 1s).bytes().is_empty()
+    close("ann")
+
+    open("after")
+    expect send("after", "ISSUES").starts_with("LIST 1\n")
+    converse("> STAGE WALL B 5\n> SELECT acme\n> COMMIT\nERR used WALL B was in issue 2", "after")
+    expect wall_records("after") == wall_after
   })
 }
 
