@@ -627,7 +627,9 @@ test "whatever fails, an issue is recorded whole or not at all, and a confirmed 
     converse("> STAGE WALL B 5\n> SELECT acme")
     reply = simulate(() => send("ann", "COMMIT"))
 
+    // A COMMIT may outlive its connection, and land between two reads. A write waits for it.
     open("reader")
+    converse("> RECIPIENT dale", "reader")
     records = wall_records("reader")
     expect records == wall_after or records == wall_before
     if reply == "OK 2" { expect records == wall_after }
