@@ -6,7 +6,7 @@ Build it with `stet build`, which writes tmp/main. Then give each drafter a long
 
     DRAFTERS=ann:change-this-long-token tmp/main --listen 127.0.0.1:7000 --data data
 
-Separate several drafters with commas. The connection isn't encrypted, so use a tunnel on a network that you don't trust.
+Separate several drafters with commas. The connection isn't encrypted, so use a tunnel on a network that you don't trust. The server makes no backups, and says so as it starts (`stet doc BACKUPS`). After the first start, set `DATA_THERE=1`, or a mistyped `--data` begins an empty register in which labels can be used again.
 
 Connect with any line-based client, such as `nc 127.0.0.1 7000`. Here `>` marks what you type, and `5/A-501` means detail 5 on sheet A-501.
 
@@ -93,11 +93,11 @@ A request is one line of words. The reply is `OK …`, or `ERR code explanation`
 - Once a COMMIT, an edit of the draft or an unknown command has been refused, COMMIT gets `ERR held` until you send RESUME or DISCARD. So a script with a mistake in it can't issue what's left.
 - If a COMMIT gets `ERR unsure` or no reply, send the same issue again. That's safe, since its labels would be refused as `used`, and nobody is sent a revision that they hold. ISSUES can't tell you that it failed, because it leaves out an issue that's still being saved.
 
-Names are letters, digits, `-`, `.` and `_`, in either case: up to 32 for a sheet or a recipient, and 16 for a label or a detail. A register has room for 10,000 sheets and 1,000 recipients, and a sheet for 250 details and 250 references. NOTES.md has the other limits. The whole register is kept in memory as well as on disk, which takes about 4 GB once 1,000 recipients each hold 10,000 sheets with the longest names.
+Names are letters, digits, `-`, `.` and `_`, in either case: up to 32 for a sheet or a recipient, and 16 for a label or a detail. A register has room for 10,000 sheets and 1,000 recipients, and a sheet for 250 details and 250 references. NOTES.md has the other limits. The whole register is kept in memory as well as on disk, which takes about 4 GB once 1,000 recipients each hold 10,000 sheets with the longest names. Every issue's lists are kept too, so it grows with each issue. Once three quarters of the machine's memory (or of `STET_MEMORY`) is used, a large COMMIT may lose its connection and its draft, with no reply.
 
 ## What's proved, checked and tested
 **Proved of every change to the register,** including any command that's added later (src/promises.stet):
-- Every reference in a recipient's set leads to a detail that the recipient holds.
+- Every reference in a recipient's set leads to a detail that the recipient holds. A revision counts as held until it's replaced, even once it's on a withdrawal list.
 - Everyone who held a sheet when it was revised is on that issue's withdrawal list. So whoever still holds an old revision is on the list of the issue that brought out the current one.
 - A recipient's set changes by exactly its delivery list, and only to current revisions. Its withdrawal list has just the revisions that the issue supersedes or replaces.
 - An issued revision or an issue's lists are never changed, added to or removed, and no sheet gets a label that it has had before.
@@ -119,4 +119,5 @@ It's also proved that no request is carried out before a token is accepted or be
 **Only tested:**
 - Against a model that tries every choice of sheets: the lines of CHECK, and that COMMIT then records the same ones, that the reasons lead back to a chosen sheet, and the lines of cursors, HOLDINGS, SUPERSEDED, SHEETS, SHOW and REVISIONS.
 - By examples: parsing, that a session gives its own draft to the proved code, the other replies, which edits are refused, which refusals start a hold, where the limits lie, an issue's drafter and time, and drafters who commit at once.
+- By timing the built server: that a reissue isn't slowed by the references on the old revisions of its chosen sheets.
 - By simulated crashes and disk faults: that an issue is saved whole or not at all, and that a confirmed one is kept.

@@ -17,8 +17,8 @@ import ./refusal { Refusal }
 import ./register { Issue, IssueNumber, max_sheets, Register }
 import ./transmittals { Holdings, Transmittal }
 
-// These two keep an issue to a few seconds, during which other writers wait. Each is a total over
-// the recipients.
+// These two limit how long an issue takes, since other writers wait for it (NOTES.md). Each is a
+// total over the recipients.
 const max_references = 20_000_000
 const max_list_lines = 500_000
 
