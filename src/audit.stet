@@ -1,13 +1,15 @@
 // Compares the register before and after a change, whichever command made it. These read what's
 // about to be saved, and nothing of the plan that led to it.
-import ./drawings { broken_references }
+import ./drawings { leads_somewhere }
 import ./names { Recipient, Sheet }
 import ./register { Register }
 import ./transmittals { Transmittal }
 
 pub fn sets_are_complete(before: Register, after: Register) -> Bool {
   after.recipients.all_changes(before.recipients, (_, _, saved) => {
-    saved is some(holdings) and broken_references(after.set_of(holdings), 1).is_empty()
+    holdings = saved else return false
+    set = after.set_of(holdings)
+    set.all((_, revision) => revision.references.all(it => leads_somewhere(it, set)))
   })
 }
 

@@ -14,8 +14,13 @@ pub fn Revision.item_count(self) -> Int { @details.size + @references.size }
 // One revision of each of some sheets, such as those that a recipient holds.
 pub type DrawingSet = Map<Sheet, Frozen<Revision>>
 
-// A reference that leads nowhere, and the sheet that it's on.
-pub data Broken { from: Sheet, reference: Reference }
+pub type Cause =
+  | no_such_sheet     // The sheet has been neither issued nor staged.
+  | no_such_detail    // The recipient wouldn't hold the detail.
+  | withdrawn_detail  // The recipient would hold it, but only on a superseded revision.
+
+// A reference that stops an issue, and the sheet that it's on.
+pub data Broken { from: Sheet, reference: Reference, cause: Cause }
 
 pub spec fn holds_detail(set: DrawingSet, reference: Reference) -> Bool {
   set.get(reference.sheet) is some(target) and target.details.has(reference.detail)
@@ -28,6 +33,15 @@ pub spec fn is_complete(set: DrawingSet) -> Bool {
   }
 }
 
+// Every reference on the set's delivered sheets leads to a detail on a current revision.
+pub spec fn refers_to_current(set: DrawingSet, current: DrawingSet, delivered: Set<Sheet>) -> Bool {
+  every from, revision in set {
+    if delivered.has(from) {
+      every reference in revision.references { holds_detail(current, reference) }
+    }
+  }
+}
+
 pub fn leads_somewhere(reference: Reference, set: DrawingSet) -> Bool {
   claim result == holds_detail(set, reference)
 
@@ -35,31 +49,66 @@ pub fn leads_somewhere(reference: Reference, set: DrawingSet) -> Bool {
   target.details.has(reference.detail)
 }
 
-// Returns the references in a set that lead nowhere, or the first `limit` of them.
-pub fn broken_references(set: DrawingSet, limit: Size) -> List<Broken> {
+// Why a reference on the sheet `from` is broken, or none if it isn't.
+pub spec fn cause_of(
+  set: DrawingSet,
+  current: DrawingSet,
+  delivered: Set<Sheet>,
+  from: Sheet,
+  reference: Reference,
+) -> Cause? {
+  if holds_detail(set, reference) {
+    if delivered.has(from) and not holds_detail(current, reference) {
+      :withdrawn_detail
+    } else {
+      none
+    }
+  } else {
+    if current.has(reference.sheet) { :no_such_detail } else { :no_such_sheet }
+  }
+}
+
+// Returns the broken references in the set that a recipient would hold, or the first `limit` of
+// them. One on a delivered sheet has to lead somewhere among the current revisions too.
+pub fn broken_references(
+  set: DrawingSet,
+  current: DrawingSet,
+  delivered: Set<Sheet>,
+  limit: Size,
+) -> List<Broken> {
   require limit > 0
-  claim result.is_empty() == is_complete(set)
+  claim result.is_empty() == (is_complete(set) and refers_to_current(set, current, delivered))
 
   // Nothing is reported wrongly, and short of the limit, nothing is left out.
   claim every broken in result {
     set.get(broken.from) is some(revision)
       and revision.references.has(broken.reference)
-      and not holds_detail(set, broken.reference)
+      and cause_of(set, current, delivered, broken.from, broken.reference) == broken.cause
   }
 
   claim if result.size < limit {
     every from, revision in set {
       every reference in revision.references {
-        holds_detail(set, reference) or result.has(Broken { from, reference })
+        if cause_of(set, current, delivered, from, reference) is some(cause) {
+          result.has(Broken { from, reference, cause })
+        }
       }
     }
   }
 
   var found = List<Broken>()
   for from, revision in set {
+    is_delivered = delivered.has(from)
     for reference in revision.references {
-      if leads_somewhere(reference, set) { continue }
-      found.push(Broken { from, reference })
+      cause: Cause = if not leads_somewhere(reference, set) {
+        if current.has(reference.sheet) { :no_such_detail } else { :no_such_sheet }
+      } else if is_delivered and not leads_somewhere(reference, current) {
+        :withdrawn_detail
+      } else {
+        continue
+      }
+
+      found.push(Broken { from, reference, cause })
       if found.size == limit { return found }
     }
   }

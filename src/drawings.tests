@@ -1,7 +1,7 @@
 import ./samples { set_of }
 
 fn broken_in(lines: [Str], limit: Size = 100) -> List<Text> {
-  broken_references(set_of(lines), limit)
+  broken_references(set_of(lines), set_of(lines), Set(), limit)
     .map(broken => "{broken.from} {broken.reference.notation()}")
 }
 

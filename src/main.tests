@@ -365,6 +365,138 @@ test "two issues that are each sound can't break a reference between them" {
   })
 }
 
+// ## Withdrawn details
+
+fn with_recipients(scenario: fn()) {
+  with_server(() => {
+    converse("> RECIPIENT acme\n> RECIPIENT bolt\n> RECIPIENT crux")
+    scenario()
+  })
+}
+
+// Makes one edit, and commits it to the recipients as the issue with that number.
+fn issue(number: Int, request: Str, recipients: Str, connection: Str = "ann") {
+  converse("> {request}\n> SELECT {recipients}\n> COMMIT\nOK {number}", connection)
+}
+
+// After this, WALL B has dropped detail 5, and bolt still holds WALL A.
+fn with_withdrawn_detail(scenario: fn()) {
+  with_recipients(() => {
+    issue(1, "STAGE WALL A 4 5", "acme bolt")
+    issue(2, "STAGE WALL B 4", "acme")
+    scenario()
+  })
+}
+
+test "a new sheet can't rely on a detail that's only on a superseded revision" {
+  with_withdrawn_detail(() => {
+    converse("""
+      > STAGE PLAN A 5/WALL
+      > SELECT bolt
+      > CHECK
+      LIST 2
+      broken bolt PLAN 5/WALL withdrawn-detail
+      deliver bolt PLAN A chosen
+      > COMMIT
+      ERR broken 5/WALL on PLAN leads nowhere for bolt
+      > SELECT acme
+      > CHECK
+      LIST 4
+      broken acme PLAN 5/WALL no-such-detail
+      broken bolt PLAN 5/WALL withdrawn-detail
+      deliver acme PLAN A chosen
+      deliver bolt PLAN A chosen
+      """)
+    expect send("ann", "ISSUES").starts_with("LIST 2\n")
+  })
+}
+
+test "a detail that's on both the held and the current revision brings no replacement" {
+  with_withdrawn_detail(() => converse("""
+    > STAGE PLAN A 4/WALL
+    > SELECT bolt
+    > CHECK
+    LIST 1
+    deliver bolt PLAN A chosen
+    > COMMIT
+    OK 3
+    > HOLDINGS bolt
+    LIST 2
+    PLAN A current
+    WALL A outstanding B
+    """))
+}
+
+test "a staged revision can bring a withdrawn detail back" {
+  with_withdrawn_detail(() => converse("""
+    > STAGE PLAN A 5/WALL
+    > STAGE WALL C 4 5
+    > SELECT bolt
+    > COMMIT
+    OK 3
+    > DELIVERIES 3
+    OK 1
+    > FETCH 1 10
+    LIST 2 end
+    bolt PLAN A chosen
+    bolt WALL C chosen
+    """))
+}
+
+test "a withdrawn detail stops a sheet that the server adds, but not one that's already held" {
+  with_recipients(() => {
+    converse("> STAGE WALL A 5")
+    issue(1, "STAGE PLAN A 1 5/WALL", "acme")
+    issue(2, "INCLUDE WALL", "bolt")
+    issue(3, "STAGE WALL B 6", "crux")
+    converse("""
+      > STAGE KEY A 1/PLAN
+      > SELECT acme bolt
+      > CHECK
+      LIST 4
+      broken bolt PLAN 5/WALL withdrawn-detail
+      deliver acme KEY A chosen
+      deliver bolt KEY A chosen
+      deliver bolt PLAN A needed-by KEY
+      > DESELECT bolt
+      > INCLUDE PLAN
+      > COMMIT
+      OK 4
+      > DELIVERIES 4
+      OK 1
+      > FETCH 1 10
+      LIST 1 end
+      acme KEY A chosen
+      """)
+  })
+}
+
+test "withdrawn details are ordered and limited along with the other broken references" {
+  with_withdrawn_detail(() => {
+    converse("""
+      > STAGE ROOF A 5/WALL
+      > STAGE PLAN A 9/WALL 5/WALL 1/GONE
+      > SELECT bolt
+      > CHECK
+      LIST 6
+      broken bolt PLAN 9/WALL no-such-detail
+      broken bolt PLAN 5/WALL withdrawn-detail
+      broken bolt PLAN 1/GONE no-such-sheet
+      broken bolt ROOF 5/WALL withdrawn-detail
+      deliver bolt PLAN A chosen
+      deliver bolt ROOF A chosen
+      """)
+    references = List.filled_by(249, i => "{i}/GONE").join(" ")
+    for sheet in 0..4 { converse("> STAGE {sheet} A {references}") }
+    expect send("ann", "CHECK").starts_with("LIST 1006\n")
+
+    converse("> STAGE SITE A 5/WALL")
+    reply = send("ann", "CHECK")
+    expect reply.starts_with("LIST 1008\n")
+    expect reply.contains("\nbroken bolt ROOF 5/WALL withdrawn-detail\nmore-broken bolt\n")
+  })
+}
+
 // ## Cursors
 
 test "everyone who held a superseded sheet is on the withdrawal list, selected or not" {

@@ -28,7 +28,6 @@ const max_broken_listed = 1_000  // for each recipient
 pub type Plan {
   pub readonly transmittals: Map<Recipient, Transmittal> = Map(),
   pub readonly broken: Map<Recipient, List<Broken>> = Map(),
-  sheets: Sheets,
 }
 
 // The part of a plan that's the same for every recipient.
@@ -54,7 +53,8 @@ pub fn Plan.new(register: Register, draft: Draft) -> Plan {
 
   draft.check_is_up_to_date(register)
 
-  var plan = Plan { sheets: Sheets(register, draft) }
+  sheets = Sheets(register, draft)
+  var plan = Plan {}
   var reference_count = 0, line_count = 0
   for row in register.recipients.all() {
     invariant every name: Recipient {
@@ -66,7 +66,7 @@ pub fn Plan.new(register: Register, draft: Draft) -> Plan {
     }
 
     recipient = row.key()
-    outcome = plan.sheets.outcome_for(register, draft, recipient, row.value())
+    outcome = sheets.outcome_for(register, draft, recipient, row.value())
     reference_count += outcome.reference_count
     line_count += outcome.transmittal.size()
     if reference_count > max_references or line_count > max_list_lines {
@@ -154,8 +154,10 @@ fn Sheets.outcome_for(
   var reference_count = 0
   for _, revision in set { reference_count += revision.references.size }
 
+  delivered = Set.of(transmittal.deliveries.keys())
+
   // One more than is listed shows whether the list is whole.
-  broken = broken_references(set, max_broken_listed + 1)
+  broken = broken_references(set, @current, delivered, max_broken_listed + 1)
   Outcome { transmittal, broken, reference_count }
 }
 
@@ -201,7 +203,7 @@ pub fn commit(edit register: Register, draft: Draft, issue: Issue) -> IssueNumbe
 
   plan = Plan(register, draft)
   for recipient, found in plan.broken {
-    Broken { from, reference } = found[0]
+    Broken { from, reference, .. } = found[0]
     fail Refusal(:broken, "{reference.notation()} on {from} leads nowhere for {recipient}")
   }
 
@@ -216,10 +218,9 @@ pub fn commit(edit register: Register, draft: Draft, issue: Issue) -> IssueNumbe
 pub fn Plan.lines(self) -> List<Text> {
   var lines = List<Text>()
   for recipient, found in @broken {
-    for Broken { from, reference } in found.first_items(max_broken_listed)
+    for Broken { from, reference, cause } in found.first_items(max_broken_listed)
         .sorted_by(it => it.from[..]) {
-      cause = if @sheets.current.has(reference.sheet) { "no-such-detail" } else { "no-such-sheet" }
-      lines.push("broken {recipient} {from} {reference.notation()} {cause}")
+      lines.push("broken {recipient} {from} {reference.notation()} {cause.name.replace("_", "-")}")
     }
 
     if found.size > max_broken_listed { lines.push("more-broken {recipient}") }

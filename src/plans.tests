@@ -41,14 +41,19 @@ fn is_past_help(prints: Prints, newest: Prints) -> Bool {
   }))
 }
 
-fn broken_lines(name: Str, prints: Prints, newest: Prints) -> List<Text> {
+// A print that the recipient didn't have is a delivery, so its details have to be current too.
+fn broken_lines(name: Str, had: Prints, prints: Prints, newest: Prints) -> List<Text> {
   var lines = List<Text>()
   for sheet in sheet_names {
     print = prints.get(sheet) else continue
-    for reference in print.references.filter(it => not has_detail(prints, it)) {
-      has_target = newest.any((target, _) => reference.ends_with("/{target}"))
-      cause = if has_target { "no-such-detail" } else { "no-such-sheet" }
-      lines.push_unique("{name} {sheet} {reference} {cause}")
+    for reference in print.references {
+      if not has_detail(prints, reference) {
+        has_target = newest.any((target, _) => reference.ends_with("/{target}"))
+        cause = if has_target { "no-such-detail" } else { "no-such-sheet" }
+        lines.push_unique("{name} {sheet} {reference} {cause}")
+      } else if had.get(sheet) != print and not has_detail(newest, reference) {
+        lines.push_unique("{name} {sheet} {reference} withdrawn-detail")
+      }
     }
   }
 
@@ -100,7 +105,15 @@ fn Model.plan(self, proposal: Proposal) -> (Lists, Model) {
     prints = smallest_set(@held[name], after.newest, chosen, works)
       else smallest_set(@held[name], after.newest, chosen, it => is_past_help(it, after.newest))
       else panic("sending every sheet leaves nothing to send")
-    lists.broken += broken_lines(name, prints, after.newest)
+    broken = broken_lines(name, @held[name], prints, after.newest)
+
+    // Something is broken just if it would be with any other choice of sheets.
+    sound = smallest_set(@held[name], after.newest, chosen, other => {
+      broken_lines(name, @held[name], other, after.newest).is_empty()
+    })
+
+    expect broken.is_empty() == (sound is not none)
+    lists.broken += broken
     after.held[name] = prints
   }
 
@@ -163,9 +176,13 @@ fn random_proposal(edit rng: random.Rng, model: Model, label: Str) -> Proposal {
   }
 
   targets = newest.values().flat_map(print => print.details)
+  held_targets = model.held.values().flat_map(prints => prints.values().flat_map(it => it.details))
   for sheet in staged.keys() {
     staged[sheet].references = targets.filter(_ => rng.below(4) == 0)
     if rng.below(10) == 0 { staged[sheet].references.push("1/S{rng.below(4)}") }
+    if rng.below(5) == 0 and rng.choice(held_targets) is some(target) {
+      staged[sheet].references.push(target)
+    }
   }
 
   Proposal {
@@ -343,6 +360,8 @@ test "checks and issues agree with the model" (seed: u64) { _ = compare_with_mod
 test "the comparison reaches every outcome" {
   var seen = Set<Text>()
   for seed in 0..20 { seen.add_all(compare_with_model(u64(seed))) }
-  expect seen.keys().sorted()
-    == ["broken", "chosen", "empty", "follows", "needed-by", "no-such-detail", "no-such-sheet"]
+  expect seen.keys().sorted() == [
+    "broken", "chosen", "empty", "follows", "needed-by", "no-such-detail", "no-such-sheet",
+    "withdrawn-detail",
+  ]
 }

@@ -7,7 +7,7 @@ pub type Code =
   | used      // The sheet has already been issued with that label.
   | exists    // That name is already in use.
   | outdated  // Another issue has revised the sheet since it was staged.
-  | broken    // A reference would lead nowhere.
+  | broken    // A reference would lead nowhere, or a delivered one to a withdrawn detail.
   | held      // An earlier request about the draft was refused.
   | empty     // Nobody would be sent anything.
   | limit     // The request would go over one of the server's limits.
