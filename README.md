@@ -91,6 +91,7 @@ A request is one line of words. The reply is `OK …`, or `ERR code explanation`
 - A delivery's reason is `chosen` by the drafter, `needed-by S` if sheet S refers to a detail on it that the recipient lacks, or `follows S` if the recipient's old revision refers to a detail that S no longer has.
 - A broken reference's cause is `no-such-sheet`, `no-such-detail` if the recipient wouldn't hold the detail, or `withdrawn-detail` if the reference is on a delivered sheet and the recipient would hold the detail only on a superseded revision.
 - A withdrawal's status is `replaced` if the issue delivers the new revision, and otherwise `outstanding`.
+- After a CHECK that gave a list, COMMIT gets `ERR changed` if another drafter's issue means that it would make a delivery that wasn't on that list. Send CHECK to see the new list, and RESUME. An accepted STAGE, INCLUDE, UNSTAGE, SELECT, DESELECT, DISCARD or COMMIT makes the session forget its CHECK, even if the draft is left as it was. With no CHECK to compare, COMMIT goes ahead.
 - Once a COMMIT, an edit of the draft or an unknown command has been refused, COMMIT gets `ERR held` until you send RESUME or DISCARD. So a script with a mistake in it can't issue what's left.
 - If a COMMIT gets `ERR unsure` or no reply, send the same issue again. That's safe, since its labels would be refused as `used`, and nobody is sent a revision that they hold. ISSUES can't tell you that it failed, because it leaves out an issue that's still being saved.
 

@@ -162,8 +162,8 @@ fn Sheets.outcome_for(
 }
 
 // The plan is made here, and not taken from an earlier check, since other issues may have come
-// between the two.
-pub fn commit(edit register: Register, draft: Draft, issue: Issue) -> IssueNumber {
+// between the two. `checked` is the plan that the drafter was shown for this draft, if any.
+pub fn commit(edit register: Register, draft: Draft, checked: Plan?, issue: Issue) -> IssueNumber {
   // The store's rules rest on these.
   claim if is_valid(old register) { is_valid(register) }
   claim if is_valid(old register) { all_lists_are_true(old register, register) }
@@ -211,7 +211,19 @@ pub fn commit(edit register: Register, draft: Draft, issue: Issue) -> IssueNumbe
     fail Refusal(:empty, "nobody would be sent anything")
   }
 
+  if checked is some(shown) { plan.check_was_shown(shown) }
+
   register.record(issue, draft.revisions(), plan.transmittals)
+}
+
+fn Plan.check_was_shown(self, shown: Plan) {
+  for recipient, transmittal in @transmittals {
+    for sheet, delivery in transmittal.deliveries {
+      if shown.transmittals.get(recipient)?.deliveries.get(sheet)?.label != delivery.label {
+        fail Refusal(:changed, "CHECK didn't show that {recipient} gets {sheet} {delivery.label}")
+      }
+    }
+  }
 }
 
 // The broken references come first, since they stop the issue.

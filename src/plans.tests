@@ -331,7 +331,7 @@ fn compare_with_model(seed: u64) -> Set<Text> {
 
     before = copy register
     issue = Issue { drafter: "ann", at: Moment.epoch() }
-    number = commit(edit register, draft, issue) catch found {
+    number = commit(edit register, draft, none, issue) catch found {
       expect_refusal(found, expected)
       seen.add(found.code.name)
       continue

@@ -8,6 +8,7 @@ pub type Code =
   | exists    // That name is already in use.
   | outdated  // Another issue has revised the sheet since it was staged.
   | broken    // A reference would lead nowhere, or a delivered one to a withdrawn detail.
+  | changed   // The issue would make a delivery that the latest CHECK didn't list.
   | held      // An earlier request about the draft was refused.
   | empty     // Nobody would be sent anything.
   | limit     // The request would go over one of the server's limits.

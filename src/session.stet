@@ -15,6 +15,9 @@ pub type Session {
   draft: Draft = Draft(),
   cursors: Cursors = Cursors(),
 
+  // The plan that CHECK last listed for the draft as it stands. COMMIT delivers nothing beyond it.
+  checked: Plan? = none,
+
   // A client may send a whole issue without waiting for the replies. If part of it is refused, the
   // COMMIT at the end mustn't issue the rest, since that can't be undone.
   is_held: Bool = false,
@@ -46,6 +49,7 @@ fn Session.carry_out(edit self, request: Request) -> Reply {
     }
     :edit_draft(change) => {
       @draft.apply(database.state(), change)
+      @checked = none
       if change is :discard { @is_held = false }
       :done
     }
@@ -54,8 +58,8 @@ fn Session.carry_out(edit self, request: Request) -> Reply {
       :done
     }
     :show_draft => :listing(@draft.lines())
-    :check => listing(register => Plan(register, @draft).lines())
-    :query(query) => listing(register => queries.run(register, query))
+    :check => @check()
+    :query(query) => :listing(read_register(register => queries.run(register, query)))
     :commit => @commit()
     :open_cursor(selection) => :number(Int(@cursors.add(database.state(), selection)))
     :fetch(id, size) => :page(@cursors.fetch(database.state(), id, size))
@@ -64,6 +68,16 @@ fn Session.carry_out(edit self, request: Request) -> Reply {
       :done
     }
   }
+}
+
+fn Session.check(edit self) -> Reply {
+  (lines, plan) = read_register(register => {
+    found = Plan(register, @draft)
+    (found.lines(), found)
+  })
+
+  @checked = plan
+  :listing(lines)
 }
 
 fn Session.commit(edit self) -> Reply {
@@ -75,15 +89,16 @@ fn Session.commit(edit self) -> Reply {
   }
 
   number = database.change(rules.no_caller(), (register, tx) => {
-    plans.commit(edit register, @draft, Issue { drafter: @drafter, at: tx.now })
+    plans.commit(edit register, @draft, @checked, Issue { drafter: @drafter, at: tx.now })
   })
 
   @draft = Draft()
+  @checked = none
   :number(Int(number))
 }
 
-// Lists one version of the register, and lets other sessions run meanwhile.
-fn listing(lines_of: pure fn(Register) -> List<Text> fails Refusal uses nothing) -> Reply {
+// Reads one version of the register, and lets other sessions run meanwhile.
+fn read_register<T: Copy + Owned>(work: pure fn(Register) -> T fails Refusal uses nothing) -> T {
   register = database.state()
-  :listing(cores.compute(() => lines_of(register)) else fail Refusal(:down, "it was interrupted"))
+  cores.compute(() => work(register)) else fail Refusal(:down, "it was interrupted")
 }
