@@ -314,6 +314,48 @@ fn expect_history(register: Register, history: [PastIssue]) {
   for sheet, lines in revisions { expect ask(register, "REVISIONS {sheet}") == lines }
 }
 
+// A second drafter's draft, with the plan and the deliveries that its CHECK showed.
+data CheckedDraft { proposal: Proposal, draft: Draft, plan: Plan, deliveries: List<Text> }
+
+fn CheckedDraft.new(register: Register, model: Model, proposal: Proposal) -> CheckedDraft {
+  draft = proposal.draft(register)
+  (lists, _) = model.plan(proposal)
+  CheckedDraft { proposal, draft, plan: Plan(register, draft), deliveries: lists.deliveries }
+}
+
+// Commits the draft to a copy of the register, in which `revised` has been issued since the CHECK.
+// Returns the code of any refusal.
+fn CheckedDraft.expect_commit(
+  self,
+  take register: Register,
+  model: Model,
+  revised: Prints,
+) -> refusal.Code? {
+  (expected, _) = model.plan(@proposal)
+  is_outdated = @proposal.staged.any((sheet, _) => revised.has(sheet))
+  unseen = expected.deliveries.filter(it => not @deliveries.has(it))
+  issue = Issue { drafter: "bob", at: Moment.epoch() }
+  number = commit(edit register, @draft, @plan, issue) catch found {
+    if is_outdated {
+      expect found.code == :outdated
+    } else if expected.refusal() is not none {
+      expect_refusal(found, expected)
+    } else {
+      expect found.code == :changed
+      expect unseen.any(line => {
+        words = line.words().list()
+        found.explanation == "CHECK didn't show that {words[0]} gets {words[1]} {words[2]}"
+      })
+    }
+
+    return found.code
+  }
+
+  expect not is_outdated and expected.refusal() is none and unseen.is_empty()
+  expect_deliveries(read_list(register, :deliveries, number), expected)
+  none
+}
+
 // Returns the refusals, the causes of broken references and the reasons for deliveries that came
 // up.
 fn compare_with_model(seed: u64) -> Set<Text> {
@@ -329,6 +371,7 @@ fn compare_with_model(seed: u64) -> Set<Text> {
     (deliveries, withdrawals) = expect_check(register, draft, expected)
     for line in expected.broken { seen.add(line.words().list()[3]) }
 
+    other = CheckedDraft(register, model, random_proposal(edit rng, model, "Q{step}"))
     before = copy register
     issue = Issue { drafter: "ann", at: Moment.epoch() }
     number = commit(edit register, draft, none, issue) catch found {
@@ -348,6 +391,10 @@ fn compare_with_model(seed: u64) -> Set<Text> {
     expect read_list(register, :withdrawals, number) == withdrawals
     for line in deliveries { seen.add(line.words().list()[3]) }
     expect_listings(register, model)
+    if other.expect_commit(copy register, model, proposal.staged) is some(code) {
+      seen.add(code.name)
+    }
+
     history.push(PastIssue { staged: proposal.staged, deliveries, withdrawals })
   }
 
@@ -361,7 +408,7 @@ test "the comparison reaches every outcome" {
   var seen = Set<Text>()
   for seed in 0..20 { seen.add_all(compare_with_model(u64(seed))) }
   expect seen.keys().sorted() == [
-    "broken", "chosen", "empty", "follows", "needed-by", "no-such-detail", "no-such-sheet",
-    "withdrawn-detail",
+    "broken", "changed", "chosen", "empty", "follows", "needed-by", "no-such-detail",
+    "no-such-sheet", "outdated", "withdrawn-detail",
   ]
 }

@@ -31,6 +31,7 @@ fn issue_at_the_limits(edit connection: Connection) {
   confirm(edit connection, "CHECK", too_large)
   confirm(edit connection, "DESELECT {40.zero_pad(32)}")
   confirm(edit connection, "RESUME")
+  confirm(edit connection, "CHECK", "LIST 400000")
   confirm(edit connection, "COMMIT", "OK 1")
 
   // That makes 400,000 withdrawals, which leaves room for 100,000 deliveries.
