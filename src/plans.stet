@@ -163,7 +163,12 @@ fn Sheets.outcome_for(
 
 // The plan is made here, and not taken from an earlier check, since other issues may have come
 // between the two. `checked` is the plan that the drafter was shown for this draft, if any.
-pub fn commit(edit register: Register, draft: Draft, checked: Plan?, issue: Issue) -> IssueNumber {
+pub fn commit(
+  edit register: Register,
+  draft: Draft,
+  checked: Frozen<Plan>?,
+  issue: Issue,
+) -> IssueNumber {
   // The store's rules rest on these.
   claim if is_valid(old register) { is_valid(register) }
   claim if is_valid(old register) { all_lists_are_true(old register, register) }

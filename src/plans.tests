@@ -315,12 +315,13 @@ fn expect_history(register: Register, history: [PastIssue]) {
 }
 
 // A second drafter's draft, with the plan and the deliveries that its CHECK showed.
-data CheckedDraft { proposal: Proposal, draft: Draft, plan: Plan, deliveries: List<Text> }
+data CheckedDraft { proposal: Proposal, draft: Draft, plan: Frozen<Plan>, deliveries: List<Text> }
 
 fn CheckedDraft.new(register: Register, model: Model, proposal: Proposal) -> CheckedDraft {
   draft = proposal.draft(register)
   (lists, _) = model.plan(proposal)
-  CheckedDraft { proposal, draft, plan: Plan(register, draft), deliveries: lists.deliveries }
+  plan = Frozen.of(Plan(register, draft))
+  CheckedDraft { proposal, draft, plan, deliveries: lists.deliveries }
 }
 
 // Commits the draft to a copy of the register, in which `revised` has been issued since the CHECK.

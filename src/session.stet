@@ -16,7 +16,7 @@ pub type Session {
   cursors: Cursors = Cursors(),
 
   // The plan that CHECK last listed for the draft as it stands. COMMIT delivers nothing beyond it.
-  checked: Plan? = none,
+  checked: Frozen<Plan>? = none,
 
   // A client may send a whole issue without waiting for the replies. If part of it is refused, the
   // COMMIT at the end mustn't issue the rest, since that can't be undone.
@@ -73,7 +73,7 @@ fn Session.carry_out(edit self, request: Request) -> Reply {
 fn Session.check(edit self) -> Reply {
   (lines, plan) = read_register(register => {
     found = Plan(register, @draft)
-    (found.lines(), found)
+    (found.lines(), Frozen.of(found))
   })
 
   @checked = plan
