@@ -95,6 +95,7 @@ fn Draft.items_on(self, sheet: Sheet) -> Int {
 // revision that this drafter has never seen.
 pub fn Draft.check_is_up_to_date(self, register: Register) {
   claim succeeds == is_up_to_date(register, self)
+  claim succeeds or fails Refusal { code: :used | :outdated, .. }
 
   for sheet, staged in @staged {
     register.check_label_is_new(sheet, staged.revision.label)

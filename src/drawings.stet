@@ -49,22 +49,19 @@ pub fn leads_somewhere(reference: Reference, set: DrawingSet) -> Bool {
   target.details.has(reference.detail)
 }
 
-// Why a reference on the sheet `from` is broken, or none if it isn't.
-pub spec fn cause_of(
+// The reference is in the set, and is broken for the cause that's given.
+pub spec fn is_broken(
   set: DrawingSet,
   current: DrawingSet,
   delivered: Set<Sheet>,
-  from: Sheet,
-  reference: Reference,
-) -> Cause? {
-  if holds_detail(set, reference) {
-    if delivered.has(from) and not holds_detail(current, reference) {
-      :withdrawn_detail
-    } else {
-      none
-    }
-  } else {
-    if current.has(reference.sheet) { :no_such_detail } else { :no_such_sheet }
+  broken: Broken,
+) -> Bool {
+  Broken { from, reference, cause } = broken
+  is_held = holds_detail(set, reference)
+  set.get(from) is some(revision) and revision.references.has(reference) and match cause {
+    :no_such_sheet => not is_held and not current.has(reference.sheet)
+    :no_such_detail => not is_held and current.has(reference.sheet)
+    :withdrawn_detail => is_held and delivered.has(from) and not holds_detail(current, reference)
   }
 }
 
@@ -80,26 +77,31 @@ pub fn broken_references(
   claim result.is_empty() == (is_complete(set) and refers_to_current(set, current, delivered))
 
   // Nothing is reported wrongly, and short of the limit, nothing is left out.
-  claim every broken in result {
-    set.get(broken.from) is some(revision)
-      and revision.references.has(broken.reference)
-      and cause_of(set, current, delivered, broken.from, broken.reference) == broken.cause
-  }
-
+  claim every broken in result { is_broken(set, current, delivered, broken) }
   claim if result.size < limit {
-    every from, revision in set {
-      every reference in revision.references {
-        if cause_of(set, current, delivered, from, reference) is some(cause) {
-          result.has(Broken { from, reference, cause })
-        }
-      }
+    every broken: Broken {
+      if is_broken(set, current, delivered, broken) { result.has(broken) }
     }
   }
 
   var found = List<Broken>()
   for from, revision in set {
+    invariant every broken in found { is_broken(set, current, delivered, broken) }
+    invariant every broken: Broken {
+      if is_broken(set, current, delivered, broken) { _rest.has(broken.from) or found.has(broken) }
+    }
+
+    spec before = found
     is_delivered = delivered.has(from)
-    for reference in revision.references {
+    for at, reference in revision.references {
+      invariant every broken in found { is_broken(set, current, delivered, broken) }
+      invariant every broken in before { found.has(broken) }
+      invariant every broken: Broken {
+        if broken.from == from and is_broken(set, current, delivered, broken) {
+          found.has(broken) or not revision.references[..at].has(broken.reference)
+        }
+      }
+
       cause: Cause = if not leads_somewhere(reference, set) {
         if current.has(reference.sheet) { :no_such_detail } else { :no_such_sheet }
       } else if is_delivered and not leads_somewhere(reference, current) {

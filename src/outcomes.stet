@@ -64,7 +64,7 @@ pub spec fn would_be_whole<T>(
   }
 }
 
-// This is one way to send the chosen sheets with no broken reference. Only its keys matter.
+// This is one way to send the chosen sheets that leaves a whole set. Only its keys matter.
 pub spec fn is_workable(
   register: Register,
   draft: Draft,
@@ -75,8 +75,40 @@ pub spec fn is_workable(
     and every sheet: Sheet { not is_chosen(draft, sheet) or sent.has(sheet) }
 }
 
+// Each of these sheets that the recipient doesn't hold yet refers only to current details.
+pub spec fn avoids_withdrawn<T>(
+  register: Register,
+  draft: Draft,
+  holdings: Holdings,
+  sent: Map<Sheet, T>,
+) -> Bool {
+  every sheet: Sheet {
+    if sent.has(sheet)
+        and newest_revision(register, draft, sheet) is some(revision)
+        and holdings.get(sheet) != revision.label {
+      every reference in revision.references {
+        has_detail(newest_revision(register, draft, reference.sheet), reference.detail)
+      }
+    }
+  }
+}
+
+// Sending just these sheets would leave no broken reference, whatever its cause.
+pub spec fn would_be_sound<T>(
+  register: Register,
+  draft: Draft,
+  holdings: Holdings,
+  sent: Map<Sheet, T>,
+) -> Bool {
+  would_be_whole(register, draft, holdings, sent)
+    and avoids_withdrawn(register, draft, holdings, sent)
+}
+
 pub spec fn can_be_sent(register: Register, draft: Draft, holdings: Holdings) -> Bool {
-  any sent: Map<Sheet, Reason> { is_workable(register, draft, holdings, sent) }
+  any sent: Map<Sheet, Reason> {
+    is_workable(register, draft, holdings, sent)
+      and avoids_withdrawn(register, draft, holdings, sent)
+  }
 }
 
 // ## The lists
@@ -217,9 +249,17 @@ pub spec fn would_be_broken(
   broken: Broken,
 ) -> Bool {
   target = resulting_revision(register, draft, holdings, lists.deliveries, broken.reference.sheet)
+  newest = newest_revision(register, draft, broken.reference.sheet)
+  is_held = has_detail(target, broken.reference.detail)
   resulting_revision(register, draft, holdings, lists.deliveries, broken.from) is some(revision)
     and revision.references.has(broken.reference)
-    and not has_detail(target, broken.reference.detail)
+    and match broken.cause {
+      :no_such_sheet => not is_held and newest is none
+      :no_such_detail => not is_held and newest is not none
+      :withdrawn_detail => is_held
+        and lists.deliveries.has(broken.from)
+        and not has_detail(newest, broken.reference.detail)
+    }
 }
 
 // Nothing is reported wrongly, and unless there are over 1,000, nothing is left out.
@@ -254,4 +294,19 @@ pub spec fn has_something_to_send(register: Register, draft: Draft) -> Bool {
         and holdings.get(sheet) != newest_revision(register, draft, sheet)?.label
     }
   }
+}
+
+// The recipient lacks the sheet's newest revision, and no way of issuing the draft leaves it out.
+pub spec fn has_to_be_sent(
+  register: Register,
+  draft: Draft,
+  recipient: Recipient,
+  sheet: Sheet,
+) -> Bool {
+  draft.selected.has(recipient)
+    and register.recipients.row(recipient) is some(holdings)
+    and holdings.get(sheet) != newest_revision(register, draft, sheet)?.label
+    and every sent: Map<Sheet, Reason> {
+      if is_workable(register, draft, holdings, sent) { sent.has(sheet) }
+    }
 }

@@ -3,15 +3,15 @@ part proofs/plans
 
 import ./drafts { Draft }
 import ./drawings { Broken, broken_references, DrawingSet }
-import ./names { Recipient, Sheet }
+import ./names { Label, Recipient, Sheet }
 import ./needs { needed_sheets }
 import ./outcomes {
-  are_right, can_be_sent, has_new_labels, has_something_to_send, is_chosen, is_unworkable,
-  is_up_to_date, newest_revision, reports_broken, would_be_whole,
+  are_right, can_be_sent, has_new_labels, has_something_to_send, has_to_be_sent, is_chosen,
+  is_unworkable, is_up_to_date, newest_revision, reports_broken, would_be_sound,
 }
 import ./promises {
   all_lists_are_true, current_revision, earlier_lists_are_fixed, is_filed, is_valid, is_whole,
-  lists_of,
+  lists_of, no_withdrawn_detail_is_sent,
 }
 import ./refusal { Refusal }
 import ./register { Issue, IssueNumber, max_sheets, Register }
@@ -48,7 +48,7 @@ pub fn Plan.new(register: Register, draft: Draft) -> Plan {
   claim if is_up_to_date(register, draft) {
     succeeds or fails Refusal { code: :limit, .. }
   } else {
-    fails
+    fails Refusal { code: :used | :outdated, .. }
   }
 
   draft.check_is_up_to_date(register)
@@ -126,11 +126,12 @@ fn Sheets.outcome_for(
 
   claim if is_whole(register, holdings) {
     result.broken.is_empty()
-      == would_be_whole(register, draft, holdings, result.transmittal.deliveries)
+      == would_be_sound(register, draft, holdings, result.transmittal.deliveries)
   }
 
-  claim if is_filed(register) and is_whole(register, holdings) and not result.broken.is_empty() {
-    draft.selected.has(recipient) and not can_be_sent(register, draft, holdings)
+  claim if is_filed(register) and is_whole(register, holdings) {
+    result.broken.is_empty()
+      == (not draft.selected.has(recipient) or can_be_sent(register, draft, holdings))
   }
 
   claim if is_whole(register, holdings) {
@@ -149,12 +150,11 @@ fn Sheets.outcome_for(
   proof works_if_anything_does(self, register, draft, holdings, set, needed, transmittal)
 
   for sheet, _ in transmittal.deliveries { set[sheet] = @current[sheet] }
-  proof is_whole_if_complete(register, draft, holdings, transmittal, set)
+  delivered = Set.of(transmittal.deliveries.keys())
+  proof same_references_are_broken(self, register, draft, holdings, transmittal, set, delivered)
 
   var reference_count = 0
   for _, revision in set { reference_count += revision.references.size }
-
-  delivered = Set.of(transmittal.deliveries.keys())
 
   // One more than is listed shows whether the list is whole.
   broken = broken_references(set, @current, delivered, max_broken_listed + 1)
@@ -172,6 +172,7 @@ pub fn commit(
   // The store's rules rest on these.
   claim if is_valid(old register) { is_valid(register) }
   claim if is_valid(old register) { all_lists_are_true(old register, register) }
+  claim if is_valid(old register) { no_withdrawn_detail_is_sent(old register, register) }
   claim earlier_lists_are_fixed(old register, register)
   claim if fails { identical(register, old register) }
 
@@ -198,12 +199,31 @@ pub fn commit(
     }
   }
 
-  // A sound draft is only refused for its size.
+  // After a check, nobody comes to hold a revision that it didn't show.
+  claim if checked is some(shown) {
+    every recipient: Recipient {
+      every sheet: Sheet {
+        has = register.recipients.row(recipient)?.get(sheet)
+        has == old register.recipients.row(recipient)?.get(sheet)
+          or (has is not none and has == shown.label_for(recipient, sheet))
+      }
+    }
+  }
+
+  // Only a sound draft is refused as changed, and only for a delivery that the check didn't show.
+  claim if is_valid(old register) and fails Refusal { code: :changed, .. } {
+    is_up_to_date(old register, draft)
+      and not is_unworkable(old register, draft)
+      and checked is some(shown)
+      and shown.omits_a_delivery(old register, draft)
+  }
+
+  // Apart from that, a sound draft is only refused for its size.
   claim if is_valid(old register)
       and is_up_to_date(old register, draft)
       and has_something_to_send(old register, draft)
       and not is_unworkable(old register, draft) {
-    succeeds or fails Refusal { code: :limit, .. }
+    succeeds or fails Refusal { code: :limit | :changed, .. }
   }
 
   plan = Plan(register, draft)
@@ -222,6 +242,9 @@ pub fn commit(
 }
 
 fn Plan.check_was_shown(self, shown: Plan) {
+  claim succeeds == @is_within(shown)
+  claim succeeds or fails Refusal { code: :changed, .. }
+
   for recipient, transmittal in @transmittals {
     for sheet, delivery in transmittal.deliveries {
       if shown.transmittals.get(recipient)?.deliveries.get(sheet)?.label != delivery.label {
@@ -267,10 +290,32 @@ spec fn Plan.is_right_for(self, register: Register, draft: Draft, recipient: Rec
     else return not @transmittals.has(recipient) and not @broken.has(recipient)
   lists = @transmittals.get(recipient) else Transmittal.empty()
   are_right(register, draft, recipient, holdings, lists)
-    and @broken.has(recipient) != would_be_whole(register, draft, holdings, lists.deliveries)
+    and @broken.has(recipient) != would_be_sound(register, draft, holdings, lists.deliveries)
+    and @broken.has(recipient)
+      == (draft.selected.has(recipient) and not can_be_sent(register, draft, holdings))
     and if @broken.get(recipient) is some(found) {
-      draft.selected.has(recipient)
-        and not can_be_sent(register, draft, holdings)
-        and reports_broken(register, draft, holdings, lists, found)
+      reports_broken(register, draft, holdings, lists, found)
     }
+}
+
+// The revision of the sheet that the plan delivers to the recipient, if any.
+spec fn Plan.label_for(self, recipient: Recipient, sheet: Sheet) -> Label? {
+  @transmittals.get(recipient)?.deliveries.get(sheet)?.label
+}
+
+spec fn Plan.is_within(self, shown: Plan) -> Bool {
+  every recipient, lists in @transmittals {
+    every sheet, delivery in lists.deliveries {
+      shown.label_for(recipient, sheet) == delivery.label
+    }
+  }
+}
+
+spec fn Plan.omits_a_delivery(self, register: Register, draft: Draft) -> Bool {
+  any recipient: Recipient {
+    any sheet: Sheet {
+      has_to_be_sent(register, draft, recipient, sheet)
+        and @label_for(recipient, sheet) != newest_revision(register, draft, sheet)?.label
+    }
+  }
 }

@@ -145,6 +145,21 @@ pub spec fn all_lists_are_true(before: Register, after: Register) -> Bool {
   }
 }
 
+// Rule 7, for every revision that someone has come to hold.
+pub spec fn no_withdrawn_detail_is_sent(before: Register, after: Register) -> Bool {
+  every recipient: Recipient {
+    every sheet: Sheet {
+      had = before.recipients.row(recipient)?.get(sheet)
+      has = after.recipients.row(recipient)?.get(sheet)
+      if has != had and revision_of(after, sheet, has) is some(revision) {
+        every reference in revision.references {
+          has_detail(current_revision(after, reference.sheet), reference.detail)
+        }
+      }
+    }
+  }
+}
+
 // An earlier issue can't gain a list for someone who had none.
 pub spec fn earlier_lists_are_fixed(before: Register, after: Register) -> Bool {
   every key: (IssueNumber, Recipient) {

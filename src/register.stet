@@ -4,7 +4,9 @@ import server/store
 import ./audit
 import ./drawings { DrawingSet, Revision }
 import ./names { Label, Recipient, Sheet }
-import ./promises { all_lists_are_true, earlier_lists_are_fixed, is_valid, revision_of }
+import ./promises {
+  all_lists_are_true, earlier_lists_are_fixed, is_valid, no_withdrawn_detail_is_sent, revision_of,
+}
 import ./refusal { Refusal }
 import ./transmittals { Holdings, Transmittal }
 
@@ -71,6 +73,7 @@ pub Register is saved_state.Stored {
     if not tx.skips_proof {
       proved require if is_valid(before) { is_valid(after) }
       proved require if is_valid(before) { all_lists_are_true(before, after) }
+      proved require if is_valid(before) { no_withdrawn_detail_is_sent(before, after) }
       proved require earlier_lists_are_fixed(before, after)
     }
   }

@@ -1,9 +1,12 @@
 // These lemmas carry what's proved of drawing sets over to the rows that they were read from.
 part of plans
 
-import ../drawings { is_complete }
+import ../drawings { is_broken, is_complete, refers_to_current }
 import ../needs { has_true_reasons, is_unavoidable, Reason, would_work }
-import ../outcomes { gives_true_reasons, is_workable, resulting_revision, sends_nothing_spare }
+import ../outcomes {
+  avoids_withdrawn, gives_true_reasons, is_workable, resulting_revision, sends_nothing_spare,
+  sends_only_newest, would_be_broken, would_be_sound, would_be_whole,
+}
 import ../promises { held_revision }
 
 spec fn is_read_from(set: DrawingSet, register: Register, holdings: Holdings) -> Bool {
@@ -113,6 +116,10 @@ proof fn works_if_anything_does(
 ) {
   require sheets.describe(register, draft), has_new_labels(register, draft)
   require is_read_from(held, register, holdings), delivers(lists, holdings, sheets.current, needed)
+  require every sheet in sheets.chosen { needed.has(sheet) }
+
+  // So a delivery that refers to a withdrawn detail is in every other choice too.
+  require sends_nothing_spare(register, draft, holdings, lists)
   require every other: Map<Sheet, Reason> {
     if is_complete(held)
         and would_work(held, sheets.current, other)
@@ -121,10 +128,9 @@ proof fn works_if_anything_does(
     }
   }
 
-  claim if is_filed(register)
-      and is_whole(register, holdings)
-      and can_be_sent(register, draft, holdings) {
-    would_be_whole(register, draft, holdings, lists.deliveries)
+  claim if is_filed(register) and is_whole(register, holdings) {
+    can_be_sent(register, draft, holdings)
+      == would_be_sound(register, draft, holdings, lists.deliveries)
   }
 
   if is_filed(register) and is_whole(register, holdings) {
@@ -146,13 +152,17 @@ proof fn works_if_anything_does(
   }
 }
 
-proof fn is_whole_if_complete(
+proof fn same_references_are_broken(
+  sheets: Sheets,
   register: Register,
   draft: Draft,
   holdings: Holdings,
   lists: Transmittal,
   set: DrawingSet,
+  delivered: Set<Sheet>,
 ) {
+  require sheets.describe(register, draft), sends_only_newest(register, draft, holdings, lists)
+  require every sheet: Sheet { delivered.has(sheet) == lists.deliveries.has(sheet) }
   require every sheet: Sheet {
     identical(
       set.get(sheet),
@@ -161,4 +171,10 @@ proof fn is_whole_if_complete(
   }
 
   claim is_complete(set) == would_be_whole(register, draft, holdings, lists.deliveries)
+  claim refers_to_current(set, sheets.current, delivered)
+    == avoids_withdrawn(register, draft, holdings, lists.deliveries)
+  claim every broken: Broken {
+    is_broken(set, sheets.current, delivered, broken)
+      == would_be_broken(register, draft, holdings, lists, broken)
+  }
 }
