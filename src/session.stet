@@ -30,6 +30,8 @@ pub fn Session.respond(edit self, line: [u8]) -> Reply {
     succeeds and protocol.parse(line) is :resume | :edit_draft(:discard)
   }
 
+  claim if fails { identical(@checked, old @checked) }
+
   @carry_out(protocol.parse(line)) catch e {
     if protocol.may_affect_draft(line) { @is_held = true }
     fail e
@@ -40,6 +42,16 @@ fn Session.carry_out(edit self, request: Request) -> Reply {
   // Only RESUME and DISCARD end a hold, and no COMMIT gets past one.
   claim @is_held == (old @is_held and request is not :resume | :edit_draft(:discard))
   claim if old @is_held and request is :commit { fails Refusal { code: :held, .. } }
+
+  // An accepted edit or COMMIT forgets the CHECK, a new list replaces it, and nothing else touches
+  // it.
+  claim if succeeds and request is :edit_draft(_) | :commit {
+    @checked is none
+  } else if succeeds and request is :check {
+    @checked is some(plan) and result is :listing(lines) and lines == plan.lines()
+  } else {
+    identical(@checked, old @checked)
+  }
 
   match request {
     :quit => :bye
@@ -83,6 +95,9 @@ fn Session.check(edit self) -> Reply {
 fn Session.commit(edit self) -> Reply {
   claim if old @is_held { saved_state.Database.change never called }
   claim if fails { identical(self, old self) }
+  claim before plans.commit(_, draft, checked, _) {
+    identical(draft, old @draft) and identical(checked, old @checked)
+  }
 
   if @is_held {
     fail Refusal(:held, "an earlier request failed, so send RESUME or DISCARD")
