@@ -1,5 +1,5 @@
 # Drawing set issue register
-A register of engineering drawings, served over TCP. A drafter stages revised sheets and selects recipients. The server follows the references through the set that each recipient would then hold, adds the sheets that they need, and refuses an issue that would leave a reference leading nowhere.
+A register of engineering drawings, served over TCP. A drafter stages revised sheets and selects recipients. The server follows the references through the set that each recipient would then hold, adds the sheets that they need, and refuses an issue that would leave a reference leading nowhere, that relies on a withdrawn detail, or that would send what its CHECK didn't show.
 
 ## Running it
 Build it with `stet build`, which writes tmp/main. Then give each drafter a long random token:
@@ -95,11 +95,12 @@ A request is one line of words. The reply is `OK …`, or `ERR code explanation`
 - Once a COMMIT, an edit of the draft or an unknown command has been refused, COMMIT gets `ERR held` until you send RESUME or DISCARD. So a script with a mistake in it can't issue what's left.
 - If a COMMIT gets `ERR unsure` or no reply, send the same issue again. That's safe, since its labels would be refused as `used`, and nobody is sent a revision that they hold. ISSUES can't tell you that it failed, because it leaves out an issue that's still being saved.
 
-Names are letters, digits, `-`, `.` and `_`, in either case: up to 32 for a sheet or a recipient, and 16 for a label or a detail. A register has room for 10,000 sheets and 1,000 recipients, and a sheet for 250 details and 250 references. NOTES.md has the other limits. The whole register is kept in memory as well as on disk, which takes about 4 GB once 1,000 recipients each hold 10,000 sheets with the longest names. Every issue's lists are kept too, so it grows with each issue. Once three quarters of the machine's memory (or of `STET_MEMORY`) is used, a large COMMIT may lose its connection and its draft, with no reply.
+Names are letters, digits, `-`, `.` and `_`, in either case: up to 32 for a sheet or a recipient, and 16 for a label or a detail. A register has room for 10,000 sheets and 1,000 recipients, and a sheet for 250 details and 250 references. NOTES.md has the other limits. The whole register is kept in memory as well as on disk, which takes about 4 GB once 1,000 recipients each hold 10,000 sheets with the longest names. Every issue's lists are kept too, so it grows with each issue. A session keeps its CHECK too, which takes about 60 MB for 400,000 deliveries. Once three quarters of the machine's memory (or of `STET_MEMORY`) is used, a large COMMIT may lose its connection and its draft, with no reply.
 
 ## What's proved, checked and tested
 **Proved of every change to the register,** including any command that's added later (src/promises.stet):
 - Every reference in a recipient's set leads to a detail that the recipient holds. A revision counts as held until it's replaced, even once it's on a withdrawal list.
+- Nobody is sent a sheet that refers to a detail which isn't on the current revision of the sheet that it names. A later issue may still drop that detail.
 - Everyone who held a sheet when it was revised is on that issue's withdrawal list. So whoever still holds an old revision is on the list of the issue that brought out the current one.
 - A recipient's set changes by exactly its delivery list, and only to current revisions. Its withdrawal list has just the revisions that the issue supersedes or replaces.
 - An issued revision or an issue's lists are never changed, added to or removed, and no sheet gets a label that it has had before.
@@ -107,8 +108,10 @@ Names are letters, digits, `-`, `.` and `_`, in either case: up to 32 for a shee
 **Proved of a draft** (src/outcomes.stet). The first two are true both of the plan behind CHECK and of what COMMIT records:
 - A selected recipient is sent each chosen sheet that it doesn't hold at the newest revision, and no other sheet that the issue could do without. Nobody else is sent anything.
 - Each delivery's reason is true, and a sheet that it names is in the same delivery.
-- A recipient has broken references just if no choice of sheets would work for it. Each one that's reported is broken, and up to 1,000 for a recipient, none is missed.
-- COMMIT issues the revisions just as they were staged. It refuses a draft that's out of date or sends nothing, and it refuses a sound one only as over a limit.
+- A recipient has broken references just if no choice of sheets would work for it. Each one that's reported is broken for the cause that's given, and up to 1,000 for a recipient, none is missed.
+- COMMIT issues the revisions just as they were staged. It refuses a draft that's out of date or sends nothing, and it refuses a sound one only as over a limit or as `changed`.
+- While a session remembers a CHECK, its COMMIT sends nobody a revision that wasn't in that CHECK's plan. It's refused as `changed` only if the draft is neither out of date nor broken, and needs a delivery that wasn't in that plan.
+- A session remembers the plan that CHECK last listed, until an edit or a COMMIT is accepted.
 - An edit changes just the sheet or the recipients that it names, in the way that it says, and one that's refused changes nothing.
 - No COMMIT gets past a hold, and no request but RESUME or DISCARD ends one.
 
@@ -119,7 +122,7 @@ It's also proved that no request is carried out before a token is accepted or be
 **Also checked on every change,** which isn't saved if the check fails: that the references in each changed set lead somewhere, that the holders of each revised sheet are on the withdrawal list, that sets change as their lists say, and that revisions, labels and lists stay as they were issued. That these checks let a sound issue through is only tested.
 
 **Only tested:**
-- Against a model that tries every choice of sheets: the lines of CHECK, and that COMMIT then records the same ones, that the reasons lead back to a chosen sheet, and the lines of cursors, HOLDINGS, SUPERSEDED, SHEETS, SHOW and REVISIONS.
-- By examples: parsing, that a session gives its own draft to the proved code, the other replies, which edits are refused, which refusals start a hold, where the limits lie, an issue's drafter and time, and drafters who commit at once.
+- Against a model that tries every choice of sheets: the lines of CHECK, and that COMMIT then records the same ones, that the reasons lead back to a chosen sheet, the delivery that `changed` names, and the lines of cursors, HOLDINGS, SUPERSEDED, SHEETS, SHOW and REVISIONS.
+- By examples: parsing, that CHECK and edits work on the session's own draft, the other replies, which edits are refused, which refusals start a hold, where the limits lie, an issue's drafter and time, and drafters who commit at once.
 - By timing the built server: that a reissue isn't slowed by the references on the old revisions of its chosen sheets.
 - By simulated crashes and disk faults: that an issue is saved whole or not at all, and that a confirmed one is kept.
