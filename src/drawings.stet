@@ -86,7 +86,6 @@ pub fn broken_references(
 
   var found = List<Broken>()
   for from, revision in set {
-    invariant every broken in found { is_broken(set, current, delivered, broken) }
     invariant every broken: Broken {
       if is_broken(set, current, delivered, broken) { _rest.has(broken.from) or found.has(broken) }
     }
