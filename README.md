@@ -93,7 +93,7 @@ A request is one line of words. The reply is `OK …`, or `ERR code explanation`
 - A withdrawal's status is `replaced` if the issue delivers the new revision, and otherwise `outstanding`.
 - After a CHECK that gave a list, COMMIT gets `ERR changed` if another drafter's issue means that it would make a delivery that wasn't on that list. Send CHECK to see the new list, and RESUME. An accepted STAGE, INCLUDE, UNSTAGE, SELECT, DESELECT, DISCARD or COMMIT makes the session forget its CHECK, even if the draft is left as it was. With no CHECK to compare, COMMIT goes ahead.
 - Once a COMMIT, an edit of the draft or an unknown command has been refused, COMMIT gets `ERR held` until you send RESUME or DISCARD. So a script with a mistake in it can't issue what's left.
-- If a COMMIT gets `ERR unsure` or no reply, send the same issue again. That's safe, since its labels would be refused as `used`, and nobody is sent a revision that they hold. ISSUES can't tell you that it failed, because it leaves out an issue that's still being saved.
+- If a COMMIT gets `ERR unsure` or no reply, send the same issue again. That's safe, since its labels would be refused as `used`, and nobody is sent a revision that they hold. A draft that's sent again has no CHECK, so check it again too. ISSUES can't tell you that it failed, because it leaves out an issue that's still being saved.
 
 Names are letters, digits, `-`, `.` and `_`, in either case: up to 32 for a sheet or a recipient, and 16 for a label or a detail. A register has room for 10,000 sheets and 1,000 recipients, and a sheet for 250 details and 250 references. NOTES.md has the other limits. The whole register is kept in memory as well as on disk, which takes about 4 GB once 1,000 recipients each hold 10,000 sheets with the longest names. Every issue's lists are kept too, so it grows with each issue. A session keeps its CHECK too, which takes about 60 MB for 400,000 deliveries. Once three quarters of the machine's memory (or of `STET_MEMORY`) is used, a large COMMIT may lose its connection and its draft, with no reply.
 
@@ -123,6 +123,6 @@ It's also proved that no request is carried out before a token is accepted or be
 
 **Only tested:**
 - Against a model that tries every choice of sheets: the lines of CHECK, and that COMMIT then records the same ones, that the reasons lead back to a chosen sheet, the delivery that `changed` names, and the lines of cursors, HOLDINGS, SUPERSEDED, SHEETS, SHOW and REVISIONS.
-- By examples: parsing, that CHECK and edits work on the session's own draft, the other replies, which edits are refused, which refusals start a hold, where the limits lie, an issue's drafter and time, and drafters who commit at once.
+- By examples: parsing, that a session gives its own draft to the proved code, the other replies, which edits are refused, which refusals start a hold, where the limits lie, an issue's drafter and time, and drafters who commit at once.
 - By timing the built server: that a reissue isn't slowed by the references on the old revisions of its chosen sheets.
 - By simulated crashes and disk faults: that an issue is saved whole or not at all, and that a confirmed one is kept.
