@@ -14,6 +14,7 @@ pub type Edit =
   | unstage(Sheet)
   | select(List<Recipient>)
   | deselect(List<Recipient>)
+  | circulate(Bool)
   | discard
 
 // `supersedes` is the revision that was current when this one was staged.
@@ -23,6 +24,7 @@ pub type Draft {
   pub readonly staged: Map<Sheet, Staged> = Map(),
   pub readonly included: Set<Sheet> = Set(),  // Sheets to send at their current revisions.
   pub readonly selected: Set<Recipient> = Set(),
+  pub readonly is_circulated: Bool = false,  // Its sheets also go to whoever holds older revisions.
   item_count: Int = 0,
 }
 
@@ -32,6 +34,7 @@ pub fn Draft.apply(edit self, register: Register, change: Edit) {
   claim if fails { identical(self, old self) }
   claim if succeeds { edits_sheets(old self, self, register, change) }
   claim if succeeds { edits_selection(old self, self, change) }
+  claim if succeeds { edits_circulation(old self, self, change) }
 
   match change {
     :stage(sheet, revision) => @stage(register, sheet, revision)
@@ -41,9 +44,7 @@ pub fn Draft.apply(edit self, register: Register, change: Edit) {
       @included.add(sheet)
     }
     :unstage(sheet) => {
-      if not @staged.has(sheet) and not @included.has(sheet) {
-        fail Refusal(:missing, "{sheet} isn't in the draft")
-      }
+      if not @has_sheet(sheet) { fail Refusal(:missing, "{sheet} isn't in the draft") }
 
       @item_count -= @items_on(sheet)
       @staged.swap_remove(sheet)
@@ -65,6 +66,7 @@ pub fn Draft.apply(edit self, register: Register, change: Edit) {
 
       @selected.remove_all(Set.of(recipients))
     }
+    :circulate(is_on) => @is_circulated = is_on
     :discard => self = Draft()
   }
 }
@@ -85,6 +87,8 @@ fn Draft.stage(edit self, register: Register, sheet: Sheet, revision: Revision) 
   @included.swap_remove(sheet)
   @item_count = item_count
 }
+
+pub fn Draft.has_sheet(self, sheet: Sheet) -> Bool { @staged.has(sheet) or @included.has(sheet) }
 
 fn Draft.items_on(self, sheet: Sheet) -> Int {
   staged = @staged.get(sheet) else return 0
@@ -117,6 +121,7 @@ pub fn Draft.lines(self) -> List<Text> {
   @staged.map((sheet, staged) => "staged {sheet} {staged.revision.label}").sorted()
     + @included.map(sheet => "included {sheet}").sorted()
     + @selected.map(recipient => "selected {recipient}").sorted()
+    + if @is_circulated { ["circulate on"] } else { [] }
 }
 
 // ## For the proofs
@@ -144,7 +149,15 @@ spec fn edits_selection(before: Draft, after: Draft, change: Edit) -> Bool {
       :select(named) => before.selected.has(recipient) or named.has(recipient)
       :deselect(named) => before.selected.has(recipient) and not named.has(recipient)
       :discard => false
-      :stage(_, _) | :include(_) | :unstage(_) => before.selected.has(recipient)
+      :stage(_, _) | :include(_) | :unstage(_) | :circulate(_) => before.selected.has(recipient)
     }
+  }
+}
+
+spec fn edits_circulation(before: Draft, after: Draft, change: Edit) -> Bool {
+  after.is_circulated == match change {
+    :circulate(is_on) => is_on
+    :discard => false
+    else => before.is_circulated
   }
 }

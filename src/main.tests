@@ -294,7 +294,7 @@ test "a script with a mistake in it doesn't issue what's left" {
 }
 
 test "a refusal holds the draft just if its command could have changed the issue" {
-  holding = "STAGE INCLUDE UNSTAGE SELECT DESELECT DISCARD COMMIT"
+  holding = "STAGE INCLUDE UNSTAGE SELECT DESELECT CIRCULATE DISCARD COMMIT"
   harmless = """
     QUIT RECIPIENT CHECK DRAFT RESUME DELIVERIES WITHDRAWALS FETCH CLOSE
     RECIPIENTS HOLDINGS SHEETS REVISIONS SHOW SUPERSEDED ISSUES
@@ -617,14 +617,25 @@ test "each accepted edit makes the session forget its CHECK" {
     converse("> INCLUDE WALL\n> STAGE ROOF A\n> SELECT bolt crux")
     check_draft()
     issue(2, "STAGE WALL B 5", "acme", "bob")
-    request = each("STAGE ROOF A", "INCLUDE WALL", "UNSTAGE ROOF", "SELECT bolt", "DESELECT crux")
+    request = each(
+      "STAGE ROOF A",
+      "INCLUDE WALL",
+      "UNSTAGE ROOF",
+      "SELECT bolt",
+      "DESELECT crux",
+      "CIRCULATE ON",
+      "CIRCULATE OFF",
+    )
     converse("> {request}\n> COMMIT\nOK 3")
   })
 }
 
 test "no other request makes the session forget its CHECK, and nor does another session's" {
   with_stale_check(() => {
-    refused = ["STAGE WALL A", "INCLUDE X", "UNSTAGE X", "SELECT x", "DESELECT x", "DISCARD 1"]
+    refused = [
+      "STAGE WALL A", "INCLUDE X", "UNSTAGE X", "SELECT x", "DESELECT x", "CIRCULATE YES",
+      "DISCARD 1",
+    ]
     for request in refused { expect send("ann", request).starts_with("ERR ") }
     for request in ["CHECK 1", "DRAW", "COMMIT"] { expect send("ann", request).starts_with("ERR ") }
     for request in ["RECIPIENT dale", "DRAFT", "SHEETS", "DELIVERIES 1", "FETCH 1 1", "RESUME"] {
@@ -664,6 +675,108 @@ test "a checked issue that races a revision sends what was shown, or nothing" {
     } else {
       expect replies == [wall_changed, "OK 2"] and holdings == "LIST 0"
     }
+  })
+}
+
+// ## Circulating
+
+// After this, acme holds PLAN A and WALL A, bolt holds WALL A, and crux holds ROOF A.
+fn with_three_holders(scenario: fn()) {
+  with_recipients(() => {
+    converse("> STAGE WALL A 4 5")
+    issue(1, "STAGE PLAN A 5/WALL", "acme")
+    issue(2, "INCLUDE WALL", "bolt")
+    issue(3, "STAGE ROOF A 1", "crux")
+    scenario()
+  })
+}
+
+// Opens a cursor, and returns all of its lines.
+fn fetch_all(request: Str, connection: Str = "ann") -> List<Text> {
+  cursor = Text(send(connection, request).trim_prefix("OK "))
+  lines = send(connection, "FETCH {cursor} 10000").lines().map(line => Text(line))
+  expect lines[0] == "LIST {lines.size - 1} end"
+  lines[1..]
+}
+
+test "a circulated sheet goes to its holders, and to whoever is selected" {
+  with_three_holders(() => {
+    converse("""
+      > STAGE WALL B 4 5
+      > STAGE ROOF B 1 2/EAVE
+      > STAGE EAVE A 2
+      > CIRCULATE ON
+      > CHECK
+      LIST 7
+      deliver acme WALL B update
+      withdraw acme WALL A replaced B
+      deliver bolt WALL B update
+      withdraw bolt WALL A replaced B
+      deliver crux EAVE A needed-by ROOF
+      deliver crux ROOF B update
+      withdraw crux ROOF A replaced B
+      > SELECT bolt
+      > COMMIT
+      OK 4
+      > DRAFT
+      LIST 0
+      """)
+    expect fetch_all("DELIVERIES 4") == [
+      "acme WALL B update",
+      "bolt EAVE A chosen",
+      "bolt ROOF B chosen",
+      "bolt WALL B chosen",
+      "crux EAVE A needed-by ROOF",
+      "crux ROOF B update",
+    ]
+  })
+}
+
+test "a sheet that the server adds isn't circulated" {
+  with_three_holders(() => {
+    converse("> STAGE WALL B 4")
+    issue(4, "STAGE PLAN B 4/WALL 1/ROOF", "crux")
+    converse("""
+      > INCLUDE WALL
+      > CIRCULATE ON
+      > CHECK
+      LIST 7
+      deliver acme PLAN B follows WALL
+      deliver acme ROOF A needed-by PLAN
+      deliver acme WALL B update
+      withdraw acme PLAN A replaced B
+      withdraw acme WALL A replaced B
+      deliver bolt WALL B update
+      withdraw bolt WALL A replaced B
+      > CIRCULATE OFF
+      > CHECK
+      LIST 0
+      """)
+  })
+}
+
+test "a holder that CHECK didn't show isn't sent a circulated sheet until it's checked again" {
+  with_three_holders(() => {
+    converse("> STAGE WALL B 4 5\n> CIRCULATE ON")
+    check_draft()
+    open("bob", "bob")
+    issue(4, "INCLUDE WALL", "crux", "bob")
+    converse("> COMMIT\nERR changed CHECK didn't show that crux gets WALL B")
+    check_draft()
+    converse("> RESUME\n> COMMIT\nOK 5\n> SUPERSEDED WALL\nLIST 0")
+  })
+}
+
+test "a circulated issue that races a delivery leaves nobody with the old revision" {
+  with_three_holders(() => {
+    converse("> STAGE WALL B 4 5\n> CIRCULATE ON")
+    open("bob", "bob")
+    converse("> INCLUDE WALL\n> SELECT crux", "bob")
+
+    drafters = each(["ann", "bob"], ["bob", "ann"])
+    replies = simulate(only: [], () => tasks.map(drafters, it => send(it, "COMMIT")))
+    expect replies.sorted() == ["OK 4", "OK 5"]
+    converse("> SUPERSEDED WALL\nLIST 0\n> HOLDINGS crux\nLIST 2\nROOF A current\nWALL B current")
   })
 }
 

@@ -12,9 +12,10 @@ import ./drawings { DrawingSet, holds_detail, is_complete, leads_somewhere }
 import ./names { Sheet }
 
 pub type Reason =
-  | chosen            // The drafter staged or included it.
+  | chosen            // The drafter staged or included it, and selected the recipient.
   | needed_by(Sheet)  // That sheet refers to a detail on it which the recipient lacks.
   | follows(Sheet)    // The recipient's revision refers to a detail that's gone from that sheet.
+  | update            // It replaces an old revision, by CIRCULATE or UPDATE.
 
 // Sending `sheet` means sending `target`, for a detail that only its current revision has.
 spec fn needs(held: DrawingSet, current: DrawingSet, sheet: Sheet, target: Sheet) -> Bool {
@@ -44,6 +45,7 @@ pub spec fn has_true_reasons(
       :chosen => true
       :needed_by(source) => sent.has(source) and needs(held, current, source, sheet)
       :follows(target) => sent.has(target) and strands(held, current, target, sheet)
+      :update => false
     }
   }
 }

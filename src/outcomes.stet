@@ -30,6 +30,39 @@ pub spec fn is_chosen(draft: Draft, sheet: Sheet) -> Bool {
   draft.staged.has(sheet) or draft.included.has(sheet)
 }
 
+pub spec fn holds_superseded(
+  register: Register,
+  draft: Draft,
+  holdings: Holdings,
+  sheet: Sheet,
+) -> Bool {
+  holdings.has(sheet) and holdings.get(sheet) != newest_revision(register, draft, sheet)?.label
+}
+
+// The recipient holds an old revision, and the draft asks for it to be replaced.
+pub spec fn is_to_be_replaced(
+  register: Register,
+  draft: Draft,
+  holdings: Holdings,
+  sheet: Sheet,
+) -> Bool {
+  holds_superseded(register, draft, holdings, sheet)
+    and draft.is_circulated
+    and is_chosen(draft, sheet)
+}
+
+// The sheet is in the draft, which is broken if it can't go to this recipient.
+pub spec fn is_due(
+  register: Register,
+  draft: Draft,
+  recipient: Recipient,
+  holdings: Holdings,
+  sheet: Sheet,
+) -> Bool {
+  is_chosen(draft, sheet)
+    and (draft.selected.has(recipient) or is_to_be_replaced(register, draft, holdings, sheet))
+}
+
 // What the recipient would hold, if it were sent the newest revisions of the sheets in `sent`.
 pub spec fn resulting_revision<T>(
   register: Register,
@@ -64,15 +97,17 @@ pub spec fn would_be_whole<T>(
   }
 }
 
-// This is one way to send the chosen sheets that leaves a whole set. Only its keys matter.
+// This is one way to send the due sheets that leaves a whole set. Only its keys matter.
 pub spec fn is_workable(
   register: Register,
   draft: Draft,
+  recipient: Recipient,
   holdings: Holdings,
   sent: Map<Sheet, Reason>,
 ) -> Bool {
-  would_be_whole(register, draft, holdings, sent)
-    and every sheet: Sheet { not is_chosen(draft, sheet) or sent.has(sheet) }
+  would_be_whole(register, draft, holdings, sent) and every sheet: Sheet {
+    not is_due(register, draft, recipient, holdings, sheet) or sent.has(sheet)
+  }
 }
 
 // Each of these sheets that the recipient doesn't hold yet refers only to current details.
@@ -104,9 +139,14 @@ pub spec fn would_be_sound<T>(
     and avoids_withdrawn(register, draft, holdings, sent)
 }
 
-pub spec fn can_be_sent(register: Register, draft: Draft, holdings: Holdings) -> Bool {
+pub spec fn can_be_sent(
+  register: Register,
+  draft: Draft,
+  recipient: Recipient,
+  holdings: Holdings,
+) -> Bool {
   any sent: Map<Sheet, Reason> {
-    is_workable(register, draft, holdings, sent)
+    is_workable(register, draft, recipient, holdings, sent)
       and avoids_withdrawn(register, draft, holdings, sent)
   }
 }
@@ -122,13 +162,20 @@ pub spec fn are_right(
 ) -> Bool {
   sends_only_newest(register, draft, holdings, lists)
     and withdraws_just_old(register, draft, holdings, lists)
-    and gives_true_reasons(register, draft, holdings, lists)
-    and sends_nothing_spare(register, draft, holdings, lists)
-    and if draft.selected.has(recipient) {
-      sends_all_chosen(register, draft, holdings, lists)
-    } else {
-      lists.deliveries.is_empty()
-    }
+    and gives_true_reasons(register, draft, recipient, holdings, lists)
+    and sends_nothing_spare(register, draft, recipient, holdings, lists)
+    and sends_all_owed(register, draft, recipient, holdings, lists)
+    and (lists.deliveries.is_empty() or takes_part(register, draft, recipient, holdings))
+}
+
+pub spec fn takes_part(
+  register: Register,
+  draft: Draft,
+  recipient: Recipient,
+  holdings: Holdings,
+) -> Bool {
+  draft.selected.has(recipient)
+    or any sheet: Sheet { is_due(register, draft, recipient, holdings, sheet) }
 }
 
 // Each delivery is of the newest revision, to a recipient who doesn't hold that yet.
@@ -162,49 +209,56 @@ pub spec fn withdraws_just_old(
     }
 }
 
-pub spec fn sends_all_chosen(
+pub spec fn sends_all_owed(
   register: Register,
   draft: Draft,
+  recipient: Recipient,
   holdings: Holdings,
   lists: Transmittal,
 ) -> Bool {
   every sheet: Sheet {
-    if is_chosen(draft, sheet) {
+    if is_due(register, draft, recipient, holdings, sheet) {
       newest_revision(register, draft, sheet) is some(newest)
         and (lists.deliveries.has(sheet) or holdings.get(sheet) == newest.label)
     }
   }
 }
 
-// No way of sending the chosen sheets works without each of these.
+// No way of sending the due sheets works without each of these.
 pub spec fn sends_nothing_spare(
   register: Register,
   draft: Draft,
+  recipient: Recipient,
   holdings: Holdings,
   lists: Transmittal,
 ) -> Bool {
   every other: Map<Sheet, Reason> {
-    if is_workable(register, draft, holdings, other) {
+    if is_workable(register, draft, recipient, holdings, other) {
       every sheet, _ in lists.deliveries { other.has(sheet) }
     }
   }
 }
 
-// A chosen sheet says so, and any other names a sheet that's in the same delivery.
+// A chosen sheet or an update says so, and any other names a sheet that's in the same delivery.
 pub spec fn gives_true_reasons(
   register: Register,
   draft: Draft,
+  recipient: Recipient,
   holdings: Holdings,
   lists: Transmittal,
 ) -> Bool {
   every sheet, delivery in lists.deliveries {
-    (delivery.reason == :chosen) == is_chosen(draft, sheet) and match delivery.reason {
-      :chosen => true
-      :needed_by(source) =>
-        lists.deliveries.has(source) and is_needed_by(register, draft, holdings, sheet, source)
-      :follows(target) =>
-        lists.deliveries.has(target) and has_to_follow(register, draft, holdings, sheet, target)
-    }
+    is_selected = is_chosen(draft, sheet) and draft.selected.has(recipient)
+    is_update = not is_selected and is_to_be_replaced(register, draft, holdings, sheet)
+    (delivery.reason == :chosen) == is_selected
+      and (delivery.reason == :update) == is_update
+      and match delivery.reason {
+        :chosen | :update => true
+        :needed_by(source) =>
+          lists.deliveries.has(source) and is_needed_by(register, draft, holdings, sheet, source)
+        :follows(target) =>
+          lists.deliveries.has(target) and has_to_follow(register, draft, holdings, sheet, target)
+      }
   }
 }
 
@@ -278,19 +332,19 @@ pub spec fn reports_broken(
 
 // ## The whole issue
 
-// For one of the selected recipients, every choice of sheets leaves a broken reference.
+// For one of the recipients, every choice of sheets leaves a broken reference.
 pub spec fn is_unworkable(register: Register, draft: Draft) -> Bool {
-  any recipient in draft.selected {
+  any recipient: Recipient {
     register.recipients.row(recipient) is some(holdings)
-      and not can_be_sent(register, draft, holdings)
+      and not can_be_sent(register, draft, recipient, holdings)
   }
 }
 
-// One of the selected recipients lacks the newest revision of a chosen sheet.
+// One of the recipients lacks the newest revision of a sheet that it's due.
 pub spec fn has_something_to_send(register: Register, draft: Draft) -> Bool {
-  any recipient in draft.selected {
+  any recipient: Recipient {
     register.recipients.row(recipient) is some(holdings) and any sheet: Sheet {
-      is_chosen(draft, sheet)
+      is_due(register, draft, recipient, holdings, sheet)
         and holdings.get(sheet) != newest_revision(register, draft, sheet)?.label
     }
   }
@@ -303,10 +357,9 @@ pub spec fn has_to_be_sent(
   recipient: Recipient,
   sheet: Sheet,
 ) -> Bool {
-  draft.selected.has(recipient)
-    and register.recipients.row(recipient) is some(holdings)
+  register.recipients.row(recipient) is some(holdings)
     and holdings.get(sheet) != newest_revision(register, draft, sheet)?.label
     and every sent: Map<Sheet, Reason> {
-      if is_workable(register, draft, holdings, sent) { sent.has(sheet) }
+      if is_workable(register, draft, recipient, holdings, sent) { sent.has(sheet) }
     }
 }

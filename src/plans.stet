@@ -130,24 +130,30 @@ fn Sheets.outcome_for(
   }
 
   claim if is_filed(register) and is_whole(register, holdings) {
-    result.broken.is_empty()
-      == (not draft.selected.has(recipient) or can_be_sent(register, draft, holdings))
+    result.broken.is_empty() == can_be_sent(register, draft, recipient, holdings)
   }
 
   claim if is_whole(register, holdings) {
     reports_broken(register, draft, holdings, result.transmittal, result.broken)
   }
 
-  if not draft.selected.has(recipient) {
+  is_selected = draft.selected.has(recipient)
+  updates = @updates_for(draft, recipient, holdings)
+  if not is_selected and updates.is_empty() {
     return Outcome { transmittal: transmittals.prepare(holdings, @current, @revised, Map()) }
   }
 
   var set = register.set_of(holdings)
-  needed = needed_sheets(set, @current, @chosen)
+  var owed = updates.keys().sorted()
+  if is_selected { owed += @chosen }
+
+  var needed = needed_sheets(set, @current, owed)
+  for sheet in updates { needed[sheet] = :update }
+
   transmittal = transmittals.prepare(holdings, @current, @revised, needed)
-  proof reasons_are_true(self, register, draft, holdings, set, needed, transmittal)
-  proof nothing_is_spare(self, register, draft, holdings, set, needed, transmittal)
-  proof works_if_anything_does(self, register, draft, holdings, set, needed, transmittal)
+  proof reasons_are_true(self, register, draft, recipient, holdings, set, needed, transmittal)
+  proof nothing_is_spare(self, register, draft, recipient, holdings, set, needed, transmittal)
+  proof works_if_anything_does(self, register, draft, recipient, holdings, set, needed, transmittal)
 
   for sheet, _ in transmittal.deliveries { set[sheet] = @current[sheet] }
   delivered = Set.of(transmittal.deliveries.keys())
@@ -159,6 +165,18 @@ fn Sheets.outcome_for(
   // One more than is listed shows whether the list is whole.
   broken = broken_references(set, @current, delivered, max_broken_listed + 1)
   Outcome { transmittal, broken, reference_count }
+}
+
+// Returns the recipient's superseded sheets that the draft asks to replace, other than by SELECT.
+fn Sheets.updates_for(self, draft: Draft, recipient: Recipient, holdings: Holdings) -> Set<Sheet> {
+  var updates = Set<Sheet>()
+  if not draft.is_circulated or draft.selected.has(recipient) { return updates }
+
+  for sheet, label in holdings {
+    if draft.has_sheet(sheet) and label != @current[sheet].label { updates.add(sheet) }
+  }
+
+  updates
 }
 
 // The plan is made here, and not taken from an earlier check, since other issues may have come
@@ -291,8 +309,7 @@ spec fn Plan.is_right_for(self, register: Register, draft: Draft, recipient: Rec
   lists = @transmittals.get(recipient) else Transmittal.empty()
   are_right(register, draft, recipient, holdings, lists)
     and @broken.has(recipient) != would_be_sound(register, draft, holdings, lists.deliveries)
-    and @broken.has(recipient)
-      == (draft.selected.has(recipient) and not can_be_sent(register, draft, holdings))
+    and @broken.has(recipient) != can_be_sent(register, draft, recipient, holdings)
     and if @broken.get(recipient) is some(found) {
       reports_broken(register, draft, holdings, lists, found)
     }

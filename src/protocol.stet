@@ -33,6 +33,7 @@ table Verb    | affects_draft: Bool | arguments: Str {
   unstage     | true                | "sheet"
   select      | true                | "recipient..."
   deselect    | true                | "recipient..."
+  circulate   | true                | "ON | OFF"
   discard     | true                | ""
   check       | false               | ""
   commit      | true                | ""
@@ -78,6 +79,7 @@ pub fn parse(line: [u8]) -> Request {
     (:unstage, [sheet]) => :edit_draft(:unstage(parse_sheet(sheet)))
     (:select, [_, ..]) => :edit_draft(:select(words[1..].map(parse_recipient)))
     (:deselect, [_, ..]) => :edit_draft(:deselect(words[1..].map(parse_recipient)))
+    (:circulate, [word]) => :edit_draft(:circulate(parse_switch(word)))
     (:discard, []) => :edit_draft(:discard)
     (:check, []) => :check
     (:commit, []) => :commit
@@ -120,6 +122,14 @@ fn parse_revision(label: Str, items: [Str]) -> Revision {
 fn parse_selection(kind: ListKind, issue: Str, name: Str?) -> Request {
   recipient: Recipient? = if name is some(word) { parse_recipient(word) } else { none }
   :open_cursor(Selection { kind, issue: IssueNumber(parse_number(issue)), recipient })
+}
+
+fn parse_switch(word: Str) -> Bool {
+  match word.upper_ascii() {
+    "ON" => true
+    "OFF" => false
+    else => fail malformed("ON or OFF", word)
+  }
 }
 
 fn parse_number(word: Str) -> Int { word.parse_digits(10) else fail malformed("a number", word) }

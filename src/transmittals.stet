@@ -14,7 +14,7 @@ pub data Transmittal { deliveries: Map<Sheet, Delivery>, withdrawals: Map<Sheet,
 pub fn Transmittal.empty() -> Transmittal { Transmittal { deliveries: Map(), withdrawals: Map() } }
 
 // `revised` has the sheets that get a new revision in this issue. `needed` is empty for someone who
-// wasn't selected, who is still told which of their sheets have been superseded.
+// isn't due anything, who is still told which of their sheets have been superseded.
 pub fn prepare(
   held: Holdings,
   current: DrawingSet,
@@ -84,6 +84,7 @@ pub fn Transmittal.delivery_lines(self) -> List<Text> {
       :chosen => "{sheet} {label} chosen"
       :needed_by(source) => "{sheet} {label} needed-by {source}"
       :follows(target) => "{sheet} {label} follows {target}"
+      :update => "{sheet} {label} update"
     }
   })
 }

@@ -52,6 +52,7 @@ proof fn reasons_are_true(
   sheets: Sheets,
   register: Register,
   draft: Draft,
+  recipient: Recipient,
   holdings: Holdings,
   held: DrawingSet,
   needed: Map<Sheet, Reason>,
@@ -61,7 +62,7 @@ proof fn reasons_are_true(
   require is_read_from(held, register, holdings), delivers(lists, holdings, sheets.current, needed)
   require has_true_reasons(held, sheets.current, sheets.chosen, needed)
   claim if is_filed(register) and is_whole(register, holdings) {
-    gives_true_reasons(register, draft, holdings, lists)
+    gives_true_reasons(register, draft, recipient, holdings, lists)
   }
 
   if is_filed(register) and is_whole(register, holdings) {
@@ -73,19 +74,23 @@ proof fn workable_choices_work(
   sheets: Sheets,
   register: Register,
   draft: Draft,
+  recipient: Recipient,
   holdings: Holdings,
   held: DrawingSet,
   sent: Map<Sheet, Reason>,
 ) {
   require sheets.describe(register, draft), is_read_from(held, register, holdings)
   claim would_be_whole(register, draft, holdings, sent) == would_work(held, sheets.current, sent)
-  claim if is_workable(register, draft, holdings, sent) { sheets.chosen.all(it => sent.has(it)) }
+  claim if is_workable(register, draft, recipient, holdings, sent) {
+    sheets.chosen.all(it => sent.has(it))
+  }
 }
 
 proof fn nothing_is_spare(
   sheets: Sheets,
   register: Register,
   draft: Draft,
+  recipient: Recipient,
   holdings: Holdings,
   held: DrawingSet,
   needed: Map<Sheet, Reason>,
@@ -94,14 +99,14 @@ proof fn nothing_is_spare(
   require sheets.describe(register, draft)
   require is_read_from(held, register, holdings), delivers(lists, holdings, sheets.current, needed)
   require every sheet, _ in needed { is_unavoidable(held, sheets.current, sheets.chosen, sheet) }
-  claim sends_nothing_spare(register, draft, holdings, lists)
+  claim sends_nothing_spare(register, draft, recipient, holdings, lists)
 
   prove every other: Map<Sheet, Reason> {
-    if is_workable(register, draft, holdings, other) {
+    if is_workable(register, draft, recipient, holdings, other) {
       every sheet, _ in needed { other.has(sheet) }
     }
   } by {
-    workable_choices_work(sheets, register, draft, holdings, held, other)
+    workable_choices_work(sheets, register, draft, recipient, holdings, held, other)
   }
 }
 
@@ -109,6 +114,7 @@ proof fn works_if_anything_does(
   sheets: Sheets,
   register: Register,
   draft: Draft,
+  recipient: Recipient,
   holdings: Holdings,
   held: DrawingSet,
   needed: Map<Sheet, Reason>,
@@ -119,7 +125,7 @@ proof fn works_if_anything_does(
   require every sheet in sheets.chosen { needed.has(sheet) }
 
   // So a delivery that refers to a withdrawn detail is in every other choice too.
-  require sends_nothing_spare(register, draft, holdings, lists)
+  require sends_nothing_spare(register, draft, recipient, holdings, lists)
   require every other: Map<Sheet, Reason> {
     if is_complete(held)
         and would_work(held, sheets.current, other)
@@ -129,19 +135,21 @@ proof fn works_if_anything_does(
   }
 
   claim if is_filed(register) and is_whole(register, holdings) {
-    can_be_sent(register, draft, holdings)
+    can_be_sent(register, draft, recipient, holdings)
       == would_be_sound(register, draft, holdings, lists.deliveries)
   }
 
   if is_filed(register) and is_whole(register, holdings) {
     prove is_complete(held)
     prove every other: Map<Sheet, Reason> {
-      if is_workable(register, draft, holdings, other) { would_work(held, sheets.current, needed) }
+      if is_workable(register, draft, recipient, holdings, other) {
+        would_work(held, sheets.current, needed)
+      }
     } by {
-      workable_choices_work(sheets, register, draft, holdings, held, other)
+      workable_choices_work(sheets, register, draft, recipient, holdings, held, other)
     }
 
-    workable_choices_work(sheets, register, draft, holdings, held, needed)
+    workable_choices_work(sheets, register, draft, recipient, holdings, held, needed)
     undelivered_sheets_are_held(sheets, register, draft, holdings, needed, lists)
     prove every sheet: Sheet {
       identical(
