@@ -732,6 +732,39 @@ test "a circulated sheet goes to its holders, and to whoever is selected" {
   })
 }
 
+test "a circulated issue has to suit every holder, and send each staged sheet to someone" {
+  with_three_holders(() => {
+    converse("> STAGE WALL B 4\n> CIRCULATE ON")
+    expect send("ann", "CHECK").lines()[1] == "broken acme PLAN 5/WALL no-such-detail"
+    converse("""
+      > COMMIT
+      ERR broken 5/WALL on PLAN leads nowhere for acme
+      > STAGE PLAN B 4/WALL
+      > STAGE KEY A 1
+      > RESUME
+      > COMMIT
+      ERR empty nobody would be sent KEY A
+      > UNSTAGE KEY
+      > RESUME
+      > COMMIT
+      OK 4
+      """)
+    expect fetch_all("DELIVERIES 4")
+      == ["acme PLAN B update", "acme WALL B update", "bolt WALL B update"]
+  })
+}
+
+test "a staged sheet that goes to nobody is refused after broken, and before changed" {
+  with_three_holders(() => {
+    converse("> STAGE KEY A 1\n> INCLUDE WALL\n> CIRCULATE ON\n> CHECK\nLIST 0")
+    converse("> COMMIT\nERR empty nobody would be sent KEY A\n> RESUME")
+    open("bob", "bob")
+    (revision, code) = each(("WALL B 4", "broken"), ("WALL B 4 5", "empty"))
+    issue(4, "STAGE {revision}", "crux", "bob")
+    expect send("ann", "COMMIT").starts_with("ERR {code} ")
+  })
+}
+
 test "a sheet that the server adds isn't circulated" {
   with_three_holders(() => {
     converse("> STAGE WALL B 4")

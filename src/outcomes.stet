@@ -363,3 +363,9 @@ pub spec fn has_to_be_sent(
       if is_workable(register, draft, recipient, holdings, sent) { sent.has(sheet) }
     }
 }
+
+pub spec fn all_staged_have_to_be_sent(register: Register, draft: Draft) -> Bool {
+  every sheet, _ in draft.staged {
+    any recipient: Recipient { has_to_be_sent(register, draft, recipient, sheet) }
+  }
+}

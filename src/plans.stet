@@ -6,8 +6,9 @@ import ./drawings { Broken, broken_references, DrawingSet }
 import ./names { Label, Recipient, Sheet }
 import ./needs { needed_sheets }
 import ./outcomes {
-  are_right, can_be_sent, has_new_labels, has_something_to_send, has_to_be_sent, is_chosen,
-  is_unworkable, is_up_to_date, newest_revision, reports_broken, would_be_sound,
+  all_staged_have_to_be_sent, are_right, can_be_sent, has_new_labels, has_something_to_send,
+  has_to_be_sent, is_chosen, is_unworkable, is_up_to_date, newest_revision, reports_broken,
+  would_be_sound,
 }
 import ./promises {
   all_lists_are_true, current_revision, earlier_lists_are_fixed, is_filed, is_valid, is_whole,
@@ -240,6 +241,7 @@ pub fn commit(
   claim if is_valid(old register)
       and is_up_to_date(old register, draft)
       and has_something_to_send(old register, draft)
+      and all_staged_have_to_be_sent(old register, draft)
       and not is_unworkable(old register, draft) {
     succeeds or fails Refusal { code: :limit | :changed, .. }
   }
@@ -250,6 +252,9 @@ pub fn commit(
     fail Refusal(:broken, "{reference.notation()} on {from} leads nowhere for {recipient}")
   }
 
+  // With SELECT alone, a staged revision goes to everyone who's sent anything.
+  if draft.is_circulated { plan.check_sends_staged(draft) }
+
   if plan.transmittals.all((_, transmittal) => transmittal.deliveries.is_empty()) {
     fail Refusal(:empty, "nobody would be sent anything")
   }
@@ -257,6 +262,14 @@ pub fn commit(
   if checked is some(shown) { plan.check_was_shown(shown) }
 
   register.record(issue, draft.revisions(), plan.transmittals)
+}
+
+fn Plan.check_sends_staged(self, draft: Draft) {
+  for sheet, staged in draft.staged {
+    if not @transmittals.any((_, transmittal) => transmittal.deliveries.has(sheet)) {
+      fail Refusal(:empty, "nobody would be sent {sheet} {staged.revision.label}")
+    }
+  }
 }
 
 fn Plan.check_was_shown(self, shown: Plan) {
