@@ -222,6 +222,55 @@ fn stranded_sheets(
   stranded
 }
 
+// ## Catching up
+
+// Returns the held sheets that no issue could bring up to date.
+//
+// The remedies never conflict, so sheets that can each go can all go together. One is blocked just
+// if it refers to a detail that isn't current, or if sending it means sending a blocked sheet. So
+// this starts by sending everything, and works back from those references.
+pub fn blocked_sheets(held: DrawingSet, current: DrawingSet) -> Set<Sheet> {
+  var sent = needed_sheets(held, current, held.keys())
+  var pending = sent.keys().filter(sheet => has_dead_reference(current, sheet))
+  if pending.is_empty() { return Set() }
+
+  needers = sheets_that_need(held, current, sent)
+  while pending.pop() is some(sheet) {
+    if sent.swap_remove(sheet) is none { continue }
+    if needers.get(sheet) is some(sources) { pending.extend(sources) }
+    pending += dropped_targets(held, current, sheet)
+  }
+
+  Set.of(held.keys().filter(sheet => not sent.has(sheet)))
+}
+
+fn has_dead_reference(current: DrawingSet, sheet: Sheet) -> Bool {
+  current.get(sheet) is some(revision)
+    and revision.references.any(it => not leads_somewhere(it, current))
+}
+
+// Returns, for each sheet, the sent sheets that refer to a detail on it which the recipient lacks.
+fn sheets_that_need(
+  held: DrawingSet,
+  current: DrawingSet,
+  sent: Map<Sheet, Reason>,
+) -> Map<Sheet, List<Sheet>> {
+  var needers = Map<Sheet, List<Sheet>>()
+  for source, _ in sent {
+    for target in missing_targets(held, current, source) {
+      needers.get_or_insert(target, []).push(source)
+    }
+  }
+
+  needers
+}
+
+// Returns the sheets that have dropped a detail which the held revision of this one refers to.
+fn dropped_targets(held: DrawingSet, current: DrawingSet, sheet: Sheet) -> List<Sheet> {
+  revision = held.get(sheet) else return []
+  revision.references.filter(it => not leads_somewhere(it, current)).map(it => it.sheet)
+}
+
 // ## For the proofs
 
 spec fn is_listed(stranded: Map<Sheet, Set<Sheet>>, sheet: Sheet, source: Sheet) -> Bool {

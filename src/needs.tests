@@ -33,3 +33,28 @@ test "a sheet that's added can strand another" {
 test "a sheet isn't added if its current revision wouldn't help" {
   expect added_to_plan([], ["PLAN A 9/WALL 1/ROOF", "WALL A 5"]).is_empty()
 }
+
+fn blocked(held: [Str], current: [Str]) -> List<Sheet> {
+  blocked_sheets(set_of(held), set_of(current)).keys().sorted()
+}
+
+test "sheets that can only go together aren't blocked" {
+  expect blocked([], ["PLAN A 9/GONE"]).is_empty()
+  held = ["PLAN A 1 4/WALL", "WALL A 4 1/PLAN"]
+  expect blocked(held, ["PLAN B 2 5/WALL", "WALL B 5 2/PLAN"]).is_empty()
+}
+
+test "a sheet is blocked by a dead reference on one that it needs, however far away" {
+  current = ["PLAN B 5/WALL", "WALL A 5 2/DOOR", "DOOR A 2 5/WALL 9/ROOF", "ROOF B"]
+  expect blocked(["PLAN A", "ROOF A 9"], current) == ["PLAN"]
+}
+
+test "a blocked sheet blocks those that have dropped a detail which its old revision refers to" {
+  held = ["PLAN A 4/WALL 1/SITE", "WALL A 4 1/ROOF", "ROOF A 1", "SITE A 1"]
+  current = ["PLAN B 9/SITE", "WALL B 5", "ROOF B 2", "SITE B 1"]
+  expect blocked(held, current) == ["PLAN", "ROOF", "WALL"]
+}
+
+test "a sheet can refer to a blocked one, if the held revision has the detail too" {
+  expect blocked(["PLAN A", "WALL A 4"], ["PLAN B 4/WALL", "WALL B 4 9/PLAN"]) == ["WALL"]
+}
