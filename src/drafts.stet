@@ -13,6 +13,7 @@ pub type Edit =
   | include(Sheet)
   | unstage(Sheet)
   | select(List<Recipient>)
+  | update(List<Recipient>)
   | deselect(List<Recipient>)
   | circulate(Bool)
   | discard
@@ -24,6 +25,7 @@ pub type Draft {
   pub readonly staged: Map<Sheet, Staged> = Map(),
   pub readonly included: Set<Sheet> = Set(),  // Sheets to send at their current revisions.
   pub readonly selected: Set<Recipient> = Set(),
+  pub readonly updated: Set<Recipient> = Set(),  // Recipients to bring up to date.
   pub readonly is_circulated: Bool = false,  // Its sheets also go to whoever holds older revisions.
   item_count: Int = 0,
 }
@@ -34,6 +36,7 @@ pub fn Draft.apply(edit self, register: Register, change: Edit) {
   claim if fails { identical(self, old self) }
   claim if succeeds { edits_sheets(old self, self, register, change) }
   claim if succeeds { edits_selection(old self, self, change) }
+  claim if succeeds { edits_updates(old self, self, change) }
   claim if succeeds { edits_circulation(old self, self, change) }
 
   match change {
@@ -59,12 +62,20 @@ pub fn Draft.apply(edit self, register: Register, change: Edit) {
 
       @selected = selected
     }
+    :update(recipients) => {
+      for recipient in recipients { register.check_recipient(recipient) }
+      @updated.extend(recipients)
+    }
     :deselect(recipients) => {
       for recipient in recipients {
-        if not @selected.has(recipient) { fail Refusal(:missing, "{recipient} isn't selected") }
+        if not @selected.has(recipient) and not @updated.has(recipient) {
+          fail Refusal(:missing, "{recipient} isn't selected")
+        }
       }
 
-      @selected.remove_all(Set.of(recipients))
+      named = Set.of(recipients)
+      @selected.remove_all(named)
+      @updated.remove_all(named)
     }
     :circulate(is_on) => @is_circulated = is_on
     :discard => self = Draft()
@@ -121,6 +132,7 @@ pub fn Draft.lines(self) -> List<Text> {
   @staged.map((sheet, staged) => "staged {sheet} {staged.revision.label}").sorted()
     + @included.map(sheet => "included {sheet}").sorted()
     + @selected.map(recipient => "selected {recipient}").sorted()
+    + @updated.map(recipient => "updated {recipient}").sorted()
     + if @is_circulated { ["circulate on"] } else { [] }
 }
 
@@ -149,7 +161,19 @@ spec fn edits_selection(before: Draft, after: Draft, change: Edit) -> Bool {
       :select(named) => before.selected.has(recipient) or named.has(recipient)
       :deselect(named) => before.selected.has(recipient) and not named.has(recipient)
       :discard => false
-      :stage(_, _) | :include(_) | :unstage(_) | :circulate(_) => before.selected.has(recipient)
+      :stage(_, _) | :include(_) | :unstage(_) | :update(_) | :circulate(_) =>
+        before.selected.has(recipient)
+    }
+  }
+}
+
+spec fn edits_updates(before: Draft, after: Draft, change: Edit) -> Bool {
+  every recipient: Recipient {
+    after.updated.has(recipient) == match change {
+      :update(named) => before.updated.has(recipient) or named.has(recipient)
+      :deselect(named) => before.updated.has(recipient) and not named.has(recipient)
+      :discard => false
+      else => before.updated.has(recipient)
     }
   }
 }

@@ -294,7 +294,7 @@ test "a script with a mistake in it doesn't issue what's left" {
 }
 
 test "a refusal holds the draft just if its command could have changed the issue" {
-  holding = "STAGE INCLUDE UNSTAGE SELECT DESELECT CIRCULATE DISCARD COMMIT"
+  holding = "STAGE INCLUDE UNSTAGE SELECT UPDATE DESELECT CIRCULATE DISCARD COMMIT"
   harmless = """
     QUIT RECIPIENT CHECK DRAFT RESUME DELIVERIES WITHDRAWALS FETCH CLOSE
     RECIPIENTS HOLDINGS SHEETS REVISIONS SHOW SUPERSEDED ISSUES
@@ -622,6 +622,7 @@ test "each accepted edit makes the session forget its CHECK" {
       "INCLUDE WALL",
       "UNSTAGE ROOF",
       "SELECT bolt",
+      "UPDATE crux",
       "DESELECT crux",
       "CIRCULATE ON",
       "CIRCULATE OFF",
@@ -633,8 +634,8 @@ test "each accepted edit makes the session forget its CHECK" {
 test "no other request makes the session forget its CHECK, and nor does another session's" {
   with_stale_check(() => {
     refused = [
-      "STAGE WALL A", "INCLUDE X", "UNSTAGE X", "SELECT x", "DESELECT x", "CIRCULATE YES",
-      "DISCARD 1",
+      "STAGE WALL A", "INCLUDE X", "UNSTAGE X", "SELECT x", "UPDATE x", "DESELECT x",
+      "CIRCULATE YES", "DISCARD 1",
     ]
     for request in refused { expect send("ann", request).starts_with("ERR ") }
     for request in ["CHECK 1", "DRAW", "COMMIT"] { expect send("ann", request).starts_with("ERR ") }
@@ -810,6 +811,201 @@ test "a circulated issue that races a delivery leaves nobody with the old revisi
     replies = simulate(only: [], () => tasks.map(drafters, it => send(it, "COMMIT")))
     expect replies.sorted() == ["OK 4", "OK 5"]
     converse("> SUPERSEDED WALL\nLIST 0\n> HOLDINGS crux\nLIST 2\nROOF A current\nWALL B current")
+  })
+}
+
+// ## Updating
+
+test "an updated recipient is sent its superseded sheets, and what they need" {
+  with_three_holders(() => {
+    converse("> STAGE WALL B 4")
+    issue(4, "STAGE PLAN B 4/WALL 1/ROOF", "crux")
+    converse("""
+      > INCLUDE WALL
+      > CIRCULATE ON
+      > UPDATE bolt
+      > DISCARD
+      > UPDATE crux acme
+      > DRAFT
+      LIST 2
+      updated acme
+      updated crux
+      > COMMIT
+      OK 5
+      > DRAFT
+      LIST 0
+      > SUPERSEDED WALL
+      LIST 1
+      bolt A
+      > UPDATE acme
+      > COMMIT
+      ERR empty nobody would be sent anything
+      """)
+    deliveries = fetch_all("DELIVERIES 5")
+    expect deliveries == ["acme PLAN B update", "acme ROOF A needed-by PLAN", "acme WALL B update"]
+
+    power_loss()
+    start([])
+    open("after")
+    expect fetch_all("DELIVERIES 5", "after") == deliveries
+  })
+}
+
+test "a sheet that can't go is left out of a catch-up, unless it's in the draft" {
+  with_three_holders(() => {
+    issue(4, "STAGE PLAN B 4/WALL", "bolt")
+    issue(5, "STAGE WALL B 5", "crux")
+    converse("""
+      > UPDATE acme bolt
+      > CHECK
+      LIST 4
+      blocked acme PLAN A B
+      blocked bolt WALL A B
+      deliver acme WALL B update
+      withdraw acme WALL A replaced B
+      > INCLUDE WALL
+      > CHECK
+      LIST 6
+      broken bolt PLAN 4/WALL no-such-detail
+      blocked acme PLAN A B
+      deliver acme WALL B update
+      withdraw acme WALL A replaced B
+      deliver bolt WALL B update
+      withdraw bolt WALL A replaced B
+      > UNSTAGE WALL
+      > COMMIT
+      OK 6
+      > HOLDINGS acme
+      LIST 2
+      PLAN A outstanding B
+      WALL B current
+      """)
+    expect fetch_all("WITHDRAWALS 6") == ["acme WALL A replaced B"]
+  })
+}
+
+// After this, acme's PLAN A needs a detail that WALL B has dropped, and ROOF B needs WALL B.
+fn with_blocked_sheets(scenario: fn()) {
+  with_three_holders(() => {
+    issue(4, "INCLUDE ROOF", "acme")
+    converse("> STAGE WALL B 4 6\n> STAGE ROOF B 6/WALL 2/EAVE")
+    issue(5, "STAGE EAVE A 2", "crux")
+    scenario()
+  })
+}
+
+test "nothing is sent for a blocked sheet's sake, and a staged revision can unblock it" {
+  with_blocked_sheets(() => {
+    converse("""
+      > UPDATE acme
+      > CHECK
+      LIST 2
+      blocked acme ROOF A B
+      blocked acme WALL A B
+      > COMMIT
+      ERR empty nobody would be sent anything
+      > STAGE PLAN B 4/WALL
+      > RESUME
+      > COMMIT
+      OK 6
+      """)
+    expect fetch_all("DELIVERIES 6") == [
+      "acme EAVE A needed-by ROOF",
+      "acme PLAN B update",
+      "acme ROOF B update",
+      "acme WALL B update",
+    ]
+  })
+}
+
+test "a sheet that a broken one brings is listed as an update, and not as blocked" {
+  with_blocked_sheets(() => converse("""
+    > UPDATE acme
+    > INCLUDE ROOF
+    > CHECK
+    LIST 6
+    broken acme PLAN 5/WALL no-such-detail
+    deliver acme EAVE A needed-by ROOF
+    deliver acme ROOF B update
+    deliver acme WALL B update
+    withdraw acme ROOF A replaced B
+    withdraw acme WALL A replaced B
+    """))
+}
+
+test "a new sheet doesn't go to someone who's only updated" {
+  with_three_holders(() => converse("""
+    > STAGE WALL B 4 5
+    > STAGE KEY A 1
+    > UPDATE acme
+    > COMMIT
+    ERR empty nobody would be sent KEY A
+    > SELECT acme
+    > CHECK
+    LIST 4
+    deliver acme KEY A chosen
+    deliver acme WALL B chosen
+    withdraw acme WALL A replaced B
+    withdraw bolt WALL A outstanding B
+    """))
+}
+
+test "UPDATE and CIRCULATE are edits of the draft" {
+  with_three_holders(() => converse("""
+    > UPDATE acme nobody
+    ERR missing nobody isn't a recipient
+    > DRAFT
+    LIST 0
+    > COMMIT
+    ERR held an earlier request failed, so send RESUME or DISCARD
+    > UPDATE
+    ERR syntax usage: UPDATE recipient...
+    > CIRCULATE
+    ERR syntax usage: CIRCULATE ON | OFF
+    > CIRCULATE YES
+    ERR syntax 'YES' isn't ON or OFF
+    > DISCARD
+    > circulate on
+    > CIRCULATE ON
+    > UPDATE ACME bolt
+    > UPDATE bolt
+    > SELECT acme
+    > DESELECT bolt crux
+    ERR missing crux isn't selected
+    > DRAFT
+    LIST 4
+    selected acme
+    updated acme
+    updated bolt
+    circulate on
+    > DESELECT acme bolt
+    > CIRCULATE OFF
+    > DRAFT
+    LIST 0
+    """))
+}
+
+test "a catch-up sends only the revisions that its CHECK showed" {
+  with_three_holders(() => {
+    converse("> UPDATE bolt\n> CHECK\nLIST 0")
+    open("bob", "bob")
+    issue(4, "STAGE WALL B 4 5", "acme", "bob")
+    expect send("ann", "COMMIT") == wall_changed
+  })
+}
+
+test "over 100 recipients can be circulated to, or updated" {
+  with_server(() => {
+    names = List.filled_by(150, i => i.zero_pad(3))
+    for name in names { converse("> RECIPIENT {name}") }
+    issue(1, "STAGE WALL A 5", names[..100].join(" "))
+    issue(2, "INCLUDE WALL", names[100..].join(" "))
+    converse("> STAGE WALL B 5\n> CIRCULATE ON\n> COMMIT\nOK 3")
+    expect fetch_all("DELIVERIES 3") == names.map(name => "{name} WALL B update")
+
+    issue(4, "STAGE WALL C 5", names[0])
+    converse("> UPDATE {names.join(" ")}\n> COMMIT\nOK 5")
+    expect fetch_all("DELIVERIES 5") == names[1..].map(name => "{name} WALL C update")
   })
 }
 

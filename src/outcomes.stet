@@ -43,12 +43,12 @@ pub spec fn holds_superseded(
 pub spec fn is_to_be_replaced(
   register: Register,
   draft: Draft,
+  recipient: Recipient,
   holdings: Holdings,
   sheet: Sheet,
 ) -> Bool {
   holds_superseded(register, draft, holdings, sheet)
-    and draft.is_circulated
-    and is_chosen(draft, sheet)
+    and (draft.updated.has(recipient) or (draft.is_circulated and is_chosen(draft, sheet)))
 }
 
 // The sheet is in the draft, which is broken if it can't go to this recipient.
@@ -60,7 +60,8 @@ pub spec fn is_due(
   sheet: Sheet,
 ) -> Bool {
   is_chosen(draft, sheet)
-    and (draft.selected.has(recipient) or is_to_be_replaced(register, draft, holdings, sheet))
+    and (draft.selected.has(recipient)
+      or is_to_be_replaced(register, draft, recipient, holdings, sheet))
 }
 
 // What the recipient would hold, if it were sent the newest revisions of the sheets in `sent`.
@@ -97,7 +98,7 @@ pub spec fn would_be_whole<T>(
   }
 }
 
-// This is one way to send the due sheets that leaves a whole set. Only its keys matter.
+// This is one way to send the owed sheets that leaves a whole set. Only its keys matter.
 pub spec fn is_workable(
   register: Register,
   draft: Draft,
@@ -106,7 +107,7 @@ pub spec fn is_workable(
   sent: Map<Sheet, Reason>,
 ) -> Bool {
   would_be_whole(register, draft, holdings, sent) and every sheet: Sheet {
-    not is_due(register, draft, recipient, holdings, sheet) or sent.has(sheet)
+    not is_owed(register, draft, recipient, holdings, sheet) or sent.has(sheet)
   }
 }
 
@@ -139,6 +140,7 @@ pub spec fn would_be_sound<T>(
     and avoids_withdrawn(register, draft, holdings, sent)
 }
 
+// Some choice of sheets has all that the recipient is due, and no broken reference.
 pub spec fn can_be_sent(
   register: Register,
   draft: Draft,
@@ -146,9 +148,30 @@ pub spec fn can_be_sent(
   holdings: Holdings,
 ) -> Bool {
   any sent: Map<Sheet, Reason> {
-    is_workable(register, draft, recipient, holdings, sent)
-      and avoids_withdrawn(register, draft, holdings, sent)
+    would_be_sound(register, draft, holdings, sent) and every sheet: Sheet {
+      sent.has(sheet) or not is_due(register, draft, recipient, holdings, sheet)
+    }
   }
+}
+
+// Some choice of sheets has this one, and no broken reference.
+pub spec fn can_go(register: Register, draft: Draft, holdings: Holdings, sheet: Sheet) -> Bool {
+  any sent: Map<Sheet, Reason> {
+    would_be_sound(register, draft, holdings, sent) and sent.has(sheet)
+  }
+}
+
+// The sheet goes for its own sake, and not for a reference's.
+pub spec fn is_owed(
+  register: Register,
+  draft: Draft,
+  recipient: Recipient,
+  holdings: Holdings,
+  sheet: Sheet,
+) -> Bool {
+  is_due(register, draft, recipient, holdings, sheet)
+    or (is_to_be_replaced(register, draft, recipient, holdings, sheet)
+      and can_go(register, draft, holdings, sheet))
 }
 
 // ## The lists
@@ -175,6 +198,7 @@ pub spec fn takes_part(
   holdings: Holdings,
 ) -> Bool {
   draft.selected.has(recipient)
+    or draft.updated.has(recipient)
     or any sheet: Sheet { is_due(register, draft, recipient, holdings, sheet) }
 }
 
@@ -217,14 +241,14 @@ pub spec fn sends_all_owed(
   lists: Transmittal,
 ) -> Bool {
   every sheet: Sheet {
-    if is_due(register, draft, recipient, holdings, sheet) {
+    if is_owed(register, draft, recipient, holdings, sheet) {
       newest_revision(register, draft, sheet) is some(newest)
         and (lists.deliveries.has(sheet) or holdings.get(sheet) == newest.label)
     }
   }
 }
 
-// No way of sending the due sheets works without each of these.
+// No way of sending the owed sheets works without each of these.
 pub spec fn sends_nothing_spare(
   register: Register,
   draft: Draft,
@@ -249,7 +273,7 @@ pub spec fn gives_true_reasons(
 ) -> Bool {
   every sheet, delivery in lists.deliveries {
     is_selected = is_chosen(draft, sheet) and draft.selected.has(recipient)
-    is_update = not is_selected and is_to_be_replaced(register, draft, holdings, sheet)
+    is_update = not is_selected and is_to_be_replaced(register, draft, recipient, holdings, sheet)
     (delivery.reason == :chosen) == is_selected
       and (delivery.reason == :update) == is_update
       and match delivery.reason {
@@ -340,11 +364,11 @@ pub spec fn is_unworkable(register: Register, draft: Draft) -> Bool {
   }
 }
 
-// One of the recipients lacks the newest revision of a sheet that it's due.
+// One of the recipients lacks the newest revision of a sheet that it's owed.
 pub spec fn has_something_to_send(register: Register, draft: Draft) -> Bool {
   any recipient: Recipient {
     register.recipients.row(recipient) is some(holdings) and any sheet: Sheet {
-      is_due(register, draft, recipient, holdings, sheet)
+      is_owed(register, draft, recipient, holdings, sheet)
         and holdings.get(sheet) != newest_revision(register, draft, sheet)?.label
     }
   }

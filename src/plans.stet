@@ -4,7 +4,7 @@ part proofs/plans
 import ./drafts { Draft }
 import ./drawings { Broken, broken_references, DrawingSet }
 import ./names { Label, Recipient, Sheet }
-import ./needs { needed_sheets }
+import ./needs { blocked_sheets, needed_sheets, Reason }
 import ./outcomes {
   all_staged_have_to_be_sent, are_right, can_be_sent, has_new_labels, has_something_to_send,
   has_to_be_sent, is_chosen, is_unworkable, is_up_to_date, newest_revision, reports_broken,
@@ -16,7 +16,7 @@ import ./promises {
 }
 import ./refusal { Refusal }
 import ./register { Issue, IssueNumber, max_sheets, Register }
-import ./transmittals { Holdings, Transmittal }
+import ./transmittals { Holdings, Transmittal, Withdrawal }
 
 // These two limit how long an issue takes, since other writers wait for it (NOTES.md). Each is a
 // total over the recipients.
@@ -29,6 +29,7 @@ const max_broken_listed = 1_000  // for each recipient
 pub type Plan {
   pub readonly transmittals: Map<Recipient, Transmittal> = Map(),
   pub readonly broken: Map<Recipient, List<Broken>> = Map(),
+  pub readonly blocked: Map<Recipient, Map<Sheet, Withdrawal>> = Map(),
 }
 
 // The part of a plan that's the same for every recipient.
@@ -39,7 +40,12 @@ type Sheets {
 }
 
 // One recipient's part of a plan.
-type Outcome { transmittal: Transmittal, broken: List<Broken> = [], reference_count: Int = 0 }
+type Outcome {
+  transmittal: Transmittal,
+  broken: List<Broken> = [],
+  blocked: Map<Sheet, Withdrawal> = Map(),  // The superseded sheets that it keeps, if it's updated.
+  reference_count: Int = 0,
+}
 
 pub fn Plan.new(register: Register, draft: Draft) -> Plan {
   claim if succeeds and is_valid(register) {
@@ -78,6 +84,7 @@ pub fn Plan.new(register: Register, draft: Draft) -> Plan {
     }
 
     if not outcome.broken.is_empty() { plan.broken[recipient] = outcome.broken }
+    if not outcome.blocked.is_empty() { plan.blocked[recipient] = outcome.blocked }
     if outcome.transmittal.size() > 0 { plan.transmittals[recipient] = outcome.transmittal }
   }
 
@@ -138,19 +145,15 @@ fn Sheets.outcome_for(
     reports_broken(register, draft, holdings, result.transmittal, result.broken)
   }
 
-  is_selected = draft.selected.has(recipient)
+  is_updated = draft.updated.has(recipient)
   updates = @updates_for(draft, recipient, holdings)
-  if not is_selected and updates.is_empty() {
+  if not draft.selected.has(recipient) and not is_updated and updates.is_empty() {
     return Outcome { transmittal: transmittals.prepare(holdings, @current, @revised, Map()) }
   }
 
   var set = register.set_of(holdings)
-  var owed = updates.keys().sorted()
-  if is_selected { owed += @chosen }
-
-  var needed = needed_sheets(set, @current, owed)
-  for sheet in updates { needed[sheet] = :update }
-
+  owed = @owed_to(draft, recipient, set, updates)
+  needed = mark_updates(needed_sheets(set, @current, owed), updates)
   transmittal = transmittals.prepare(holdings, @current, @revised, needed)
   proof reasons_are_true(self, register, draft, recipient, holdings, set, needed, transmittal)
   proof nothing_is_spare(self, register, draft, recipient, holdings, set, needed, transmittal)
@@ -165,19 +168,54 @@ fn Sheets.outcome_for(
 
   // One more than is listed shows whether the list is whole.
   broken = broken_references(set, @current, delivered, max_broken_listed + 1)
-  Outcome { transmittal, broken, reference_count }
+  var outcome = Outcome { transmittal, broken, reference_count }
+  if is_updated {
+    outcome.blocked = outcome.transmittal.left_outstanding(holdings, @current)
+  }
+
+  outcome
 }
 
 // Returns the recipient's superseded sheets that the draft asks to replace, other than by SELECT.
 fn Sheets.updates_for(self, draft: Draft, recipient: Recipient, holdings: Holdings) -> Set<Sheet> {
   var updates = Set<Sheet>()
-  if not draft.is_circulated or draft.selected.has(recipient) { return updates }
+  (is_selected, is_updated) = (draft.selected.has(recipient), draft.updated.has(recipient))
+  if not draft.is_circulated and not is_updated { return updates }
 
   for sheet, label in holdings {
-    if draft.has_sheet(sheet) and label != @current[sheet].label { updates.add(sheet) }
+    is_wanted = if draft.has_sheet(sheet) { not is_selected } else { is_updated }
+    if is_wanted and label != @current[sheet].label { updates.add(sheet) }
   }
 
   updates
+}
+
+// Returns the sheets that go for their own sake. One that's in the draft goes even if it's blocked,
+// so that its broken references stop the issue.
+fn Sheets.owed_to(
+  self,
+  draft: Draft,
+  recipient: Recipient,
+  held: DrawingSet,
+  updates: Set<Sheet>,
+) -> List<Sheet> {
+  var owed = updates.keys().sorted()
+  if not updates.all(sheet => draft.has_sheet(sheet)) {
+    blocked = blocked_sheets(held, @current)
+    owed.retain(sheet => draft.has_sheet(sheet) or not blocked.has(sheet))
+  }
+
+  if draft.selected.has(recipient) { owed += @chosen }
+  owed
+}
+
+// `update` comes before any reason that a reference gives.
+fn mark_updates(take needed: Map<Sheet, Reason>, updates: Set<Sheet>) -> Map<Sheet, Reason> {
+  for sheet in updates {
+    if needed.has(sheet) { needed[sheet] = :update }
+  }
+
+  needed
 }
 
 // The plan is made here, and not taken from an earlier check, since other issues may have come
@@ -253,7 +291,7 @@ pub fn commit(
   }
 
   // With SELECT alone, a staged revision goes to everyone who's sent anything.
-  if draft.is_circulated { plan.check_sends_staged(draft) }
+  if draft.is_circulated or not draft.updated.is_empty() { plan.check_sends_staged(draft) }
 
   if plan.transmittals.all((_, transmittal) => transmittal.deliveries.is_empty()) {
     fail Refusal(:empty, "nobody would be sent anything")
@@ -295,6 +333,13 @@ pub fn Plan.lines(self) -> List<Text> {
     }
 
     if found.size > max_broken_listed { lines.push("more-broken {recipient}") }
+  }
+
+  for recipient, kept in @blocked {
+    for sheet in kept.keys().sorted() {
+      Withdrawal { label, superseded_by } = kept[sheet]
+      lines.push("blocked {recipient} {sheet} {label} {superseded_by}")
+    }
   }
 
   for recipient, transmittal in @transmittals {

@@ -32,6 +32,7 @@ table Verb    | affects_draft: Bool | arguments: Str {
   include     | true                | "sheet"
   unstage     | true                | "sheet"
   select      | true                | "recipient..."
+  update      | true                | "recipient..."
   deselect    | true                | "recipient..."
   circulate   | true                | "ON | OFF"
   discard     | true                | ""
@@ -78,6 +79,7 @@ pub fn parse(line: [u8]) -> Request {
     (:include, [sheet]) => :edit_draft(:include(parse_sheet(sheet)))
     (:unstage, [sheet]) => :edit_draft(:unstage(parse_sheet(sheet)))
     (:select, [_, ..]) => :edit_draft(:select(words[1..].map(parse_recipient)))
+    (:update, [_, ..]) => :edit_draft(:update(words[1..].map(parse_recipient)))
     (:deselect, [_, ..]) => :edit_draft(:deselect(words[1..].map(parse_recipient)))
     (:circulate, [word]) => :edit_draft(:circulate(parse_switch(word)))
     (:discard, []) => :edit_draft(:discard)

@@ -74,6 +74,23 @@ pub fn Transmittal.deliver_to(self, edit holdings: Holdings) {
   for sheet, delivery in @deliveries { holdings[sheet] = delivery.label }
 }
 
+// Returns the superseded revisions that the recipient would still hold.
+pub fn Transmittal.left_outstanding(
+  self,
+  held: Holdings,
+  current: DrawingSet,
+) -> Map<Sheet, Withdrawal> {
+  var kept = Map<Sheet, Withdrawal>()
+  for sheet, label in held {
+    superseded_by = current[sheet].label
+    if label != superseded_by and not @deliveries.has(sheet) {
+      kept[sheet] = Withdrawal { label, superseded_by }
+    }
+  }
+
+  kept
+}
+
 pub fn Transmittal.size(self) -> Int { @deliveries.size + @withdrawals.size }
 
 // Both lists are in the order of their sheets.
