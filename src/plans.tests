@@ -16,11 +16,20 @@ data Print { label: Text, details: List<Text>, references: List<Text> }
 type Prints = Map<Text, Print>
 
 type Model { newest: Prints = Map(), held: Map<Text, Prints> }
-data Proposal { staged: Prints, included: List<Text>, selected: List<Text> }
+
+data Proposal {
+  staged: Prints,
+  included: List<Text>,
+  selected: List<Text>,
+  updated: List<Text>,
+  is_circulated: Bool,
+}
 
 // A delivery is written without its reason, since several can be true. `reasons` has them all.
 data Lists {
   broken: List<Text> = [],
+  blocked: List<Text> = [],
+  unsent: List<Text> = [],  // The staged revisions that go to nobody.
   deliveries: List<Text> = [],
   reasons: Map<Text, List<Text>> = Map(),
   withdrawals: List<Text> = [],
@@ -79,7 +88,13 @@ fn smallest_set(
   try options.min_by(prints => prints.count((sheet, print) => held.get(sheet) != print))
 }
 
-// Returns all that README.md would let a list say of a delivered sheet that wasn't chosen.
+fn can_send(held: Prints, newest: Prints, sheets: [Text]) -> Bool {
+  smallest_set(held, newest, sheets, it => broken_lines("", held, it, newest).is_empty())
+    is not none
+}
+
+// Returns all that README.md would let a list say of a delivered sheet that's neither chosen nor an
+// update.
 fn reasons_for_adding(sheet: Str, had: Prints, has: Prints) -> List<Text> {
   gained = has[sheet].details.filter(detail => not has_detail(had, detail))
   old_references = had.get(sheet)?.references else List<Text>()
@@ -101,18 +116,22 @@ fn Model.plan(self, proposal: Proposal) -> (Lists, Model) {
   for sheet, print in proposal.staged { after.newest[sheet] = print }
 
   chosen = proposal.staged.keys() + proposal.included
-  for name in proposal.selected {
-    prints = smallest_set(@held[name], after.newest, chosen, works)
-      else smallest_set(@held[name], after.newest, chosen, it => is_past_help(it, after.newest))
-      else panic("sending every sheet leaves nothing to send")
-    broken = broken_lines(name, @held[name], prints, after.newest)
-
-    // Something is broken just if it would be with any other choice of sheets.
-    sound = smallest_set(@held[name], after.newest, chosen, other => {
-      broken_lines(name, @held[name], other, after.newest).is_empty()
+  for name, held in @held {
+    is_updated = proposal.updated.has(name)
+    superseded = held.keys().filter(sheet => held[sheet] != after.newest[sheet])
+    due = chosen.filter(sheet => {
+      proposal.selected.has(name)
+        or (superseded.has(sheet) and (proposal.is_circulated or is_updated))
     })
 
-    expect broken.is_empty() == (sound is not none)
+    owed = due + superseded.filter(sheet => is_updated and can_send(held, after.newest, [sheet]))
+    prints = smallest_set(held, after.newest, owed, works)
+      else smallest_set(held, after.newest, owed, it => is_past_help(it, after.newest))
+      else panic("sending every sheet leaves nothing to send")
+    broken = broken_lines(name, held, prints, after.newest)
+
+    // Something is broken just if it would be with any other choice of sheets.
+    expect broken.is_empty() == can_send(held, after.newest, due)
     lists.broken += broken
     after.held[name] = prints
   }
@@ -123,8 +142,11 @@ fn Model.plan(self, proposal: Proposal) -> (Lists, Model) {
       if has is some(label) and had != has {
         delivery = "{name} {sheet} {label}"
         lists.deliveries.push(delivery)
-        lists.reasons[delivery] = if chosen.has(sheet) {
+        lists.reasons[delivery] = if chosen.has(sheet) and proposal.selected.has(name) {
           ["chosen"]
+        } else if had is not none
+            and (proposal.updated.has(name) or (proposal.is_circulated and chosen.has(sheet))) {
+          ["update"]
         } else {
           reasons_for_adding(sheet, @held[name], after.held[name])
         }
@@ -137,6 +159,16 @@ fn Model.plan(self, proposal: Proposal) -> (Lists, Model) {
       } else if proposal.staged.has(sheet) {
         lists.withdrawals.push("{name} {sheet} {label} outstanding {newest}")
       }
+
+      if proposal.updated.has(name) and has != newest {
+        lists.blocked.push("{name} {sheet} {label} {newest}")
+      }
+    }
+  }
+
+  for sheet, print in proposal.staged {
+    if after.held.all((_, prints) => prints.get(sheet) != print) {
+      lists.unsent.push("{sheet} {print.label}")
     }
   }
 
@@ -144,7 +176,8 @@ fn Model.plan(self, proposal: Proposal) -> (Lists, Model) {
 }
 
 fn Lists.refusal(self) -> refusal.Code? {
-  if not @broken.is_empty() { :broken } else if @deliveries.is_empty() { :empty } else { none }
+  if not @broken.is_empty() { return :broken }
+  if @deliveries.is_empty() or not @unsent.is_empty() { :empty } else { none }
 }
 
 fn Model.superseded_holders(self, sheet: Str) -> List<Text> {
@@ -167,7 +200,7 @@ fn Print.lines(self, sheet: Str) -> List<Text> {
 }
 
 // Most references are to details that exist, or few issues would get through.
-fn random_proposal(edit rng: random.Rng, model: Model, label: Str) -> Proposal {
+fn random_proposal(edit rng: random.Rng, model: Model, label: Str, only_selects: Bool) -> Proposal {
   var staged = Prints(), newest = copy model.newest
   for sheet in sheet_names.filter(_ => rng.below(3) == 0) {
     details = ["1", "2", "3"].filter(_ => rng.below(2) == 0).map(detail => "{detail}/{sheet}")
@@ -189,11 +222,15 @@ fn random_proposal(edit rng: random.Rng, model: Model, label: Str) -> Proposal {
     staged,
     included: model.newest.keys().filter(sheet => not staged.has(sheet) and rng.below(4) == 0),
     selected: recipient_names.filter(_ => rng.below(2) == 0),
+    updated: recipient_names.filter(_ => not only_selects and rng.below(4) == 0),
+    is_circulated: not only_selects and rng.below(4) == 0,
   }
 }
 
 fn Proposal.draft(self, register: Register) -> Draft {
   var lines = @included.map(sheet => "INCLUDE {sheet}") + @selected.map(name => "SELECT {name}")
+  lines += @updated.map(name => "UPDATE {name}")
+  if @is_circulated { lines.push("CIRCULATE ON") }
   for sheet, print in @staged {
     items = print.details.map(detail => detail.trim_suffix("/{sheet}") + "") + print.references
     lines.push("STAGE {sheet} {print.label} {items.join(" ")}")
@@ -224,7 +261,7 @@ fn read_list(
 }
 
 // Each line has to give a true reason, and the sheets that those name have to lead back to a chosen
-// one, so that two sheets can't just account for each other.
+// one or an update, so that two sheets can't just account for each other.
 fn expect_deliveries(lines: [Text], expected: Lists) {
   var deliveries = List<Text>(), causes = Map<Text, Text>()
   for line in lines {
@@ -251,21 +288,29 @@ fn lines_of_kind(lines: [Text], kind: Str) -> List<Text> {
 fn expect_check(register: Register, draft: Draft, expected: Lists) -> (List<Text>, List<Text>) {
   lines = Plan(register, draft).lines()
   (deliveries, withdrawals) = (lines_of_kind(lines, "deliver"), lines_of_kind(lines, "withdraw"))
-  expect lines.size == expected.broken.size + deliveries.size + withdrawals.size
-  expect lines.first_items(expected.broken.size) == expected.broken.map(line => "broken {line}")
+  problems =
+    expected.broken.map(line => "broken {line}") + expected.blocked.map(line => "blocked {line}")
+  expect lines.size == problems.size + deliveries.size + withdrawals.size
+  expect lines.first_items(problems.size) == problems
   expect_deliveries(deliveries, expected)
   expect withdrawals == expected.withdrawals
   (deliveries, withdrawals)
 }
 
-// The explanation has to name one of the references that CHECK lists.
-fn expect_refusal(found: Refusal, expected: Lists) {
+// The explanation has to name one of the references that CHECK lists, or a revision that isn't
+// sent.
+fn expect_refusal(found: Refusal, proposal: Proposal, expected: Lists) {
   expect found.code == expected.refusal()
   if found.code is :broken {
     expect expected.broken.any(line => {
       words = line.words().list()
       found.explanation == "{words[2]} on {words[1]} leads nowhere for {words[0]}"
     })
+  } else if expected.unsent.is_empty()
+      or (proposal.updated.is_empty() and not proposal.is_circulated) {
+    expect found.explanation == "nobody would be sent anything"
+  } else {
+    expect expected.unsent.any(it => found.explanation == "nobody would be sent {it}")
   }
 }
 
@@ -340,7 +385,7 @@ fn CheckedDraft.expect_commit(
     if is_outdated {
       expect found.code == :outdated
     } else if expected.refusal() is not none {
-      expect_refusal(found, expected)
+      expect_refusal(found, @proposal, expected)
     } else {
       expect found.code == :changed
       expect unseen.any(line => {
@@ -358,25 +403,26 @@ fn CheckedDraft.expect_commit(
 }
 
 // Returns the refusals, the causes of broken references and the reasons for deliveries that came
-// up.
-fn compare_with_model(seed: u64) -> Set<Text> {
+// up. With `only_selects`, no draft uses CIRCULATE or UPDATE, so old revisions pile up.
+fn compare_with_model(seed: u64, only_selects: Bool) -> Set<Text> {
   var rng = random.new(seed), register = Register(), seen = Set<Text>()
   var model = Model { held: Map.of(recipient_names, name => (name, Prints())) }
   var history = List<PastIssue>()
   for name in recipient_names { register.add_recipient(Recipient(name)) }
 
   for step in 0..30 {
-    proposal = random_proposal(edit rng, model, "R{step}")
+    proposal = random_proposal(edit rng, model, "R{step}", only_selects)
     draft = proposal.draft(register)
     (expected, after) = model.plan(proposal)
     (deliveries, withdrawals) = expect_check(register, draft, expected)
     for line in expected.broken { seen.add(line.words().list()[3]) }
+    if not expected.blocked.is_empty() { seen.add("blocked") }
 
-    other = CheckedDraft(register, model, random_proposal(edit rng, model, "Q{step}"))
+    other = CheckedDraft(register, model, random_proposal(edit rng, model, "Q{step}", only_selects))
     before = copy register
     issue = Issue { drafter: "ann", at: Moment.epoch() }
     number = commit(edit register, draft, none, issue) catch found {
-      expect_refusal(found, expected)
+      expect_refusal(found, proposal, expected)
       seen.add(found.code.name)
       continue
     }
@@ -403,11 +449,19 @@ fn compare_with_model(seed: u64) -> Set<Text> {
   seen
 }
 
-test "checks and issues agree with the model" (seed: u64) { _ = compare_with_model(seed) }
+test "checks and issues agree with the model" (seed: u64) {
+  _ = compare_with_model(seed, only_selects: true)
+}
+
+test "circulated issues and catch-ups agree with the model" (seed: u64) {
+  _ = compare_with_model(seed, only_selects: false)
+}
 
 test "the comparison reaches every outcome" {
+  only_selects = each(true, false)
   var seen = Set<Text>()
-  for seed in 0..20 { seen.add_all(compare_with_model(u64(seed))) }
+  for seed in 0..20 { seen.add_all(compare_with_model(u64(seed), only_selects)) }
+  for outcome in ["blocked", "update"] { expect seen.swap_remove(outcome) != only_selects }
   expect seen.keys().sorted() == [
     "broken", "changed", "chosen", "empty", "follows", "needed-by", "no-such-detail",
     "no-such-sheet", "outdated", "withdrawn-detail",
