@@ -11,8 +11,9 @@ import server/saved_state
 import ./register { database }
 import ./talk
 
-// An issue is one change, and the largest that the limits allow is over the store's usual 64 MiB.
-const max_change_bytes = 256 << 20
+// An issue is one change, which rewrites the holdings of everyone who's sent anything. That's over
+// 500 MB if 1,000 recipients each hold 10,000 sheets.
+const max_change_bytes = 1 << 30
 
 data Options is cli.Cli {
   listen: net.Address,  // where drafters connect

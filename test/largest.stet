@@ -7,6 +7,9 @@ import ./client { ask, confirm, with_server, with_session }
 
 const sheet_count = 10_000
 
+const too_large =
+  "ERR limit the issue is too large, so send fewer sheets or select fewer recipients"
+
 fn sheet(number: Int) -> Text { (number % sheet_count).zero_pad(32) }
 fn recipients(count: Size) -> Text { List.filled_by(count, i => i.zero_pad(32)).join(" ") }
 
@@ -20,7 +23,6 @@ fn stage_every_sheet(edit connection: Connection, label: Int) {
 }
 
 fn issue_at_the_limits(edit connection: Connection) {
-  too_large = "ERR limit the issue is too large, so send fewer sheets or select fewer recipients"
   for number in 0..1_000 { confirm(edit connection, "RECIPIENT {number.zero_pad(32)}") }
   confirm(edit connection, "RECIPIENT extra", "ERR limit the register has room for 1000 recipients")
 
@@ -62,11 +64,34 @@ fn issue_to_newcomer(edit connection: Connection, number: Int) {
   confirm(edit connection, "HOLDINGS {number.zero_pad(32)}", "LIST 10000")
 }
 
+// Ten recipients and the five newcomers are up to date, and 30 hold an old revision of every sheet.
+fn catch_up_at_the_limits(edit connection: Connection) {
+  newcomers = List.filled_by(5, i => (100 + i).zero_pad(32)).join(" ")
+  confirm(edit connection, "UPDATE {recipients(36)}")
+  confirm(edit connection, "CHECK", too_large)
+  confirm(edit connection, "DESELECT {35.zero_pad(32)}")
+  confirm(edit connection, "UPDATE {newcomers}")
+  confirm(edit connection, "COMMIT", "OK 8")
+
+  // An updated recipient's references count even if it's sent nothing.
+  confirm(edit connection, "UPDATE {recipients(36)} {newcomers}")
+  confirm(edit connection, "CHECK", too_large)
+  confirm(edit connection, "DISCARD")
+
+  // A holder's count only if it's sent the circulated sheet.
+  confirm(edit connection, "CIRCULATE ON")
+  confirm(edit connection, "INCLUDE {sheet(0)}")
+  confirm(edit connection, "CHECK", "LIST 10")
+  confirm(edit connection, "STAGE {sheet(0)} C {1.zero_pad(16)}")
+  confirm(edit connection, "CHECK", too_large)
+}
+
 fn main() {
   port = settings.port("PORT") else panic("PORT isn't set")
   with_server(port, () => with_session(port, issue_at_the_limits))
   with_server(port, () => {
     with_session(port, read_back)
     _ = tasks.map_index(5, i => with_session(port, it => issue_to_newcomer(edit it, 100 + i)))
+    with_session(port, catch_up_at_the_limits)
   })
 }
