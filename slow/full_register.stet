@@ -11,7 +11,9 @@ fn name(number: Int) -> Text { number.zero_pad(32) }
 fn group(number: Int) -> Text { List.filled_by(50, i => name(50 * number + i)).join(" ") }
 
 fn stage_sheets(edit connection: Connection, count: Size, label: Int) {
-  for sheet in 0..count { confirm(edit connection, "STAGE {name(sheet)} {label.zero_pad(16)}") }
+  for sheet in 0..count {
+    confirm(edit connection, "STAGE {name(sheet)} {label.zero_pad(16)}")
+  }
 }
 
 fn fill_register(edit connection: Connection) {
@@ -50,5 +52,6 @@ fn main() {
     with_session(port, fill_register)
     with_session(port, reach_everyone)
   })
+
   with_server(port, () => with_session(port, read_back))
 }

@@ -19,6 +19,7 @@ pub type Reason =
 
 // Sending `sheet` means sending `target`, for a detail that only its current revision has.
 spec fn needs(held: DrawingSet, current: DrawingSet, sheet: Sheet, target: Sheet) -> Bool {
+  opaque
   current.get(sheet) is some(revision) and any reference in revision.references {
     reference.sheet == target
       and not holds_detail(held, reference)
@@ -28,6 +29,7 @@ spec fn needs(held: DrawingSet, current: DrawingSet, sheet: Sheet, target: Sheet
 
 // Sending `sheet` takes away a detail that the held revision of `source` refers to.
 spec fn strands(held: DrawingSet, current: DrawingSet, sheet: Sheet, source: Sheet) -> Bool {
+  opaque
   held.get(source) is some(revision) and any reference in revision.references {
     reference.sheet == sheet and not holds_detail(current, reference)
   }
@@ -72,14 +74,40 @@ pub spec fn is_unavoidable(
   chosen: [Sheet],
   sheet: Sheet,
 ) -> Bool {
+  opaque
   every sent: Map<Sheet, Reason> {
     if would_work(held, current, sent) and chosen.all(it => sent.has(it)) { sent.has(sheet) }
   }
 }
 
+// The sheet's current revision refers to a detail that no current revision has.
+spec fn refers_to_nothing(current: DrawingSet, sheet: Sheet) -> Bool {
+  current.get(sheet) is some(revision)
+    and any reference in revision.references { not holds_detail(current, reference) }
+}
+
+pub spec fn is_held_already(held: DrawingSet, current: DrawingSet, sheet: Sheet) -> Bool {
+  identical(held.get(sheet), current.get(sheet))
+}
+
+// Sending just these sheets would leave no broken reference, whatever its cause.
+pub spec fn is_sound(held: DrawingSet, current: DrawingSet, sent: Map<Sheet, Reason>) -> Bool {
+  would_work(held, current, sent) and every sheet: Sheet {
+    if sent.has(sheet) {
+      is_held_already(held, current, sheet) or not refers_to_nothing(current, sheet)
+    }
+  }
+}
+
+pub spec fn is_sendable(held: DrawingSet, current: DrawingSet, sheet: Sheet) -> Bool {
+  opaque
+  any sent: Map<Sheet, Reason> { is_sound(held, current, sent) and sent.has(sheet) }
+}
+
 // `current` has the newest revision of every sheet, including those that are being issued.
 pub fn needed_sheets(held: DrawingSet, current: DrawingSet, chosen: [Sheet]) -> Map<Sheet, Reason> {
   claim every sheet in chosen { result.has(sheet) }
+  claim every sheet, _ in result { is_followed(held, current, result, sheet) }
   claim has_true_reasons(held, current, chosen, result)
 
   // Nothing is added that the issue could do without.
@@ -90,6 +118,11 @@ pub fn needed_sheets(held: DrawingSet, current: DrawingSet, chosen: [Sheet]) -> 
     if is_complete(held) and would_work(held, current, other) and chosen.all(it => other.has(it)) {
       would_work(held, current, result)
     }
+  }
+
+  // Sheets that can each go can all go together.
+  claim if is_complete(held) and every sheet in chosen { is_sendable(held, current, sheet) } {
+    is_sound(held, current, result)
   }
 
   var needed = Map<Sheet, Reason>(), pending = List<Sheet>()
@@ -106,8 +139,13 @@ pub fn needed_sheets(held: DrawingSet, current: DrawingSet, chosen: [Sheet]) -> 
       pending.has(sheet) or is_followed(held, current, needed, sheet)
     }
 
+    invariant if every sheet in chosen { is_sendable(held, current, sheet) } {
+      every sheet, _ in needed { is_sendable(held, current, sheet) }
+    }
+
     sheet = pending.pop() else panic("it isn't empty")
     proof consequences_are_unavoidable(held, current, chosen, sheet)
+    proof consequences_are_sendable(held, current, sheet)
     add_needs(edit needed, edit pending, missing_targets(held, current, sheet), :needed_by(sheet))
     if stranded.get(sheet) is some(sources) {
       add_needs(edit needed, edit pending, sources, :follows(sheet))
@@ -115,6 +153,7 @@ pub fn needed_sheets(held: DrawingSet, current: DrawingSet, chosen: [Sheet]) -> 
   }
 
   proof works_if_anything_does(held, current, chosen, needed)
+  proof sendable_sheets_go_together(held, current, needed)
   needed
 }
 
@@ -230,21 +269,53 @@ fn stranded_sheets(
 // if it refers to a detail that isn't current, or if sending it means sending a blocked sheet. So
 // this starts by sending everything, and works back from those references.
 pub fn blocked_sheets(held: DrawingSet, current: DrawingSet) -> Set<Sheet> {
+  claim if is_complete(held) {
+    every sheet: Sheet {
+      if held.has(sheet) and not is_held_already(held, current, sheet) {
+        result.has(sheet) != is_sendable(held, current, sheet)
+      }
+    }
+  }
+
   var sent = needed_sheets(held, current, held.keys())
   var pending = sent.keys().filter(sheet => has_dead_reference(current, sheet))
-  if pending.is_empty() { return Set() }
+  if pending.is_empty() {
+    proof followed_sheets_are_sound(held, current, sent)
+    return Set()
+  }
 
   needers = sheets_that_need(held, current, sent)
-  while pending.pop() is some(sheet) {
+  spec everything = sent
+  while not pending.is_empty() {
+    invariant every sheet: Sheet {
+      if sent.has(sheet) { everything.has(sheet) }
+    }
+
+    invariant every sheet in pending { cannot_be_delivered(held, current, sheet) }
+    invariant every sheet: Sheet {
+      if held.has(sheet) { sent.has(sheet) or cannot_be_delivered(held, current, sheet) }
+    }
+
+    invariant every sheet: Sheet {
+      if sent.has(sheet) and not pending.has(sheet) {
+        not refers_to_nothing(current, sheet) and is_followed(held, current, sent, sheet)
+      }
+    }
+
+    sheet = pending.pop() else panic("it isn't empty")
+    proof causes_cannot_be_delivered(held, current, sheet)
     if sent.swap_remove(sheet) is none { continue }
     if needers.get(sheet) is some(sources) { pending.extend(sources) }
     pending += dropped_targets(held, current, sheet)
   }
 
+  proof followed_sheets_are_sound(held, current, sent)
   Set.of(held.keys().filter(sheet => not sent.has(sheet)))
 }
 
 fn has_dead_reference(current: DrawingSet, sheet: Sheet) -> Bool {
+  claim result == refers_to_nothing(current, sheet)
+
   current.get(sheet) is some(revision)
     and revision.references.any(it => not leads_somewhere(it, current))
 }
@@ -255,9 +326,33 @@ fn sheets_that_need(
   current: DrawingSet,
   sent: Map<Sheet, Reason>,
 ) -> Map<Sheet, List<Sheet>> {
+  claim every target: Sheet {
+    every source: Sheet {
+      is_needer(result, target, source)
+        == (sent.has(source) and needs(held, current, source, target))
+    }
+  }
+
   var needers = Map<Sheet, List<Sheet>>()
   for source, _ in sent {
-    for target in missing_targets(held, current, source) {
+    invariant every target: Sheet {
+      every other: Sheet {
+        is_needer(needers, target, other)
+          == (sent.has(other) and not _rest.has(other) and needs(held, current, other, target))
+      }
+    }
+
+    spec before = needers
+    targets = missing_targets(held, current, source)
+    for target in targets {
+      invariant every sheet: Sheet {
+        every other: Sheet {
+          is_needer(needers, sheet, other)
+            == (is_needer(before, sheet, other)
+              or (other == source and targets.has(sheet) and not _rest.has(sheet)))
+        }
+      }
+
       needers.get_or_insert(target, []).push(source)
     }
   }
@@ -267,6 +362,8 @@ fn sheets_that_need(
 
 // Returns the sheets that have dropped a detail which the held revision of this one refers to.
 fn dropped_targets(held: DrawingSet, current: DrawingSet, sheet: Sheet) -> List<Sheet> {
+  claim every target: Sheet { result.has(target) == strands(held, current, target, sheet) }
+
   revision = held.get(sheet) else return []
   revision.references.filter(it => not leads_somewhere(it, current)).map(it => it.sheet)
 }
@@ -275,6 +372,10 @@ fn dropped_targets(held: DrawingSet, current: DrawingSet, sheet: Sheet) -> List<
 
 spec fn is_listed(stranded: Map<Sheet, Set<Sheet>>, sheet: Sheet, source: Sheet) -> Bool {
   stranded.get(sheet) is some(sources) and sources.has(source)
+}
+
+spec fn is_needer(needers: Map<Sheet, List<Sheet>>, sheet: Sheet, source: Sheet) -> Bool {
+  needers.get(sheet) is some(sources) and sources.has(source)
 }
 
 // Everything that has to go with this sheet is there.
@@ -318,4 +419,55 @@ proof fn works_if_anything_does(
       would_work(held, current, sent)
     }
   }
+}
+
+proof fn consequences_are_sendable(held: DrawingSet, current: DrawingSet, sheet: Sheet) {
+  claim if is_sendable(held, current, sheet) {
+    every other: Sheet {
+      if needs(held, current, sheet, other) or strands(held, current, sheet, other) {
+        is_sendable(held, current, other)
+      }
+    }
+  }
+}
+
+proof fn sendable_sheets_go_together(
+  held: DrawingSet,
+  current: DrawingSet,
+  sent: Map<Sheet, Reason>,
+) {
+  require every sheet, _ in sent { is_followed(held, current, sent, sheet) }
+  claim if is_complete(held) and every sheet, _ in sent { is_sendable(held, current, sheet) } {
+    is_sound(held, current, sent)
+  }
+}
+
+// It supposes that the held set is complete, as every recipient's is.
+spec fn cannot_be_delivered(held: DrawingSet, current: DrawingSet, sheet: Sheet) -> Bool {
+  not is_complete(held)
+    or is_held_already(held, current, sheet)
+    or not is_sendable(held, current, sheet)
+}
+
+proof fn causes_cannot_be_delivered(held: DrawingSet, current: DrawingSet, sheet: Sheet) {
+  require cannot_be_delivered(held, current, sheet)
+  claim every other: Sheet {
+    if needs(held, current, other, sheet) or strands(held, current, other, sheet) {
+      cannot_be_delivered(held, current, other)
+    }
+  }
+}
+
+proof fn followed_sheets_are_sound(
+  held: DrawingSet,
+  current: DrawingSet,
+  sent: Map<Sheet, Reason>,
+) {
+  require every sheet: Sheet {
+    if sent.has(sheet) {
+      not refers_to_nothing(current, sheet) and is_followed(held, current, sent, sheet)
+    }
+  }
+
+  claim if is_complete(held) { is_sound(held, current, sent) }
 }
