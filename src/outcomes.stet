@@ -106,6 +106,7 @@ pub spec fn is_workable(
   holdings: Holdings,
   sent: Map<Sheet, Reason>,
 ) -> Bool {
+  opaque
   would_be_whole(register, draft, holdings, sent) and every sheet: Sheet {
     not is_owed(register, draft, recipient, holdings, sheet) or sent.has(sheet)
   }
@@ -147,6 +148,7 @@ pub spec fn can_be_sent(
   recipient: Recipient,
   holdings: Holdings,
 ) -> Bool {
+  opaque
   any sent: Map<Sheet, Reason> {
     would_be_sound(register, draft, holdings, sent) and every sheet: Sheet {
       sent.has(sheet) or not is_due(register, draft, recipient, holdings, sheet)
@@ -156,6 +158,7 @@ pub spec fn can_be_sent(
 
 // Some choice of sheets has this one, and no broken reference.
 pub spec fn can_go(register: Register, draft: Draft, holdings: Holdings, sheet: Sheet) -> Bool {
+  opaque
   any sent: Map<Sheet, Reason> {
     would_be_sound(register, draft, holdings, sent) and sent.has(sheet)
   }
@@ -169,6 +172,7 @@ pub spec fn is_owed(
   holdings: Holdings,
   sheet: Sheet,
 ) -> Bool {
+  opaque
   is_due(register, draft, recipient, holdings, sheet)
     or (is_to_be_replaced(register, draft, recipient, holdings, sheet)
       and can_go(register, draft, holdings, sheet))
@@ -197,6 +201,7 @@ pub spec fn takes_part(
   recipient: Recipient,
   holdings: Holdings,
 ) -> Bool {
+  opaque
   draft.selected.has(recipient)
     or draft.updated.has(recipient)
     or any sheet: Sheet { is_due(register, draft, recipient, holdings, sheet) }
@@ -263,6 +268,32 @@ pub spec fn sends_nothing_spare(
   }
 }
 
+// The recipient lacks the sheet's newest revision, and no way of issuing the draft leaves it out.
+spec fn is_essential(
+  register: Register,
+  draft: Draft,
+  recipient: Recipient,
+  holdings: Holdings,
+  sheet: Sheet,
+) -> Bool {
+  holdings.get(sheet) != newest_revision(register, draft, sheet)?.label
+    and every sent: Map<Sheet, Reason> {
+      if is_workable(register, draft, recipient, holdings, sent) { sent.has(sheet) }
+    }
+}
+
+pub spec fn sends_all_needed(
+  register: Register,
+  draft: Draft,
+  recipient: Recipient,
+  holdings: Holdings,
+  lists: Transmittal,
+) -> Bool {
+  every sheet: Sheet {
+    if is_essential(register, draft, recipient, holdings, sheet) { lists.deliveries.has(sheet) }
+  }
+}
+
 // A chosen sheet or an update says so, and any other names a sheet that's in the same delivery.
 pub spec fn gives_true_reasons(
   register: Register,
@@ -271,6 +302,7 @@ pub spec fn gives_true_reasons(
   holdings: Holdings,
   lists: Transmittal,
 ) -> Bool {
+  opaque
   every sheet, delivery in lists.deliveries {
     is_selected = is_chosen(draft, sheet) and draft.selected.has(recipient)
     is_update = not is_selected and is_to_be_replaced(register, draft, recipient, holdings, sheet)
@@ -348,6 +380,7 @@ pub spec fn reports_broken(
   lists: Transmittal,
   found: [Broken],
 ) -> Bool {
+  opaque
   every broken in found { would_be_broken(register, draft, holdings, lists, broken) }
     and (found.size > 1_000 or every broken: Broken {
       if would_be_broken(register, draft, holdings, lists, broken) { found.has(broken) }
@@ -374,7 +407,6 @@ pub spec fn has_something_to_send(register: Register, draft: Draft) -> Bool {
   }
 }
 
-// The recipient lacks the sheet's newest revision, and no way of issuing the draft leaves it out.
 pub spec fn has_to_be_sent(
   register: Register,
   draft: Draft,
@@ -382,10 +414,7 @@ pub spec fn has_to_be_sent(
   sheet: Sheet,
 ) -> Bool {
   register.recipients.row(recipient) is some(holdings)
-    and holdings.get(sheet) != newest_revision(register, draft, sheet)?.label
-    and every sent: Map<Sheet, Reason> {
-      if is_workable(register, draft, recipient, holdings, sent) { sent.has(sheet) }
-    }
+    and is_essential(register, draft, recipient, holdings, sheet)
 }
 
 pub spec fn all_staged_have_to_be_sent(register: Register, draft: Draft) -> Bool {

@@ -8,7 +8,7 @@ import ./needs { blocked_sheets, needed_sheets, Reason }
 import ./outcomes {
   all_staged_have_to_be_sent, are_right, can_be_sent, has_new_labels, has_something_to_send,
   has_to_be_sent, is_chosen, is_unworkable, is_up_to_date, newest_revision, reports_broken,
-  would_be_sound,
+  sends_all_needed, is_due, takes_part, would_be_sound,
 }
 import ./promises {
   all_lists_are_true, current_revision, earlier_lists_are_fixed, is_filed, is_valid, is_whole,
@@ -139,6 +139,9 @@ fn Sheets.outcome_for(
 
   claim if is_filed(register) and is_whole(register, holdings) {
     result.broken.is_empty() == can_be_sent(register, draft, recipient, holdings)
+      and if result.broken.is_empty() {
+        sends_all_needed(register, draft, recipient, holdings, result.transmittal)
+      }
   }
 
   claim if is_whole(register, holdings) {
@@ -147,17 +150,37 @@ fn Sheets.outcome_for(
 
   is_updated = draft.updated.has(recipient)
   updates = @updates_for(draft, recipient, holdings)
+  prove are_updates(register, draft, recipient, holdings, updates)
   if not draft.selected.has(recipient) and not is_updated and updates.is_empty() {
+    proof bystander_needs_nothing(register, draft, recipient, holdings, Map())
     return Outcome { transmittal: transmittals.prepare(holdings, @current, @revised, Map()) }
   }
 
+  prove every sheet in updates {
+    is_updated or is_due(register, draft, recipient, holdings, sheet)
+  }
+
+  prove takes_part(register, draft, recipient, holdings)
   var set = register.set_of(holdings)
   owed = @owed_to(draft, recipient, set, updates)
-  needed = mark_updates(needed_sheets(set, @current, owed), updates)
-  transmittal = transmittals.prepare(holdings, @current, @revised, needed)
-  proof reasons_are_true(self, register, draft, recipient, holdings, set, needed, transmittal)
-  proof nothing_is_spare(self, register, draft, recipient, holdings, set, needed, transmittal)
-  proof works_if_anything_does(self, register, draft, recipient, holdings, set, needed, transmittal)
+  needed = needed_sheets(set, @current, owed)
+  spec unmarked = needed
+  transmittal = transmittals.prepare(holdings, @current, @revised, mark_updates(needed, updates))
+  proof {
+    if is_filed(register) and is_whole(register, holdings) {
+      labels_identify_revisions(self, register, draft, holdings, set)
+      same_sheets_can_go(self, register, draft, holdings, set)
+      prove every sheet in updates { set.has(sheet) and not is_held_already(set, @current, sheet) }
+      prove are_owed(register, draft, recipient, holdings, owed)
+      reasons_are_true(
+        self, register, draft, recipient, holdings, set, updates, owed, unmarked, transmittal,
+      )
+      nothing_is_spare(self, register, draft, recipient, holdings, set, owed, unmarked, transmittal)
+      works_if_anything_does(
+        self, register, draft, recipient, holdings, set, owed, unmarked, transmittal,
+      )
+    }
+  }
 
   for sheet, _ in transmittal.deliveries { set[sheet] = @current[sheet] }
   delivered = Set.of(transmittal.deliveries.keys())
@@ -178,6 +201,14 @@ fn Sheets.outcome_for(
 
 // Returns the recipient's superseded sheets that the draft asks to replace, other than by SELECT.
 fn Sheets.updates_for(self, draft: Draft, recipient: Recipient, holdings: Holdings) -> Set<Sheet> {
+  claim every sheet: Sheet {
+    result.has(sheet)
+      == (holdings.has(sheet)
+        and holdings.get(sheet) != @current.get(sheet)?.label
+        and (draft.updated.has(recipient) or (draft.is_circulated and is_chosen(draft, sheet)))
+        and not (draft.selected.has(recipient) and is_chosen(draft, sheet)))
+  }
+
   var updates = Set<Sheet>()
   (is_selected, is_updated) = (draft.selected.has(recipient), draft.updated.has(recipient))
   if not draft.is_circulated and not is_updated { return updates }
@@ -199,7 +230,19 @@ fn Sheets.owed_to(
   held: DrawingSet,
   updates: Set<Sheet>,
 ) -> List<Sheet> {
+  claim if is_complete(held) and every sheet in updates {
+    held.has(sheet) and not is_held_already(held, @current, sheet)
+  } {
+    every sheet: Sheet {
+      result.has(sheet)
+        == ((draft.selected.has(recipient) and @chosen.has(sheet))
+          or (updates.has(sheet)
+            and (is_chosen(draft, sheet) or is_sendable(held, @current, sheet))))
+    }
+  }
+
   var owed = updates.keys().sorted()
+  prove every sheet: Sheet { owed.has(sheet) == updates.has(sheet) }
   if not updates.all(sheet => draft.has_sheet(sheet)) {
     blocked = blocked_sheets(held, @current)
     owed.retain(sheet => draft.has_sheet(sheet) or not blocked.has(sheet))
@@ -211,6 +254,15 @@ fn Sheets.owed_to(
 
 // `update` comes before any reason that a reference gives.
 fn mark_updates(take needed: Map<Sheet, Reason>, updates: Set<Sheet>) -> Map<Sheet, Reason> {
+  claim every sheet: Sheet {
+    result.get(sheet)
+      == if updates.has(sheet) and (old needed).has(sheet) {
+        some(Reason.update)
+      } else {
+        (old needed).get(sheet)
+      }
+  }
+
   for sheet in updates {
     if needed.has(sheet) { needed[sheet] = :update }
   }
@@ -290,6 +342,8 @@ pub fn commit(
     fail Refusal(:broken, "{reference.notation()} on {from} leads nowhere for {recipient}")
   }
 
+  proof staged_sheets_are_sent(plan, register, draft)
+
   // With SELECT alone, a staged revision goes to everyone who's sent anything.
   if draft.is_circulated or not draft.updated.is_empty() { plan.check_sends_staged(draft) }
 
@@ -299,10 +353,32 @@ pub fn commit(
 
   if checked is some(shown) { plan.check_was_shown(shown) }
 
-  register.record(issue, draft.revisions(), plan.transmittals)
+  number = register.record(issue, draft.revisions(), plan.transmittals)
+  proof {
+    if is_valid(old register) {
+      prove every recipient: Recipient {
+        identical(
+          lists_of(register, number, recipient),
+          plan.transmittals.get(recipient) else Transmittal.empty(),
+        )
+      }
+
+      prove issues_staged(old register, register, draft)
+      prove every recipient: Recipient {
+        gets_sound_lists(old register, register, draft, recipient)
+      }
+
+      sound_lists_keep_promises(old register, register, draft)
+    }
+  }
+
+  number
 }
 
 fn Plan.check_sends_staged(self, draft: Draft) {
+  claim succeeds == @sends_all_staged(draft)
+  claim succeeds or fails Refusal { code: :empty, .. }
+
   for sheet, staged in draft.staged {
     if not @transmittals.any((_, transmittal) => transmittal.deliveries.has(sheet)) {
       fail Refusal(:empty, "nobody would be sent {sheet} {staged.revision.label}")
@@ -370,12 +446,20 @@ spec fn Plan.is_right_for(self, register: Register, draft: Draft, recipient: Rec
     and @broken.has(recipient) != can_be_sent(register, draft, recipient, holdings)
     and if @broken.get(recipient) is some(found) {
       reports_broken(register, draft, holdings, lists, found)
+    } else {
+      sends_all_needed(register, draft, recipient, holdings, lists)
     }
 }
 
 // The revision of the sheet that the plan delivers to the recipient, if any.
 spec fn Plan.label_for(self, recipient: Recipient, sheet: Sheet) -> Label? {
   @transmittals.get(recipient)?.deliveries.get(sheet)?.label
+}
+
+spec fn Plan.sends_all_staged(self, draft: Draft) -> Bool {
+  every sheet, _ in draft.staged {
+    any recipient: Recipient { @label_for(recipient, sheet) is not none }
+  }
 }
 
 spec fn Plan.is_within(self, shown: Plan) -> Bool {

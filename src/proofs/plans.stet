@@ -2,16 +2,56 @@
 part of plans
 
 import ../drawings { is_broken, is_complete, refers_to_current }
-import ../needs { has_true_reasons, is_unavoidable, Reason, would_work }
-import ../outcomes {
-  avoids_withdrawn, gives_true_reasons, is_workable, resulting_revision, sends_nothing_spare,
-  sends_only_newest, would_be_broken, would_be_sound, would_be_whole,
+import ../needs {
+  has_true_reasons, is_held_already, is_sendable, is_sound, is_unavoidable, would_work,
 }
-import ../promises { held_revision }
+import ../outcomes {
+  avoids_withdrawn, can_go, gives_true_reasons, is_owed, is_to_be_replaced, is_workable,
+  resulting_revision, sends_nothing_spare, sends_only_newest, would_be_broken, would_be_sound,
+  would_be_whole, withdraws_just_old,
+}
+import ../promises { every_set_is_whole, held_revision, lists_are_true, revision_of }
 
-spec fn is_read_from(set: DrawingSet, register: Register, holdings: Holdings) -> Bool {
+// The sheets and the held set were read from these rows, which keep the register's rules.
+spec fn mirror_rows(
+  sheets: Sheets,
+  register: Register,
+  draft: Draft,
+  holdings: Holdings,
+  held: DrawingSet,
+) -> Bool {
+  sheets.describe(register, draft)
+    and has_new_labels(register, draft)
+    and is_filed(register)
+    and is_whole(register, holdings)
+    and every sheet: Sheet {
+      identical(held.get(sheet), held_revision(register, holdings, sheet))
+    }
+}
+
+spec fn are_updates(
+  register: Register,
+  draft: Draft,
+  recipient: Recipient,
+  holdings: Holdings,
+  updates: Set<Sheet>,
+) -> Bool {
   every sheet: Sheet {
-    identical(set.get(sheet), held_revision(register, holdings, sheet))
+    updates.has(sheet)
+      == (is_to_be_replaced(register, draft, recipient, holdings, sheet)
+        and not (is_chosen(draft, sheet) and draft.selected.has(recipient)))
+  }
+}
+
+spec fn are_owed(
+  register: Register,
+  draft: Draft,
+  recipient: Recipient,
+  holdings: Holdings,
+  owed: [Sheet],
+) -> Bool {
+  every sheet: Sheet {
+    owed.has(sheet) == is_owed(register, draft, recipient, holdings, sheet)
   }
 }
 
@@ -25,26 +65,55 @@ spec fn delivers(
   every sheet, _ in needed {
     current.get(sheet) is some(newest)
       and (holdings.get(sheet) == newest.label or lists.deliveries.has(sheet))
-  } and every sheet, delivery in lists.deliveries { needed.get(sheet) == delivery.reason }
+  } and every sheet, _ in lists.deliveries { needed.has(sheet) }
 }
 
-proof fn undelivered_sheets_are_held(
+proof fn labels_identify_revisions(
   sheets: Sheets,
   register: Register,
   draft: Draft,
   holdings: Holdings,
-  needed: Map<Sheet, Reason>,
-  lists: Transmittal,
+  held: DrawingSet,
 ) {
-  require sheets.describe(register, draft), has_new_labels(register, draft)
-  require delivers(lists, holdings, sheets.current, needed)
-  require is_filed(register), is_whole(register, holdings)
-  claim every sheet, _ in needed {
-    lists.deliveries.has(sheet)
-      or identical(
-        held_revision(register, holdings, sheet),
-        newest_revision(register, draft, sheet),
-      )
+  require mirror_rows(sheets, register, draft, holdings, held)
+  claim is_complete(held)
+  claim every sheet: Sheet {
+    is_held_already(held, sheets.current, sheet)
+      == (holdings.get(sheet) == newest_revision(register, draft, sheet)?.label)
+  }
+}
+
+proof fn same_choices_work(
+  sheets: Sheets,
+  register: Register,
+  draft: Draft,
+  holdings: Holdings,
+  held: DrawingSet,
+  sent: Map<Sheet, Reason>,
+) {
+  require mirror_rows(sheets, register, draft, holdings, held)
+  claim would_be_whole(register, draft, holdings, sent) == would_work(held, sheets.current, sent)
+  claim would_be_sound(register, draft, holdings, sent) == is_sound(held, sheets.current, sent)
+
+  labels_identify_revisions(sheets, register, draft, holdings, held)
+}
+
+proof fn same_sheets_can_go(
+  sheets: Sheets,
+  register: Register,
+  draft: Draft,
+  holdings: Holdings,
+  held: DrawingSet,
+) {
+  require mirror_rows(sheets, register, draft, holdings, held)
+  claim every sheet: Sheet {
+    can_go(register, draft, holdings, sheet) == is_sendable(held, sheets.current, sheet)
+  }
+
+  prove every sent: Map<Sheet, Reason> {
+    would_be_sound(register, draft, holdings, sent) == is_sound(held, sheets.current, sent)
+  } by {
+    same_choices_work(sheets, register, draft, holdings, held, sent)
   }
 }
 
@@ -55,34 +124,29 @@ proof fn reasons_are_true(
   recipient: Recipient,
   holdings: Holdings,
   held: DrawingSet,
+  updates: Set<Sheet>,
+  owed: [Sheet],
   needed: Map<Sheet, Reason>,
   lists: Transmittal,
 ) {
-  require sheets.describe(register, draft), has_new_labels(register, draft)
-  require is_read_from(held, register, holdings), delivers(lists, holdings, sheets.current, needed)
-  require has_true_reasons(held, sheets.current, sheets.chosen, needed)
-  claim if is_filed(register) and is_whole(register, holdings) {
-    gives_true_reasons(register, draft, recipient, holdings, lists)
+  require mirror_rows(sheets, register, draft, holdings, held)
+  require are_updates(register, draft, recipient, holdings, updates)
+  require are_owed(register, draft, recipient, holdings, owed)
+  require delivers(lists, holdings, sheets.current, needed)
+  require has_true_reasons(held, sheets.current, owed, needed)
+  require every sheet, delivery in lists.deliveries {
+    if updates.has(sheet) {
+      delivery.reason == :update
+    } else {
+      needed.get(sheet) == delivery.reason
+    }
   }
 
-  if is_filed(register) and is_whole(register, holdings) {
-    undelivered_sheets_are_held(sheets, register, draft, holdings, needed, lists)
-  }
-}
+  claim gives_true_reasons(register, draft, recipient, holdings, lists)
 
-proof fn workable_choices_work(
-  sheets: Sheets,
-  register: Register,
-  draft: Draft,
-  recipient: Recipient,
-  holdings: Holdings,
-  held: DrawingSet,
-  sent: Map<Sheet, Reason>,
-) {
-  require sheets.describe(register, draft), is_read_from(held, register, holdings)
-  claim would_be_whole(register, draft, holdings, sent) == would_work(held, sheets.current, sent)
-  claim if is_workable(register, draft, recipient, holdings, sent) {
-    sheets.chosen.all(it => sent.has(it))
+  labels_identify_revisions(sheets, register, draft, holdings, held)
+  prove every sheet, _ in needed {
+    lists.deliveries.has(sheet) or is_held_already(held, sheets.current, sheet)
   }
 }
 
@@ -93,12 +157,14 @@ proof fn nothing_is_spare(
   recipient: Recipient,
   holdings: Holdings,
   held: DrawingSet,
+  owed: [Sheet],
   needed: Map<Sheet, Reason>,
   lists: Transmittal,
 ) {
-  require sheets.describe(register, draft)
-  require is_read_from(held, register, holdings), delivers(lists, holdings, sheets.current, needed)
-  require every sheet, _ in needed { is_unavoidable(held, sheets.current, sheets.chosen, sheet) }
+  require mirror_rows(sheets, register, draft, holdings, held)
+  require are_owed(register, draft, recipient, holdings, owed)
+  require delivers(lists, holdings, sheets.current, needed)
+  require every sheet, _ in needed { is_unavoidable(held, sheets.current, owed, sheet) }
   claim sends_nothing_spare(register, draft, recipient, holdings, lists)
 
   prove every other: Map<Sheet, Reason> {
@@ -106,7 +172,36 @@ proof fn nothing_is_spare(
       every sheet, _ in needed { other.has(sheet) }
     }
   } by {
-    workable_choices_work(sheets, register, draft, recipient, holdings, held, other)
+    same_choices_work(sheets, register, draft, holdings, held, other)
+    prove owed.all(it => other.has(it))
+  }
+}
+
+// A needed sheet that's already held makes no difference.
+proof fn deliveries_work_as_needed(
+  sheets: Sheets,
+  register: Register,
+  draft: Draft,
+  holdings: Holdings,
+  held: DrawingSet,
+  needed: Map<Sheet, Reason>,
+  lists: Transmittal,
+) {
+  require mirror_rows(sheets, register, draft, holdings, held)
+  require delivers(lists, holdings, sheets.current, needed)
+  claim would_be_sound(register, draft, holdings, needed)
+    == would_be_sound(register, draft, holdings, lists.deliveries)
+
+  labels_identify_revisions(sheets, register, draft, holdings, held)
+  prove every sheet, _ in needed {
+    lists.deliveries.has(sheet) or is_held_already(held, sheets.current, sheet)
+  }
+
+  prove every sheet: Sheet {
+    identical(
+      resulting_revision(register, draft, holdings, needed, sheet),
+      resulting_revision(register, draft, holdings, lists.deliveries, sheet),
+    )
   }
 }
 
@@ -117,47 +212,37 @@ proof fn works_if_anything_does(
   recipient: Recipient,
   holdings: Holdings,
   held: DrawingSet,
+  owed: [Sheet],
   needed: Map<Sheet, Reason>,
   lists: Transmittal,
 ) {
-  require sheets.describe(register, draft), has_new_labels(register, draft)
-  require is_read_from(held, register, holdings), delivers(lists, holdings, sheets.current, needed)
-  require every sheet in sheets.chosen { needed.has(sheet) }
-
-  // So a delivery that refers to a withdrawn detail is in every other choice too.
-  require sends_nothing_spare(register, draft, recipient, holdings, lists)
-  require every other: Map<Sheet, Reason> {
-    if is_complete(held)
-        and would_work(held, sheets.current, other)
-        and sheets.chosen.all(it => other.has(it)) {
-      would_work(held, sheets.current, needed)
-    }
+  require mirror_rows(sheets, register, draft, holdings, held)
+  require are_owed(register, draft, recipient, holdings, owed)
+  require delivers(lists, holdings, sheets.current, needed)
+  require every sheet in owed { needed.has(sheet) }
+  require if every sheet in owed { is_sendable(held, sheets.current, sheet) } {
+    is_sound(held, sheets.current, needed)
   }
 
-  claim if is_filed(register) and is_whole(register, holdings) {
-    can_be_sent(register, draft, recipient, holdings)
-      == would_be_sound(register, draft, holdings, lists.deliveries)
+  claim can_be_sent(register, draft, recipient, holdings)
+    == would_be_sound(register, draft, holdings, lists.deliveries)
+  claim if can_be_sent(register, draft, recipient, holdings) {
+    sends_all_needed(register, draft, recipient, holdings, lists)
   }
 
-  if is_filed(register) and is_whole(register, holdings) {
-    prove is_complete(held)
-    prove every other: Map<Sheet, Reason> {
-      if is_workable(register, draft, recipient, holdings, other) {
-        would_work(held, sheets.current, needed)
-      }
-    } by {
-      workable_choices_work(sheets, register, draft, recipient, holdings, held, other)
-    }
-
-    workable_choices_work(sheets, register, draft, recipient, holdings, held, needed)
-    undelivered_sheets_are_held(sheets, register, draft, holdings, needed, lists)
-    prove every sheet: Sheet {
-      identical(
-        resulting_revision(register, draft, holdings, needed, sheet),
-        resulting_revision(register, draft, holdings, lists.deliveries, sheet),
-      )
-    }
+  prove if can_be_sent(register, draft, recipient, holdings) {
+    every sheet in owed { can_go(register, draft, holdings, sheet) }
   }
+
+  same_sheets_can_go(sheets, register, draft, holdings, held)
+  same_choices_work(sheets, register, draft, holdings, held, needed)
+  prove can_be_sent(register, draft, recipient, holdings)
+    == would_be_sound(register, draft, holdings, needed)
+  prove if can_be_sent(register, draft, recipient, holdings) {
+    is_workable(register, draft, recipient, holdings, needed)
+  }
+
+  deliveries_work_as_needed(sheets, register, draft, holdings, held, needed, lists)
 }
 
 proof fn same_references_are_broken(
@@ -184,5 +269,101 @@ proof fn same_references_are_broken(
   claim every broken: Broken {
     is_broken(set, sheets.current, delivered, broken)
       == would_be_broken(register, draft, holdings, lists, broken)
+  }
+}
+
+proof fn bystander_needs_nothing(
+  register: Register,
+  draft: Draft,
+  recipient: Recipient,
+  holdings: Holdings,
+  nothing: Map<Sheet, Reason>,
+) {
+  require nothing.is_empty()
+  require every sheet: Sheet { not is_owed(register, draft, recipient, holdings, sheet) }
+  claim if is_whole(register, holdings) {
+    is_workable(register, draft, recipient, holdings, nothing)
+      and can_be_sent(register, draft, recipient, holdings)
+  }
+
+  prove if is_whole(register, holdings) { would_be_sound(register, draft, holdings, nothing) }
+}
+
+// ## The whole issue
+
+proof fn staged_sheets_are_sent(plan: Plan, register: Register, draft: Draft) {
+  require plan.broken.is_empty()
+  claim if all_staged_have_to_be_sent(register, draft)
+      and every recipient: Recipient { plan.is_right_for(register, draft, recipient) } {
+    plan.sends_all_staged(draft)
+  }
+
+  prove every recipient: Recipient {
+    every sheet: Sheet {
+      if plan.is_right_for(register, draft, recipient)
+          and has_to_be_sent(register, draft, recipient, sheet) {
+        plan.label_for(recipient, sheet) is not none
+      }
+    }
+  }
+}
+
+// The staged revisions have become current, and the earlier ones are kept.
+spec fn issues_staged(before: Register, after: Register, draft: Draft) -> Bool {
+  every sheet: Sheet {
+    identical(current_revision(after, sheet), newest_revision(before, draft, sheet))
+      and after.sheets.row(sheet) == newest_revision(before, draft, sheet)?.label
+      and draft.staged.has(sheet) == (after.sheets.row(sheet) != before.sheets.row(sheet))
+      and every label: Label {
+        revision_of(before, sheet, label) is none
+          or identical(revision_of(after, sheet, label), revision_of(before, sheet, label))
+      }
+  }
+}
+
+// The recipient's saved lists were sound, and its set has changed as they say.
+spec fn gets_sound_lists(
+  before: Register,
+  after: Register,
+  draft: Draft,
+  recipient: Recipient,
+) -> Bool {
+  lists = lists_of(after, before.next_issue(), recipient)
+  had = before.recipients.row(recipient)
+    else return after.recipients.row(recipient) is none
+      and lists.deliveries.is_empty()
+      and lists.withdrawals.is_empty()
+  sends_only_newest(before, draft, had, lists)
+    and withdraws_just_old(before, draft, had, lists)
+    and would_be_sound(before, draft, had, lists.deliveries)
+    and after.recipients.row(recipient) is some(has)
+    and every sheet: Sheet {
+      has.get(sheet) == (lists.deliveries.get(sheet)?.label else had.get(sheet))
+    }
+}
+
+proof fn sound_lists_keep_promises(before: Register, after: Register, draft: Draft) {
+  require every_set_is_whole(before), issues_staged(before, after, draft)
+  require every recipient: Recipient { gets_sound_lists(before, after, draft, recipient) }
+  claim every_set_is_whole(after)
+  claim all_lists_are_true(before, after)
+  claim no_withdrawn_detail_is_sent(before, after)
+
+  prove every recipient: Recipient {
+    if before.recipients.row(recipient) is some(had)
+        and after.recipients.row(recipient) is some(has) {
+      every sheet: Sheet {
+        identical(
+          held_revision(after, has, sheet),
+          resulting_revision(
+            before,
+            draft,
+            had,
+            lists_of(after, before.next_issue(), recipient).deliveries,
+            sheet,
+          ),
+        )
+      }
+    }
   }
 }
