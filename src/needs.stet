@@ -45,7 +45,8 @@ pub spec fn has_true_reasons(
   every sheet, reason in sent {
     (reason == :chosen) == chosen.has(sheet) and match reason {
       :chosen => true
-      :needed_by(source) => sent.has(source) and needs(held, current, source, sheet)
+      :needed_by(source) =>
+        source != sheet and sent.has(source) and needs(held, current, source, sheet)
       :follows(target) => sent.has(target) and strands(held, current, target, sheet)
       :update => false
     }

@@ -6,7 +6,7 @@ import ./names { Recipient, Sheet }
 import ./needs { Reason }
 import ./promises { current_revision, has_detail, held_revision }
 import ./register { Register }
-import ./transmittals { Holdings, Transmittal }
+import ./transmittals { Holdings, Transmittal, Withdrawal }
 
 // The sheet's current revision, once the draft is issued.
 pub spec fn newest_revision(register: Register, draft: Draft, sheet: Sheet) -> Frozen<Revision>? {
@@ -310,8 +310,9 @@ pub spec fn gives_true_reasons(
       and (delivery.reason == :update) == is_update
       and match delivery.reason {
         :chosen | :update => true
-        :needed_by(source) =>
-          lists.deliveries.has(source) and is_needed_by(register, draft, holdings, sheet, source)
+        :needed_by(source) => source != sheet
+          and lists.deliveries.has(source)
+          and is_needed_by(register, draft, holdings, sheet, source)
         :follows(target) =>
           lists.deliveries.has(target) and has_to_follow(register, draft, holdings, sheet, target)
       }
@@ -387,6 +388,29 @@ pub spec fn reports_broken(
     })
 }
 
+// ## Blocked sheets
+
+// They're just the superseded sheets that an updated recipient holds and isn't sent.
+pub spec fn reports_blocked(
+  register: Register,
+  draft: Draft,
+  recipient: Recipient,
+  holdings: Holdings,
+  lists: Transmittal,
+  blocked: Map<Sheet, Withdrawal>,
+) -> Bool {
+  every sheet: Sheet {
+    blocked.has(sheet)
+      == (draft.updated.has(recipient)
+        and holds_superseded(register, draft, holdings, sheet)
+        and not lists.deliveries.has(sheet))
+  }
+    and every sheet, kept in blocked {
+      holdings.get(sheet) == kept.label
+        and newest_revision(register, draft, sheet)?.label == kept.superseded_by
+    }
+}
+
 // ## The whole issue
 
 // For one of the recipients, every choice of sheets leaves a broken reference.
@@ -420,5 +444,48 @@ pub spec fn has_to_be_sent(
 pub spec fn all_staged_have_to_be_sent(register: Register, draft: Draft) -> Bool {
   every sheet, _ in draft.staged {
     any recipient: Recipient { has_to_be_sent(register, draft, recipient, sheet) }
+  }
+}
+
+// ## What recipients hold afterward
+
+// Rule 10.
+pub spec fn leaves_no_old_revision(after: Register, draft: Draft) -> Bool {
+  every recipient: Recipient {
+    every sheet: Sheet {
+      if is_chosen(draft, sheet) and after.recipients.row(recipient)?.get(sheet) is some(label) {
+        after.sheets.row(sheet) == label
+      }
+    }
+  }
+}
+
+// Rule 11.
+pub spec fn updates_all_that_can_go(before: Register, after: Register, draft: Draft) -> Bool {
+  every recipient in draft.updated {
+    every sheet: Sheet {
+      if before.recipients.row(recipient) is some(had)
+          and after.recipients.row(recipient)?.get(sheet) is some(label) {
+        after.sheets.row(sheet) == label or not can_go(before, draft, had, sheet)
+      }
+    }
+  }
+}
+
+// Rule 12. Another sheet that the recipient holds refers to each one that's new to it.
+pub spec fn adds_only_referenced(before: Register, after: Register, draft: Draft) -> Bool {
+  every recipient: Recipient {
+    every sheet: Sheet {
+      if not draft.selected.has(recipient)
+          and before.recipients.row(recipient)?.get(sheet) is none
+          and after.recipients.row(recipient) is some(has)
+          and has.has(sheet) {
+        any source: Sheet {
+          source != sheet
+            and held_revision(after, has, source) is some(revision)
+            and any reference in revision.references { reference.sheet == sheet }
+        }
+      }
+    }
   }
 }

@@ -6,9 +6,10 @@ import ./drawings { Broken, broken_references, DrawingSet }
 import ./names { Label, Recipient, Sheet }
 import ./needs { blocked_sheets, needed_sheets, Reason }
 import ./outcomes {
-  all_staged_have_to_be_sent, are_right, can_be_sent, has_new_labels, has_something_to_send,
-  has_to_be_sent, is_chosen, is_unworkable, is_up_to_date, newest_revision, reports_broken,
-  sends_all_needed, is_due, takes_part, would_be_sound,
+  adds_only_referenced, all_staged_have_to_be_sent, are_right, can_be_sent, has_new_labels,
+  has_something_to_send, has_to_be_sent, is_chosen, is_due, is_unworkable, is_up_to_date,
+  leaves_no_old_revision, newest_revision, reports_blocked, reports_broken, sends_all_needed,
+  takes_part, updates_all_that_can_go, would_be_sound,
 }
 import ./promises {
   all_lists_are_true, current_revision, earlier_lists_are_fixed, is_filed, is_valid, is_whole,
@@ -66,7 +67,7 @@ pub fn Plan.new(register: Register, draft: Draft) -> Plan {
   for row in register.recipients.all() {
     invariant every name: Recipient {
       if _rest.rows_left().has(name) {
-        not plan.transmittals.has(name) and not plan.broken.has(name)
+        not plan.transmittals.has(name) and not plan.broken.has(name) and not plan.blocked.has(name)
       } else {
         not is_valid(register) or plan.is_right_for(register, draft, name)
       }
@@ -93,6 +94,7 @@ pub fn Plan.new(register: Register, draft: Draft) -> Plan {
 
 fn Sheets.new(register: Register, draft: Draft) -> Sheets {
   claim if succeeds { result.describe(register, draft) }
+  claim succeeds or fails Refusal { code: :limit, .. }
 
   var current = register.set_of(register.sheets.all().to_map())
   for sheet, staged in draft.staged {
@@ -147,6 +149,8 @@ fn Sheets.outcome_for(
   claim if is_whole(register, holdings) {
     reports_broken(register, draft, holdings, result.transmittal, result.broken)
   }
+
+  claim reports_blocked(register, draft, recipient, holdings, result.transmittal, result.blocked)
 
   is_updated = draft.updated.has(recipient)
   updates = @updates_for(draft, recipient, holdings)
@@ -300,6 +304,26 @@ pub fn commit(
     }
   }
 
+  // Nobody is left with an old revision that should have gone, or is sent a sheet for no reason.
+  claim if succeeds and is_valid(old register) and draft.is_circulated {
+    leaves_no_old_revision(register, draft)
+  }
+
+  claim if succeeds and is_valid(old register) {
+    updates_all_that_can_go(old register, register, draft)
+  }
+
+  claim if succeeds and is_valid(old register) {
+    adds_only_referenced(old register, register, draft)
+  }
+
+  // No revision is recorded without going to someone.
+  claim if succeeds and is_valid(old register) {
+    every sheet, _ in draft.staged {
+      any recipient: Recipient { lists_of(register, result, recipient).deliveries.has(sheet) }
+    }
+  }
+
   // A draft that's out of date or sends nothing is refused.
   claim if succeeds { is_up_to_date(old register, draft) }
   claim if succeeds {
@@ -369,6 +393,8 @@ pub fn commit(
       }
 
       sound_lists_keep_promises(old register, register, draft)
+      new_sheets_are_referenced(old register, register, draft)
+      selection_sends_staged(plan, old register, draft)
     }
   }
 
@@ -439,9 +465,19 @@ spec fn Sheets.describe(self, register: Register, draft: Draft) -> Bool {
 // The lists are right, and references are reported as broken just if no choice of sheets would do.
 spec fn Plan.is_right_for(self, register: Register, draft: Draft, recipient: Recipient) -> Bool {
   holdings = register.recipients.row(recipient)
-    else return not @transmittals.has(recipient) and not @broken.has(recipient)
+    else return not @transmittals.has(recipient)
+      and not @broken.has(recipient)
+      and not @blocked.has(recipient)
   lists = @transmittals.get(recipient) else Transmittal.empty()
   are_right(register, draft, recipient, holdings, lists)
+    and reports_blocked(
+      register,
+      draft,
+      recipient,
+      holdings,
+      lists,
+      @blocked.get(recipient) else Map(),
+    )
     and @broken.has(recipient) != would_be_sound(register, draft, holdings, lists.deliveries)
     and @broken.has(recipient) != can_be_sent(register, draft, recipient, holdings)
     and if @broken.get(recipient) is some(found) {

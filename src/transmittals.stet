@@ -80,6 +80,17 @@ pub fn Transmittal.left_outstanding(
   held: Holdings,
   current: DrawingSet,
 ) -> Map<Sheet, Withdrawal> {
+  claim every sheet: Sheet {
+    result.has(sheet)
+      == (held.has(sheet)
+        and held.get(sheet) != current.get(sheet)?.label
+        and not @deliveries.has(sheet))
+  }
+
+  claim every sheet, kept in result {
+    held.get(sheet) == kept.label and current.get(sheet)?.label == kept.superseded_by
+  }
+
   var kept = Map<Sheet, Withdrawal>()
   for sheet, label in held {
     superseded_by = current[sheet].label

@@ -6,9 +6,9 @@ import ../needs {
   has_true_reasons, is_held_already, is_sendable, is_sound, is_unavoidable, would_work,
 }
 import ../outcomes {
-  avoids_withdrawn, can_go, gives_true_reasons, is_owed, is_to_be_replaced, is_workable,
-  resulting_revision, sends_nothing_spare, sends_only_newest, would_be_broken, would_be_sound,
-  would_be_whole, withdraws_just_old,
+  avoids_withdrawn, can_go, gives_true_reasons, is_needed_by, is_owed, is_to_be_replaced,
+  is_workable, resulting_revision, sends_nothing_spare, sends_only_newest, withdraws_just_old,
+  would_be_broken, would_be_sound, would_be_whole,
 }
 import ../promises { every_set_is_whole, held_revision, lists_are_true, revision_of }
 
@@ -342,14 +342,10 @@ spec fn gets_sound_lists(
     }
 }
 
-proof fn sound_lists_keep_promises(before: Register, after: Register, draft: Draft) {
+proof fn sets_are_as_planned(before: Register, after: Register, draft: Draft) {
   require every_set_is_whole(before), issues_staged(before, after, draft)
   require every recipient: Recipient { gets_sound_lists(before, after, draft, recipient) }
-  claim every_set_is_whole(after)
-  claim all_lists_are_true(before, after)
-  claim no_withdrawn_detail_is_sent(before, after)
-
-  prove every recipient: Recipient {
+  claim every recipient: Recipient {
     if before.recipients.row(recipient) is some(had)
         and after.recipients.row(recipient) is some(has) {
       every sheet: Sheet {
@@ -363,6 +359,69 @@ proof fn sound_lists_keep_promises(before: Register, after: Register, draft: Dra
             sheet,
           ),
         )
+      }
+    }
+  }
+}
+
+proof fn sound_lists_keep_promises(before: Register, after: Register, draft: Draft) {
+  require every_set_is_whole(before), issues_staged(before, after, draft)
+  require every recipient: Recipient { gets_sound_lists(before, after, draft, recipient) }
+  claim every_set_is_whole(after)
+  claim all_lists_are_true(before, after)
+  claim no_withdrawn_detail_is_sent(before, after)
+
+  sets_are_as_planned(before, after, draft)
+}
+
+proof fn new_sheets_are_referenced(before: Register, after: Register, draft: Draft) {
+  require every_set_is_whole(before), issues_staged(before, after, draft)
+  require every recipient: Recipient { gets_sound_lists(before, after, draft, recipient) }
+  require every recipient: Recipient {
+    if before.recipients.row(recipient) is some(had) {
+      gives_true_reasons(
+        before,
+        draft,
+        recipient,
+        had,
+        lists_of(after, before.next_issue(), recipient),
+      )
+    }
+  }
+
+  claim adds_only_referenced(before, after, draft)
+
+  sets_are_as_planned(before, after, draft)
+  prove every recipient: Recipient {
+    deliveries = lists_of(after, before.next_issue(), recipient).deliveries
+    every sheet: Sheet {
+      if not draft.selected.has(recipient)
+          and before.recipients.row(recipient) is some(had)
+          and not had.has(sheet)
+          and deliveries.get(sheet) is some(delivery) {
+        delivery.reason is :needed_by(source)
+          and source != sheet
+          and deliveries.has(source)
+          and is_needed_by(before, draft, had, sheet, source)
+      }
+    }
+  }
+}
+
+proof fn selection_sends_staged(plan: Plan, register: Register, draft: Draft) {
+  require every_set_is_whole(register), has_new_labels(register, draft)
+  require every recipient: Recipient { plan.is_right_for(register, draft, recipient) }
+  require any _, lists in plan.transmittals { not lists.deliveries.is_empty() }
+  claim if not draft.is_circulated and draft.updated.is_empty() { plan.sends_all_staged(draft) }
+
+  if not draft.is_circulated and draft.updated.is_empty() {
+    prove every recipient, lists in plan.transmittals {
+      lists.deliveries.is_empty() or draft.selected.has(recipient)
+    }
+
+    prove every recipient, _ in plan.transmittals {
+      if draft.selected.has(recipient) {
+        every sheet, _ in draft.staged { plan.label_for(recipient, sheet) is not none }
       }
     }
   }
