@@ -90,11 +90,9 @@ pub fn broken_references(
       if is_broken(set, current, delivered, broken) { _rest.has(broken.from) or found.has(broken) }
     }
 
-    spec before = found
     is_delivered = delivered.has(from)
     for at, reference in revision.references {
       invariant every broken in found { is_broken(set, current, delivered, broken) }
-      invariant every broken in before { found.has(broken) }
       invariant every broken: Broken {
         if broken.from == from and is_broken(set, current, delivered, broken) {
           found.has(broken) or not revision.references[..at].has(broken.reference)

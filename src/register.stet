@@ -159,7 +159,6 @@ pub fn Register.record(
   number = @next_issue()
   @issues.insert(number, issue)
   for sheet, revision in revised {
-    invariant keeps_revisions(old self, self) and has_only_new_labels(old self, self)
     invariant every done, given in revised {
       _rest.has(done) or is_current(self, number, done, given)
     }

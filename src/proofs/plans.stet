@@ -173,7 +173,6 @@ proof fn nothing_is_spare(
     }
   } by {
     same_choices_work(sheets, register, draft, holdings, held, other)
-    prove owed.all(it => other.has(it))
   }
 }
 
@@ -191,11 +190,6 @@ proof fn deliveries_work_as_needed(
   require delivers(lists, holdings, sheets.current, needed)
   claim would_be_sound(register, draft, holdings, needed)
     == would_be_sound(register, draft, holdings, lists.deliveries)
-
-  labels_identify_revisions(sheets, register, draft, holdings, held)
-  prove every sheet, _ in needed {
-    lists.deliveries.has(sheet) or is_held_already(held, sheets.current, sheet)
-  }
 
   prove every sheet: Sheet {
     identical(
@@ -285,8 +279,6 @@ proof fn bystander_needs_nothing(
     is_workable(register, draft, recipient, holdings, nothing)
       and can_be_sent(register, draft, recipient, holdings)
   }
-
-  prove if is_whole(register, holdings) { would_be_sound(register, draft, holdings, nothing) }
 }
 
 // ## The whole issue
@@ -296,15 +288,6 @@ proof fn staged_sheets_are_sent(plan: Plan, register: Register, draft: Draft) {
   claim if all_staged_have_to_be_sent(register, draft)
       and every recipient: Recipient { plan.is_right_for(register, draft, recipient) } {
     plan.sends_all_staged(draft)
-  }
-
-  prove every recipient: Recipient {
-    every sheet: Sheet {
-      if plan.is_right_for(register, draft, recipient)
-          and has_to_be_sent(register, draft, recipient, sheet) {
-        plan.label_for(recipient, sheet) is not none
-      }
-    }
   }
 }
 
