@@ -3,6 +3,7 @@
 ## Open questions about the spec
 - Should `ERR empty` name a staged sheet in a draft that uses neither CIRCULATE nor UPDATE? The ticket says both that it names one and that such a draft behaves as before. For now it keeps its old reply, "nobody would be sent anything".
 - When a draft's own sheet is broken for an updated recipient, should CHECK call all of its other superseded sheets `blocked`? For now each is judged by itself, so those that could go without the broken sheet are listed as deliveries.
+- Should blocked sheets count toward an issue's limits? Their new revisions are on no list and in no resulting set, so for now they don't. CHECK can then give 10 million `blocked` lines. And a blocked sheet that would bring 10,000 others, with 48 references each, costs 0.2 seconds for each updated holder, so a COMMIT for 1,000 of them would make other writes wait about 3 minutes.
 
 ## Rules that must always hold
 1. After an issue, every reference in a recipient's set leads to a detail that the recipient holds.

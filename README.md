@@ -1,5 +1,5 @@
 # Drawing set issue register
-A register of engineering drawings, served over TCP. A drafter stages revised sheets and selects recipients. The server follows the references through the set that each recipient would then hold, adds the sheets that they need, and refuses an issue that would leave a reference leading nowhere, that relies on a withdrawn detail, or that would send what its CHECK didn't show.
+A register of engineering drawings, served over TCP. A drafter stages revised sheets and selects recipients, circulates the sheets to their holders, or brings recipients up to date. The server follows the references through the set that each recipient would then hold, adds the sheets that they need, and refuses an issue that would leave a reference leading nowhere, that relies on a withdrawn detail, or that would send what its CHECK didn't show.
 
 ## Running it
 Build it with `stet build`, which writes tmp/main. Then give each drafter a long random token:
@@ -61,6 +61,55 @@ When A-101 comes to refer to that detail, the server adds A-501 for bolt. It als
     LIST 2 end
     bolt A-101 B chosen
     bolt A-501 B needed-by A-101
+
+**The weekly issue** needs no SELECT. With CIRCULATE, each revised sheet goes to those who hold an older revision of it. Both hold A-501, and first acme alone is sent S-201.
+
+    > STAGE S-201 A 1
+    OK
+    > SELECT acme
+    OK
+    > COMMIT
+    OK 4
+    > STAGE A-501 C 5 6 7
+    OK
+    > STAGE S-201 B 1 2
+    OK
+    > CIRCULATE ON
+    OK
+    > CHECK
+    LIST 6
+    deliver acme A-501 C update
+    deliver acme S-201 B update
+    withdraw acme A-501 B replaced C
+    withdraw acme S-201 A replaced B
+    deliver bolt A-501 C update
+    withdraw bolt A-501 B replaced C
+    > COMMIT
+    OK 5
+
+**A catch-up** needs no sheets. Acme missed A-101 B. It now misses S-201 C too, which refers to a detail that's then dropped. UPDATE sends it all that can go, and CHECK says what can't.
+
+    > STAGE S-201 C 1 2 7/A-501
+    OK
+    > SELECT bolt
+    OK
+    > COMMIT
+    OK 6
+    > STAGE A-501 D 5 6
+    OK
+    > SELECT acme
+    OK
+    > COMMIT
+    OK 7
+    > UPDATE acme
+    OK
+    > CHECK
+    LIST 3
+    blocked acme S-201 B C
+    deliver acme A-101 B update
+    withdraw acme A-101 A replaced B
+    > COMMIT
+    OK 8
     > QUIT
     BYE
 
@@ -74,9 +123,12 @@ A request is one line of words. The reply is `OK …`, or `ERR code explanation`
 | `STAGE sheet label item…` | Puts a new revision in the draft. Each item is a detail, or a reference as `detail/sheet` |
 | `INCLUDE sheet` | Puts an issued sheet in the draft, to go at its current revision |
 | `UNSTAGE sheet`, `DISCARD` | Take a sheet out of the draft, or empty it |
-| `SELECT recipient…`, `DESELECT recipient…` | Say who gets the draft's sheets |
-| `DRAFT` | `staged sheet label`, `included sheet` or `selected recipient` |
-| `CHECK` | `broken recipient sheet reference cause`, and then the issue's lists, with `deliver` or `withdraw` before each line |
+| `SELECT recipient…` | Says who gets all of the draft's sheets |
+| `CIRCULATE ON`, `CIRCULATE OFF` | Say whether each of the draft's sheets also goes to everyone who holds an older revision of it. It's off in a new draft |
+| `UPDATE recipient…` | Says who gets the current revision of each superseded sheet that they hold. A staged revision counts as current |
+| `DESELECT recipient…` | Undoes both SELECT and UPDATE |
+| `DRAFT` | `staged sheet label`, `included sheet`, `selected recipient`, `updated recipient` or `circulate on` |
+| `CHECK` | `broken recipient sheet reference cause`, then `blocked recipient sheet old-label current-label`, and then the issue's lists, with `deliver` or `withdraw` before each line |
 | `COMMIT` | Records the issue, empties the draft, and gives the issue's number |
 | `RESUME` | Allows a COMMIT again after a refusal (see below) |
 | `DELIVERIES issue [recipient]` | Opens a cursor on `recipient sheet label reason` |
@@ -88,14 +140,16 @@ A request is one line of words. The reply is `OK …`, or `ERR code explanation`
 | `REVISIONS sheet` | `label issue`, oldest first |
 | `SHEETS`, `RECIPIENTS`, `ISSUES` | `sheet current-label`; `name`; `issue time drafter` |
 
-- A delivery's reason is `chosen` by the drafter, `needed-by S` if sheet S refers to a detail on it that the recipient lacks, or `follows S` if the recipient's old revision refers to a detail that S no longer has.
+- A delivery's reason is `chosen` if the sheet is in the draft and the recipient is selected. Otherwise it's `update` if it replaces a held revision, and the sheet is circulated or the recipient is updated. Otherwise it's `needed-by S` if sheet S refers to a detail on it that the recipient lacks, or `follows S` if the recipient's old revision refers to a detail that S no longer has. A sheet that the server adds isn't circulated.
+- A `blocked` sheet is a superseded one that an updated recipient keeps, since no choice of sheets would let it go without a broken reference. It stays outstanding, and doesn't stop COMMIT. A sheet in the draft is never left out this way, so INCLUDE a blocked sheet and CHECK to see what stops it.
+- COMMIT gets `ERR empty` if nobody would be sent anything, or if a staged revision would go to nobody.
 - A broken reference's cause is `no-such-sheet`, `no-such-detail` if the recipient wouldn't hold the detail, or `withdrawn-detail` if the reference is on a delivered sheet and the recipient would hold the detail only on a superseded revision.
 - A withdrawal's status is `replaced` if the issue delivers the new revision, and otherwise `outstanding`.
-- After a CHECK that gave a list, COMMIT gets `ERR changed` if another drafter's issue means that it would make a delivery that wasn't on that list. Send CHECK to see the new list, and RESUME. An accepted STAGE, INCLUDE, UNSTAGE, SELECT, DESELECT, DISCARD or COMMIT makes the session forget its CHECK, even if the draft is left as it was. With no CHECK to compare, COMMIT goes ahead.
+- After a CHECK that gave a list, COMMIT gets `ERR changed` if another drafter's issue means that it would make a delivery that wasn't on that list. Send CHECK to see the new list, and RESUME. An accepted STAGE, INCLUDE, UNSTAGE, SELECT, UPDATE, DESELECT, CIRCULATE, DISCARD or COMMIT makes the session forget its CHECK, even if the draft is left as it was. With no CHECK to compare, COMMIT goes ahead.
 - Once a COMMIT, an edit of the draft or an unknown command has been refused, COMMIT gets `ERR held` until you send RESUME or DISCARD. So a script with a mistake in it can't issue what's left.
 - If a COMMIT gets `ERR unsure` or no reply, send the same issue again. That's safe, since its labels would be refused as `used`, and nobody is sent a revision that they hold. A draft that's sent again has no CHECK, so check it again too. ISSUES can't tell you that it failed, because it leaves out an issue that's still being saved.
 
-Names are letters, digits, `-`, `.` and `_`, in either case: up to 32 for a sheet or a recipient, and 16 for a label or a detail. A register has room for 10,000 sheets and 1,000 recipients, and a sheet for 250 details and 250 references. NOTES.md has the other limits. The whole register is kept in memory as well as on disk, which takes about 4 GB once 1,000 recipients each hold 10,000 sheets with the longest names. Every issue's lists are kept too, so it grows with each issue. A session keeps its CHECK too, which takes about 60 MB for 400,000 deliveries. Once three quarters of the machine's memory (or of `STET_MEMORY`) is used, a large COMMIT may lose its connection and its draft, with no reply.
+Names are letters, digits, `-`, `.` and `_`, in either case: up to 32 for a sheet or a recipient, and 16 for a label or a detail. A register has room for 10,000 sheets and 1,000 recipients, and a sheet for 250 details and 250 references. NOTES.md has the other limits. The whole register is kept in memory as well as on disk, which takes about 4 GB once 1,000 recipients each hold 10,000 sheets with the longest names. Every issue's lists are kept too, so it grows with each issue. A session keeps its CHECK too, which takes about 60 MB for 400,000 deliveries. On that full register, an issue to everyone takes the server to about 5 GB, and a CHECK in which every sheet is blocked for everyone takes it to 11 GB. Once three quarters of the machine's memory (or of `STET_MEMORY`) is used, a large COMMIT may lose its connection and its draft, with no reply.
 
 ## What's proved, checked and tested
 **Proved of every change to the register,** including any command that's added later (src/promises.stet):
@@ -105,11 +159,16 @@ Names are letters, digits, `-`, `.` and `_`, in either case: up to 32 for a shee
 - A recipient's set changes by exactly its delivery list, and only to current revisions. Its withdrawal list has just the revisions that the issue supersedes or replaces.
 - An issued revision or an issue's lists are never changed, added to or removed, and no sheet gets a label that it has had before.
 
-**Proved of a draft** (src/outcomes.stet). The first two are true both of the plan behind CHECK and of what COMMIT records:
-- A selected recipient is sent each chosen sheet that it doesn't hold at the newest revision, and no other sheet that the issue could do without. Nobody else is sent anything.
+**Proved of a draft** (src/outcomes.stet). The first three are true both of the plan behind CHECK and of what COMMIT records:
+- A selected recipient is sent each of the draft's sheets that it doesn't hold at the newest revision. A holder of an older revision of one is sent it too, if the draft is circulated or the holder is updated. An updated recipient is also sent the newest revision of each of its other superseded sheets, if any choice of sheets would let that go.
+- They're sent no other sheet that the issue could do without. Nobody else is sent anything.
 - Each delivery's reason is true, and a sheet that it names is in the same delivery.
 - A recipient has broken references just if no choice of sheets would work for it. Each one that's reported is broken for the cause that's given, and up to 1,000 for a recipient, none is missed.
-- COMMIT issues the revisions just as they were staged. It refuses a draft that's out of date or sends nothing, and it refuses a sound one only as over a limit or as `changed`.
+- The blocked sheets in CHECK's plan are just the superseded ones that an updated recipient holds and isn't sent.
+- After a circulated issue, nobody holds an old revision of a sheet that was in its draft.
+- An updated recipient keeps a superseded sheet only if no choice of sheets could have replaced it.
+- Someone who isn't selected gets a sheet that they've never held only if another sheet in their set refers to it.
+- COMMIT issues the revisions just as they were staged. It refuses a draft that's out of date, sends nothing or has a staged revision that goes to nobody. It refuses any other sound one only as over a limit or as `changed`.
 - While a session remembers a CHECK, its COMMIT sends nobody a revision that wasn't in that CHECK's plan. It's refused as `changed` only if the draft is neither out of date nor broken, and needs a delivery that wasn't in that plan.
 - A session remembers the plan that CHECK last listed, until an edit or a COMMIT is accepted.
 - An edit changes just the sheet or the recipients that it names, in the way that it says, and one that's refused changes nothing.
@@ -122,7 +181,8 @@ It's also proved that no request is carried out before a token is accepted or be
 **Also checked on every change,** which isn't saved if the check fails: that the references in each changed set lead somewhere, that the holders of each revised sheet are on the withdrawal list, that sets change as their lists say, and that revisions, labels and lists stay as they were issued. That these checks let a sound issue through is only tested.
 
 **Only tested:**
-- Against a model that tries every choice of sheets: the lines of CHECK, and that COMMIT then records the same ones, that the reasons lead back to a chosen sheet, the delivery that `changed` names, and the lines of cursors, HOLDINGS, SUPERSEDED, SHEETS, SHOW and REVISIONS.
+- Against a model that tries every choice of sheets: the lines of CHECK, and that COMMIT then records the same ones, that the reasons lead back to a chosen sheet or an update, what `changed` and `empty` name, and the lines of cursors, HOLDINGS, SUPERSEDED, SHEETS, SHOW and REVISIONS.
 - By examples: parsing, that a session gives its own draft to the proved code, the other replies, which edits are refused, which refusals start a hold, where the limits lie, an issue's drafter and time, and drafters who commit at once.
 - By timing the built server: that a reissue isn't slowed by the references on the old revisions of its chosen sheets.
+- By slow/full_register.stet, which the gate doesn't run: that an issue to 1,000 recipients who each hold 10,000 sheets is saved.
 - By simulated crashes and disk faults: that an issue is saved whole or not at all, and that a confirmed one is kept.

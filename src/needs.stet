@@ -264,7 +264,8 @@ fn stranded_sheets(
 
 // ## Catching up
 
-// Returns the held sheets that no issue could bring up to date.
+// Returns the held sheets that no issue could bring up to date. One that's already up to date may
+// be among them.
 //
 // The remedies never conflict, so sheets that can each go can all go together. One is blocked just
 // if it refers to a detail that isn't current, or if sending it means sending a blocked sheet. So

@@ -10,7 +10,7 @@ pub type Code =
   | broken    // A reference would lead nowhere, or a delivered one to a withdrawn detail.
   | changed   // The issue would make a delivery that the latest CHECK didn't list.
   | held      // An earlier request about the draft was refused.
-  | empty     // Nobody would be sent anything.
+  | empty     // Nobody would be sent anything, or a staged revision would go to nobody.
   | limit     // The request would go over one of the server's limits.
   | down      // The server couldn't do it, and nothing was saved.
   | unsure    // Saving failed partway, so it may or may not have happened.
