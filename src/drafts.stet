@@ -57,7 +57,7 @@ pub fn Draft.apply(edit self, register: Register, change: Edit) {
       for recipient in recipients { register.check_recipient(recipient) }
       selected = Set.of(recipients).union(@selected)
       if selected.size > max_selected {
-        fail Refusal(:limit, "an issue can go to {max_selected} recipients")
+        fail Refusal(:limit, "a draft can select {max_selected} recipients")
       }
 
       @selected = selected

@@ -5,14 +5,17 @@ fn revision_with(detail_count: Size) -> Revision {
   Revision { label: "A", details, references: [] }
 }
 
-test "an issue goes to 100 recipients at most" {
+test "a draft selects 100 recipients at most" {
   var register = Register(), draft = Draft()
   names = List.filled_by(101, i => Recipient("r{i}"))
   for name in names { register.add_recipient(name) }
 
   draft.apply(register, :select(names[..100]))
   draft.apply(register, :select(["r0"]))
-  expect draft.apply(register, :select(["r100"])) fails Refusal { code: :limit, .. }
+  expect draft.apply(register, :select(["r100"])) fails Refusal {
+    code: :limit,
+    explanation: "a draft can select 100 recipients",
+  }
 }
 
 test "a sheet that's replaced or unstaged gives its room back" {
