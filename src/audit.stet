@@ -40,14 +40,21 @@ pub fn holdings_match_lists(before: Register, after: Register) -> Bool {
     )
 }
 
-// Each delivery is of a current revision, and whatever it replaces is withdrawn.
+// Each delivery is of a current revision, and whatever it replaces is withdrawn. Each returned
+// revision was held.
 fn matches_lists(before: Register, after: Register, recipient: Recipient) -> Bool {
-  Transmittal { deliveries, withdrawals } = new_transmittal(before, after, recipient)
+  Transmittal { deliveries, withdrawals, is_return } = new_transmittal(before, after, recipient)
   var expected = before.recipients.get(recipient) else Map()
   for sheet, delivery in deliveries {
     if after.sheets.get(sheet) != delivery.label { return false }
     if withdrawals.get(sheet)?.label != expected.get(sheet) { return false }
     expected[sheet] = delivery.label
+  }
+
+  if is_return {
+    for sheet, withdrawal in withdrawals {
+      if expected.swap_remove(sheet) != withdrawal.label { return false }
+    }
   }
 
   after.recipients.get(recipient) == expected

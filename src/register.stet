@@ -139,7 +139,7 @@ pub fn Register.record(
     @transmittals.row((result, recipient)) is some(saved) and identical(saved, transmittal)
   }
 
-  // A recipient gets what its transmittal delivers, and keeps the rest.
+  // A recipient gets what its transmittal delivers, loses what it returns, and keeps the rest.
   claim every recipient: Recipient {
     has_received(
       old @recipients.row(recipient),
@@ -182,10 +182,10 @@ pub fn Register.record(
     }
 
     @transmittals.insert((number, recipient), transmittal)
-    if transmittal.deliveries.is_empty() { continue }
+    if transmittal.deliveries.is_empty() and not transmittal.is_return { continue }
 
     var holdings = @recipients.get(recipient) else panic("a transmittal is for a recipient")
-    transmittal.deliver_to(edit holdings)
+    transmittal.apply_to(edit holdings)
     @recipients.put(recipient, holdings)
   }
 
@@ -208,7 +208,8 @@ spec fn is_current(
 
 spec fn has_received(before: Holdings?, after: Holdings?, transmittal: Transmittal?) -> Bool {
   (after is none) == (before is none) and every sheet: Sheet {
-    after?.get(sheet) == (transmittal?.deliveries.get(sheet)?.label else before?.get(sheet))
+    after?.get(sheet)
+      == (transmittal else Transmittal.empty()).label_after(sheet, before?.get(sheet))
   }
 }
 

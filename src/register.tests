@@ -64,6 +64,27 @@ test "a revision can't be replaced without being withdrawn" {
   expect rule_broken_by_issue([], transmittal([("WALL", "B")], [])).contains("as its lists say")
 }
 
+fn return_of(returned: [(Sheet, Label)]) -> Transmittal {
+  Transmittal { ..transmittal([], returned), is_return: true }
+}
+
+test "a return takes its sheets out of the set, and can't leave a broken reference" {
+  expect rule_broken_by_issue([], return_of([("PLAN", "A")])) == ""
+  expect rule_broken_by_issue([], return_of([("PLAN", "A"), ("WALL", "B")])) == ""
+  expect rule_broken_by_issue([], return_of([("WALL", "B")])).contains("every reference")
+}
+
+test "a return lists just the revisions that leave the set" {
+  expect rule_broken_by_issue([], return_of([each(("PLAN", "B"), ("ROOF", "A"))]))
+    .contains("as its lists say")
+
+  kept: Holdings = Map.of_pairs(each([], [("PLAN", "A"), ("WALL", "B")]))
+  expect rule_broken_by(register => {
+    register.send_to_acme([], return_of([("PLAN", "A")]))
+    register.recipients.put("acme", kept)
+  }).contains("as its lists say")
+}
+
 test "an issued revision can't be changed, removed or made current again" {
   changed = Issued { issue: IssueNumber(1), revision: set_of(["WALL A 5 6"])["WALL"] }
   expect rule_broken_by(register => register.revisions.put(("WALL", "A"), changed))

@@ -7,9 +7,15 @@ import ./needs { Reason }
 pub type Holdings = Map<Sheet, Label>
 
 pub data Delivery { label: Label, reason: Reason }
+
+// `superseded_by` is the sheet's current revision. In a return, that may be the withdrawn one.
 pub data Withdrawal { label: Label, superseded_by: Label }
 
-pub data Transmittal { deliveries: Map<Sheet, Delivery>, withdrawals: Map<Sheet, Withdrawal> }
+pub data Transmittal {
+  deliveries: Map<Sheet, Delivery>,
+  withdrawals: Map<Sheet, Withdrawal>,
+  is_return: Bool = false,  // The recipient has handed back the withdrawn sheets.
+}
 
 pub fn Transmittal.empty() -> Transmittal { Transmittal { deliveries: Map(), withdrawals: Map() } }
 
@@ -66,12 +72,19 @@ pub fn prepare(
   Transmittal { deliveries, withdrawals }
 }
 
-pub fn Transmittal.deliver_to(self, edit holdings: Holdings) {
+pub fn Transmittal.apply_to(self, edit holdings: Holdings) {
   claim every sheet: Sheet {
-    holdings.get(sheet) == (@deliveries.get(sheet)?.label else (old holdings).get(sheet))
+    holdings.get(sheet) == @label_after(sheet, (old holdings).get(sheet))
   }
 
   for sheet, delivery in @deliveries { holdings[sheet] = delivery.label }
+  if @is_return { holdings.retain((sheet, _) => not @withdrawals.has(sheet)) }
+}
+
+// The revision of the sheet that the recipient is left with, if it held `had`.
+pub spec fn Transmittal.label_after(self, sheet: Sheet, had: Label?) -> Label? {
+  if @is_return and @withdrawals.has(sheet) { return none }
+  @deliveries.get(sheet)?.label else had
 }
 
 // Returns the superseded revisions that the recipient would still hold.
@@ -120,7 +133,14 @@ pub fn Transmittal.delivery_lines(self) -> List<Text> {
 pub fn Transmittal.withdrawal_lines(self) -> List<Text> {
   @withdrawals.keys().sorted().map(sheet => {
     Withdrawal { label, superseded_by } = @withdrawals[sheet]
-    status = if @deliveries.has(sheet) { "replaced" } else { "outstanding" }
+    status = if @is_return {
+      "returned"
+    } else if @deliveries.has(sheet) {
+      "replaced"
+    } else {
+      "outstanding"
+    }
+
     "{sheet} {label} {status} {superseded_by}"
   })
 }

@@ -28,3 +28,15 @@ test "someone who wasn't selected is told what the issue supersedes" {
   expect transmittal.delivery_lines().is_empty()
   expect transmittal.withdrawal_lines() == ["PLAN A outstanding B"]
 }
+
+test "a return takes its withdrawn sheets out of the set, and another issue doesn't" {
+  var held: Holdings = Map.of_pairs([("PLAN", "A"), ("WALL", "A")])
+  var transmittal = transmittal_for(Map())
+  transmittal.apply_to(edit held)
+  expect held.keys() == ["PLAN", "WALL"]
+
+  transmittal.is_return = true
+  transmittal.apply_to(edit held)
+  expect held.keys() == ["WALL"]
+  expect transmittal.withdrawal_lines() == ["PLAN A returned B"]
+}
