@@ -18,6 +18,7 @@ pub type Request =
   | check
   | commit
   | resume
+  | return_sheets(Recipient, List<Sheet>)
   | open_cursor(Selection)
   | fetch(CursorId, PageSize)
   | close_cursor(CursorId)
@@ -40,6 +41,7 @@ table Verb    | affects_draft: Bool | arguments: Str {
   commit      | true                | ""
   draft       | false               | ""
   resume      | false               | ""
+  return      | false               | "recipient sheet..."
   deliveries  | false               | "issue [recipient]"
   withdrawals | false               | "issue [recipient]"
   fetch       | false               | "cursor count"
@@ -86,6 +88,7 @@ pub fn parse(line: [u8]) -> Request {
     (:check, []) => :check
     (:commit, []) => :commit
     (:resume, []) => :resume
+    (:return, [name, _, ..]) => :return_sheets(parse_recipient(name), words[2..].map(parse_sheet))
     (:draft, []) => :show_draft
     (:deliveries, [issue] | [issue, _]) => parse_selection(:deliveries, issue, words.get(2))
     (:withdrawals, [issue] | [issue, _]) => parse_selection(:withdrawals, issue, words.get(2))

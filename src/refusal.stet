@@ -3,7 +3,7 @@
 pub type Code =
   | unknown   // There's no such command.
   | syntax    // An argument is missing, extra or malformed.
-  | missing   // There's nothing by that name.
+  | missing   // There's nothing by that name, or the recipient doesn't hold the sheet.
   | used      // The sheet has already been issued with that label.
   | exists    // That name is already in use.
   | outdated  // Another issue has revised the sheet since it was staged.

@@ -4,11 +4,13 @@ import server/rules
 import server/saved_state
 import ./cursors { Cursors }
 import ./drafts { Draft }
+import ./names { Recipient, Sheet }
 import ./plans { Plan }
 import ./protocol { Reply, Request }
 import ./queries
 import ./refusal { Refusal }
 import ./register { database, Issue, Register }
+import ./returns
 
 pub type Session {
   drafter: Text,
@@ -73,6 +75,7 @@ fn Session.carry_out(edit self, request: Request) -> Reply {
     :check => @check()
     :query(query) => :listing(read_register(register => queries.run(register, query)))
     :commit => @commit()
+    :return_sheets(recipient, sheets) => @return_sheets(recipient, sheets)
     :open_cursor(selection) => :number(Int(@cursors.add(database.state(), selection)))
     :fetch(id, size) => :page(@cursors.fetch(database.state(), id, size))
     :close_cursor(id) => {
@@ -109,6 +112,14 @@ fn Session.commit(edit self) -> Reply {
 
   @draft = Draft()
   @checked = none
+  :number(Int(number))
+}
+
+fn Session.return_sheets(self, recipient: Recipient, sheets: [Sheet]) -> Reply {
+  number = database.change(rules.no_caller(), (register, tx) => {
+    returns.record(edit register, recipient, sheets, Issue { drafter: @drafter, at: tx.now })
+  })
+
   :number(Int(number))
 }
 
