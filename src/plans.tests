@@ -5,6 +5,7 @@ import server/saved_state
 import ./cursors { Cursors, ListKind, Selection }
 import ./protocol
 import ./queries
+import ./returns
 
 const sheet_names: List<Text> = ["S0", "S1", "S2", "S3"]
 
@@ -402,15 +403,74 @@ fn CheckedDraft.expect_commit(
   none
 }
 
+// Returns the withdrawal list and what the model would be afterward, or fails as RETURN should.
+fn Model.hand_back(self, name: Text, sheets: [Text]) -> (List<Text>, Model) {
+  if not sheets.all(sheet => @held[name].has(sheet)) { fail Refusal(:missing, "") }
+
+  var after = copy self
+  after.held[name].retain((sheet, _) => not sheets.has(sheet))
+  if not works(after.held[name]) { fail Refusal(:broken, "") }
+
+  withdrawals = sheet_names.filter(sheet => sheets.has(sheet)).map(sheet => {
+    "{name} {sheet} {@held[name][sheet].label} returned {@newest[sheet].label}"
+  })
+
+  (withdrawals, after)
+}
+
+// Tries a return between another drafter's CHECK and COMMIT, and gives the outcome.
+fn expect_random_return(
+  edit rng: random.Rng,
+  edit register: Register,
+  edit model: Model,
+  edit history: List<PastIssue>,
+) -> Text {
+  name = recipient_names[rng.below(recipient_names.size)]
+  sheets = List.filled_by(1 + rng.below(3), _ => sheet_names[rng.below(sheet_names.size)])
+  other = CheckedDraft(register, model, random_proposal(edit rng, model, "Q", only_selects: false))
+  before = copy register
+  issue = Issue { drafter: "ann", at: Moment.epoch() }
+  number = returns.record(
+    edit register,
+    Recipient(name),
+    sheets.map(it => Sheet(it)),
+    issue,
+  ) catch found {
+    expect model.hand_back(name, sheets) fails Refusal { code, .. } and code == found.code
+    expect_listings(register, model)
+    return "return {found.code.name}"
+  }
+
+  (withdrawals, after) = model.hand_back(name, sheets)
+  model = after
+  expect_rules_are_kept(before, register)
+  expect_listings(register, model)
+  history.push(PastIssue { staged: Prints(), deliveries: [], withdrawals })
+  expect Int(number) == history.size
+
+  is_changed = other.expect_commit(copy register, model, Prints()) == :changed
+  if is_changed { "return changed" } else { "return" }
+}
+
+fn expect_rules_are_kept(before: Register, after: Register) {
+  var tx = saved_state.fake_tx("", Moment.epoch())
+  saved_state.run_rules(before, after, edit tx)
+  expect tx.broken_rule is none
+}
+
 // Returns the refusals, the causes of broken references and the reasons for deliveries that came
 // up. With `only_selects`, no draft uses CIRCULATE or UPDATE, so old revisions pile up.
-fn compare_with_model(seed: u64, only_selects: Bool) -> Set<Text> {
+fn compare_with_model(seed: u64, only_selects: Bool, has_returns: Bool = false) -> Set<Text> {
   var rng = random.new(seed), register = Register(), seen = Set<Text>()
   var model = Model { held: Map.of(recipient_names, name => (name, Prints())) }
   var history = List<PastIssue>()
   for name in recipient_names { register.add_recipient(Recipient(name)) }
 
   for step in 0..30 {
+    if has_returns {
+      seen.add(expect_random_return(edit rng, edit register, edit model, edit history))
+    }
+
     proposal = random_proposal(edit rng, model, "R{step}", only_selects)
     draft = proposal.draft(register)
     (expected, after) = model.plan(proposal)
@@ -429,9 +489,7 @@ fn compare_with_model(seed: u64, only_selects: Bool) -> Set<Text> {
 
     expect expected.refusal() is none
     model = after
-    var tx = saved_state.fake_tx("", Moment.epoch())
-    saved_state.run_rules(before, register, edit tx)
-    expect tx.broken_rule is none
+    expect_rules_are_kept(before, register)
 
     // COMMIT records just what CHECK listed.
     expect read_list(register, :deliveries, number) == deliveries
@@ -455,6 +513,19 @@ test "checks and issues agree with the model" (seed: u64) {
 
 test "circulated issues and catch-ups agree with the model" (seed: u64) {
   _ = compare_with_model(seed, only_selects: false)
+}
+
+test "returns, and the issues between them, agree with the model" (seed: u64) {
+  _ = compare_with_model(seed, only_selects: each(true, false), has_returns: true)
+}
+
+test "the comparison reaches every outcome of a return" {
+  var seen = Set<Text>()
+  for seed in 0..20 {
+    seen.add_all(compare_with_model(u64(seed), false, has_returns: true))
+  }
+
+  expect seen.has_all(Set.of(["return", "return broken", "return changed", "return missing"]))
 }
 
 test "the comparison reaches every outcome" {
