@@ -1162,6 +1162,33 @@ test "the references that stop a return are on the revisions that the recipient 
   })
 }
 
+// Sends ann's request and bob's at once, and returns their replies in that order.
+fn race(from_ann: Str, from_bob: Str) -> List<Text> {
+  requests = [("ann", from_ann), ("bob", from_bob)]
+  order = each([0, 1], [1, 0])
+  replies = simulate(only: [], () => tasks.map(order, i => send(requests[i].0, requests[i].1)))
+  order.map(i => replies[i])
+}
+
+test "of two drafters who return the same sheet at once, one succeeds" {
+  with_three_holders(() => {
+    open("bob", "bob")
+    expect race("RETURN bolt WALL", "RETURN bolt WALL").sorted()
+      == ["ERR missing bolt doesn't hold WALL", "OK 4"]
+  })
+}
+
+test "a return that races an issue which needs its sheet leaves no broken reference" {
+  with_three_holders(() => {
+    open("bob", "bob")
+    converse("> INCLUDE PLAN\n> SELECT bolt")
+    replies = race("COMMIT", "RETURN bolt WALL")
+    expect replies == ["OK 5", "OK 4"]
+      or replies == ["OK 4", "ERR broken 5/WALL on PLAN would lead nowhere for bolt"]
+    converse("> HOLDINGS bolt\nLIST 2\nPLAN A current\nWALL A current")
+  })
+}
+
 // ## Cursors
 
 test "everyone who held a superseded sheet is on the withdrawal list, selected or not" {
@@ -1431,5 +1458,26 @@ test "whatever fails, an issue is recorded whole or not at all, and a confirmed 
     expect records == wall_after or records == wall_before
     if reply == "OK 2" { expect records == wall_after }
     if reply.starts_with("ERR down") { expect records == wall_before }
+  })
+}
+
+test "whatever fails, a return is recorded whole or not at all, and a confirmed one is kept" {
+  with_three_holders(() => {
+    reply = simulate(() => send("ann", "RETURN acme PLAN WALL"))
+
+    open("reader")
+    converse("> RECIPIENT dale", "reader")
+    is_recorded = drafters_of_issues("reader").size == 4
+    if is_recorded {
+      converse("> HOLDINGS acme\nLIST 0", "reader")
+      expect fetch_all("WITHDRAWALS 4", "reader")
+        == ["acme PLAN A returned A", "acme WALL A returned A"]
+    } else {
+      converse("> HOLDINGS acme\nLIST 2\nPLAN A current\nWALL A current", "reader")
+      converse("> WITHDRAWALS 4\nERR missing there's no issue 4", "reader")
+    }
+
+    if reply == "OK 4" { expect is_recorded }
+    if reply.starts_with("ERR down") { expect not is_recorded }
   })
 }
