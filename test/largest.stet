@@ -1,5 +1,5 @@
 // Runs the built server at its largest sizes, on real sockets and a real disk: a full register with
-// the longest names, a full draft, and issues at both of their limits.
+// the longest names, a full draft, issues at both of their limits, and the longest returns.
 import settings
 import tasks
 import server/listener { Connection }
@@ -86,6 +86,31 @@ fn catch_up_at_the_limits(edit connection: Connection) {
   confirm(edit connection, "CHECK", too_large)
 }
 
+// One line has room for 991 sheets.
+fn return_from(first: Int) -> Text {
+  sheets = List.filled_by(Size(min(991, sheet_count - first)), i => sheet(first + i))
+  "RETURN {0.zero_pad(32)} {sheets.join(" ")}"
+}
+
+fn return_at_the_limits(edit connection: Connection) {
+  // No part of the circle can go back without the rest.
+  if not ask(edit connection, return_from(0)).starts_with("ERR broken ") {
+    panic("the return wasn't refused as broken")
+  }
+
+  for number in 0..sheet_count { confirm(edit connection, "STAGE {sheet(number)} D") }
+  confirm(edit connection, "SELECT {0.zero_pad(32)}")
+  confirm(edit connection, "COMMIT", "OK 9")
+
+  for part in 0..11 {
+    confirm(edit connection, return_from(991 * part), "OK {10 + part}")
+  }
+
+  confirm(edit connection, "HOLDINGS {0.zero_pad(32)}", "LIST 0")
+  confirm(edit connection, "WITHDRAWALS 10", "OK 1")
+  confirm(edit connection, "FETCH 1 10000", "LIST 991 end")
+}
+
 fn main() {
   port = settings.port("PORT") else panic("PORT isn't set")
   with_server(port, () => with_session(port, issue_at_the_limits))
@@ -93,5 +118,6 @@ fn main() {
     with_session(port, read_back)
     _ = tasks.map_index(5, i => with_session(port, it => issue_to_newcomer(edit it, 100 + i)))
     with_session(port, catch_up_at_the_limits)
+    with_session(port, return_at_the_limits)
   })
 }
