@@ -187,7 +187,8 @@ pub spec fn are_right(
   holdings: Holdings,
   lists: Transmittal,
 ) -> Bool {
-  sends_only_newest(register, draft, holdings, lists)
+  not lists.is_return
+    and sends_only_newest(register, draft, holdings, lists)
     and withdraws_just_old(register, draft, holdings, lists)
     and gives_true_reasons(register, draft, recipient, holdings, lists)
     and sends_nothing_spare(register, draft, recipient, holdings, lists)

@@ -53,6 +53,10 @@ pub fn Plan.new(register: Register, draft: Draft) -> Plan {
     every recipient: Recipient { result.is_right_for(register, draft, recipient) }
   }
 
+  claim if succeeds {
+    every _, lists in result.transmittals { not lists.is_return }
+  }
+
   claim if is_up_to_date(register, draft) {
     succeeds or fails Refusal { code: :limit, .. }
   } else {
@@ -151,6 +155,7 @@ fn Sheets.outcome_for(
   }
 
   claim reports_blocked(register, draft, recipient, holdings, result.transmittal, result.blocked)
+  claim not result.transmittal.is_return
 
   is_updated = draft.updated.has(recipient)
   updates = @updates_for(draft, recipient, holdings)

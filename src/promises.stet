@@ -110,7 +110,8 @@ pub spec fn lists_of(register: Register, number: IssueNumber, recipient: Recipie
 }
 
 // The delivery list has just the sheets that change hands, each at its current revision. The
-// withdrawal list has just the held revisions that are superseded or replaced.
+// withdrawal list has just the held revisions that are superseded or replaced. A return delivers
+// and revises nothing, and its withdrawal list has just the revisions that leave the set.
 pub spec fn lists_are_true(
   before: Register,
   after: Register,
@@ -121,6 +122,16 @@ pub spec fn lists_are_true(
   has = after.recipients.row(recipient)?.get(sheet)
   current = after.sheets.row(sheet)
   lists = lists_of(after, before.next_issue(), recipient)
+  if lists.is_return {
+    return not lists.deliveries.has(sheet)
+      and current == before.sheets.row(sheet)
+      and match lists.withdrawals.get(sheet) {
+        some(withdrawal) =>
+          has is none and had == withdrawal.label and current == withdrawal.superseded_by
+        none => has == had
+      }
+  }
+
   is_delivery_true = match lists.deliveries.get(sheet) {
     some(delivery) => has != had and has == delivery.label and current == delivery.label
     none => has == had

@@ -55,6 +55,8 @@ fn Session.carry_out(edit self, request: Request) -> Reply {
     identical(@checked, old @checked)
   }
 
+  claim if request is :return_sheets(_, _) { identical(@draft, old @draft) }
+
   match request {
     :quit => :bye
     :add_recipient(recipient) => {

@@ -27,6 +27,8 @@ pub fn prepare(
   revised: Set<Sheet>,
   needed: Map<Sheet, Reason>,
 ) -> Transmittal {
+  claim not result.is_return
+
   // A needed sheet is delivered at its current revision unless that's already held, and nothing
   // else is.
   claim every sheet, _ in needed {
@@ -77,7 +79,16 @@ pub fn Transmittal.apply_to(self, edit holdings: Holdings) {
     holdings.get(sheet) == @label_after(sheet, (old holdings).get(sheet))
   }
 
-  for sheet, delivery in @deliveries { holdings[sheet] = delivery.label }
+  for sheet, delivery in @deliveries {
+    invariant every other: Sheet {
+      had = (old holdings).get(other)
+      holdings.get(other)
+        == if _rest.has(other) { had } else { @deliveries.get(other)?.label else had }
+    }
+
+    holdings[sheet] = delivery.label
+  }
+
   if @is_return { holdings.retain((sheet, _) => not @withdrawals.has(sheet)) }
 }
 

@@ -314,9 +314,11 @@ spec fn gets_sound_lists(
   lists = lists_of(after, before.next_issue(), recipient)
   had = before.recipients.row(recipient)
     else return after.recipients.row(recipient) is none
+      and not lists.is_return
       and lists.deliveries.is_empty()
       and lists.withdrawals.is_empty()
-  sends_only_newest(before, draft, had, lists)
+  not lists.is_return
+    and sends_only_newest(before, draft, had, lists)
     and withdraws_just_old(before, draft, had, lists)
     and would_be_sound(before, draft, had, lists.deliveries)
     and after.recipients.row(recipient) is some(has)
