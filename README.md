@@ -1,5 +1,5 @@
 # Drawing set issue register
-A register of engineering drawings, served over TCP. A drafter stages revised sheets and selects recipients, circulates the sheets to their holders, or brings recipients up to date. The server follows the references through the set that each recipient would then hold, adds the sheets that they need, and refuses an issue that would leave a reference leading nowhere, that relies on a withdrawn detail, or that would send what its CHECK didn't show.
+A register of engineering drawings, served over TCP. A drafter stages revised sheets and selects recipients, circulates the sheets to their holders, or brings recipients up to date. The server follows the references through the set that each recipient would then hold, adds the sheets that they need, and refuses an issue that would leave a reference leading nowhere, that relies on a withdrawn detail, or that would send what its CHECK didn't show. A recipient can also hand sheets back.
 
 ## Running it
 Build it with `stet build`, which writes tmp/main. Then give each drafter a long random token:
@@ -110,6 +110,22 @@ When A-101 comes to refer to that detail, the server adds A-501 for bolt. It als
     withdraw acme A-101 A replaced B
     > COMMIT
     OK 8
+
+**A return** takes effect at once, as an issue of its own. Bolt has finished, and hands its sheets back. It can't return A-501 alone, since its other sheets refer to it.
+
+    > RETURN bolt A-501
+    ERR broken 6/A-501 on A-101 would lead nowhere for bolt
+    > RETURN bolt A-101 A-501 S-201
+    OK 9
+    > WITHDRAWALS 9
+    OK 2
+    > FETCH 2 100
+    LIST 3 end
+    bolt A-101 B returned B
+    bolt A-501 C returned D
+    bolt S-201 C returned C
+    > SUPERSEDED A-501
+    LIST 0
     > QUIT
     BYE
 
@@ -131,6 +147,7 @@ A request is one line of words. The reply is `OK …`, or `ERR code explanation`
 | `CHECK` | `broken recipient sheet reference cause`, then `blocked recipient sheet old-label current-label`, and then the issue's lists, with `deliver` or `withdraw` before each line |
 | `COMMIT` | Records the issue, empties the draft, and gives the issue's number |
 | `RESUME` | Allows a COMMIT again after a refusal (see below) |
+| `RETURN recipient sheet…` | Records that the recipient has handed those sheets back, and gives that issue's number |
 | `DELIVERIES issue [recipient]` | Opens a cursor on `recipient sheet label reason` |
 | `WITHDRAWALS issue [recipient]` | Opens a cursor on `recipient sheet old-label status current-label` |
 | `FETCH cursor count`, `CLOSE cursor` | Read up to 10,000 lines, after `LIST n more` or `LIST n end`. A cursor closes itself at its end |
@@ -144,19 +161,21 @@ A request is one line of words. The reply is `OK …`, or `ERR code explanation`
 - A `blocked` sheet is a superseded one that an updated recipient keeps, since no choice of sheets would let it go without a broken reference. It stays outstanding, and doesn't stop COMMIT. A sheet in the draft is never left out this way, so INCLUDE a blocked sheet and CHECK to see what stops it.
 - COMMIT gets `ERR empty` if nobody would be sent anything, or if a staged revision would go to nobody.
 - A broken reference's cause is `no-such-sheet`, `no-such-detail` if the recipient wouldn't hold the detail, or `withdrawn-detail` if the reference is on a delivered sheet and the recipient would hold the detail only on a superseded revision.
-- A withdrawal's status is `replaced` if the issue delivers the new revision, and otherwise `outstanding`.
-- After a CHECK that gave a list, COMMIT gets `ERR changed` if another drafter's issue means that it would make a delivery that wasn't on that list. Send CHECK to see the new list, and RESUME. An accepted STAGE, INCLUDE, UNSTAGE, SELECT, UPDATE, DESELECT, CIRCULATE, DISCARD or COMMIT makes the session forget its CHECK, even if the draft is left as it was. With no CHECK to compare, COMMIT goes ahead.
+- A withdrawal's status is `replaced` if the issue delivers the new revision, `returned` if the issue is a return, and otherwise `outstanding`. A return's two labels may be the same.
+- A returned sheet counts as never held, so CIRCULATE and UPDATE don't send it unless a reference needs it. It stays in the register, and can be sent again. RETURN gets `ERR missing` for a sheet that the recipient doesn't hold, and `ERR broken` for one that a sheet which it keeps refers to. It leaves the draft and its CHECK alone, works during a hold, and neither starts nor ends one.
+- After a CHECK that gave a list, COMMIT gets `ERR changed` if another drafter's issue, or anyone's RETURN, means that it would make a delivery that wasn't on that list. Send CHECK to see the new list, and RESUME. An accepted STAGE, INCLUDE, UNSTAGE, SELECT, UPDATE, DESELECT, CIRCULATE, DISCARD or COMMIT makes the session forget its CHECK, even if the draft is left as it was. With no CHECK to compare, COMMIT goes ahead.
 - Once a COMMIT, an edit of the draft or an unknown command has been refused, COMMIT gets `ERR held` until you send RESUME or DISCARD. So a script with a mistake in it can't issue what's left.
-- If a COMMIT gets `ERR unsure` or no reply, send the same issue again. That's safe, since its labels would be refused as `used`, and nobody is sent a revision that they hold. A draft that's sent again has no CHECK, so check it again too. ISSUES can't tell you that it failed, because it leaves out an issue that's still being saved.
+- If a COMMIT gets `ERR unsure` or no reply, send the same issue again. That's safe, since its labels would be refused as `used`, and nobody is sent a revision that they hold. A draft that's sent again has no CHECK, so check it again too. ISSUES can't tell you that it failed, because it leaves out an issue that's still being saved. A RETURN can be sent again too, and gets `ERR missing` if the first was saved. In either case, first see whether anyone has since returned or sent those sheets, since you would undo that.
 
 Names are letters, digits, `-`, `.` and `_`, in either case: up to 32 for a sheet or a recipient, and 16 for a label or a detail. A register has room for 10,000 sheets and 1,000 recipients, and a sheet for 250 details and 250 references. NOTES.md has the other limits. The whole register is kept in memory as well as on disk, which takes about 4 GB once 1,000 recipients each hold 10,000 sheets with the longest names. Every issue's lists are kept too, so it grows with each issue. A session keeps its CHECK too, which takes about 60 MB for 400,000 deliveries. On that full register, an issue to everyone takes the server to about 5 GB, and a CHECK in which every sheet is blocked for everyone takes it to 11 GB. Once three quarters of the machine's memory (or of `STET_MEMORY`) is used, a large COMMIT may lose its connection and its draft, with no reply.
 
 ## What's proved, checked and tested
 **Proved of every change to the register,** including any command that's added later (src/promises.stet):
-- Every reference in a recipient's set leads to a detail that the recipient holds. A revision counts as held until it's replaced, even once it's on a withdrawal list.
+- Every reference in a recipient's set leads to a detail that the recipient holds. A revision counts as held until it's replaced or returned, even once it's listed as outstanding.
 - Nobody is sent a sheet that refers to a detail which isn't on the current revision of the sheet that it names. A later issue may still drop that detail.
 - Everyone who held a sheet when it was revised is on that issue's withdrawal list. So whoever still holds an old revision is on the list of the issue that brought out the current one.
-- A recipient's set changes by exactly its delivery list, and only to current revisions. Its withdrawal list has just the revisions that the issue supersedes or replaces.
+- Except in a return, a recipient's set changes by exactly its delivery list, and only to current revisions. Its withdrawal list has just the revisions that the issue supersedes or replaces.
+- In a return, the recipient is sent nothing, and loses exactly the revisions on its withdrawal list. Each line has the label that it held, and the current one.
 - An issued revision or an issue's lists are never changed, added to or removed, and no sheet gets a label that it has had before.
 
 **Proved of a draft** (src/outcomes.stet). The first three are true both of the plan behind CHECK and of what COMMIT records:
@@ -167,12 +186,17 @@ Names are letters, digits, `-`, `.` and `_`, in either case: up to 32 for a shee
 - The blocked sheets in CHECK's plan are just the superseded ones that an updated recipient holds and isn't sent.
 - After a circulated issue, nobody holds an old revision of a sheet that was in its draft.
 - An updated recipient keeps a superseded sheet only if no choice of sheets could have replaced it.
-- Someone who isn't selected gets a sheet that they've never held only if another sheet in their set refers to it.
+- Someone who isn't selected gets a sheet that they don't hold at any revision only if another sheet in their set refers to it.
 - COMMIT issues the revisions just as they were staged. It refuses a draft that's out of date, sends nothing or has a staged revision that goes to nobody. It refuses any other sound one only as over a limit or as `changed`.
 - While a session remembers a CHECK, its COMMIT sends nobody a revision that wasn't in that CHECK's plan. It's refused as `changed` only if the draft is neither out of date nor broken, and needs a delivery that wasn't in that plan.
 - A session remembers the plan that CHECK last listed, until an edit or a COMMIT is accepted.
 - An edit changes just the sheet or the recipients that it names, in the way that it says, and one that's refused changes nothing.
 - No COMMIT gets past a hold, and no request but RESUME or DISCARD ends one.
+
+**Proved of a return** (src/returns.stet):
+- It's the next issue, and has no deliveries. It takes just the named sheets out of that recipient's set, and its withdrawal list has just those. Nobody else's set changes, and nor does any sheet's current revision.
+- It's refused as `missing` just if the recipient is unknown or doesn't hold one of the sheets, and otherwise as `broken` just if a revision that it would keep refers to one. One that's refused changes nothing.
+- It leaves the session's draft and CHECK as they were, and doesn't end a hold.
 
 It's also proved that no request is carried out before a token is accepted or before the earlier replies have been sent, and that the list behind SUPERSEDED has exactly those who hold an old revision.
 
@@ -181,8 +205,8 @@ It's also proved that no request is carried out before a token is accepted or be
 **Also checked on every change,** which isn't saved if the check fails: that the references in each changed set lead somewhere, that the holders of each revised sheet are on the withdrawal list, that sets change as their lists say, and that revisions, labels and lists stay as they were issued. That these checks let a sound issue through is only tested.
 
 **Only tested:**
-- Against a model that tries every choice of sheets: the lines of CHECK, and that COMMIT then records the same ones, that the reasons lead back to a chosen sheet or an update, what `changed` and `empty` name, and the lines of cursors, HOLDINGS, SUPERSEDED, SHEETS, SHOW and REVISIONS.
-- By examples: parsing, that a session gives its own draft to the proved code, the other replies, which edits are refused, which refusals start a hold, where the limits lie, an issue's drafter and time, and drafters who commit at once.
+- Against a model that tries every choice of sheets: the lines of CHECK, and that COMMIT then records the same ones, that the reasons lead back to a chosen sheet or an update, what `changed` and `empty` name, and, with and without returns, the lines of cursors, HOLDINGS, SUPERSEDED, SHEETS, SHOW and REVISIONS.
+- By examples: parsing, that a session gives its own draft, or a RETURN's own names, to the proved code, the other replies, which edits are refused, which refusals start a hold, that RETURN works during one, where the limits lie, an issue's drafter and time, and drafters who commit or return at once.
 - By timing the built server: that a reissue isn't slowed by the references on the old revisions of its chosen sheets.
 - By slow/full_register.stet, which the gate doesn't run: that an issue to 1,000 recipients who each hold 10,000 sheets is saved.
-- By simulated crashes and disk faults: that an issue is saved whole or not at all, and that a confirmed one is kept.
+- By simulated crashes and disk faults: that an issue or a return is saved whole or not at all, and that a confirmed one is kept.
