@@ -178,29 +178,36 @@ Names are letters, digits, `-`, `.` and `_`, in either case: up to 32 for a shee
 - In a return, the recipient is sent nothing, and loses exactly the revisions on its withdrawal list. Each line has the label that it held, and the current one.
 - An issued revision or an issue's lists are never changed, added to or removed, and no sheet gets a label that it has had before.
 
-**Proved of a draft** (src/outcomes.stet). The first three are true both of the plan behind CHECK and of what COMMIT records:
+**Proved of a draft** (src/outcomes.stet). CHECK works out a plan of the issue, and lists it. The first three rules are true both of that plan and of what COMMIT records:
 - A selected recipient is sent each of the draft's sheets that it doesn't hold at the newest revision. A holder of an older revision of one is sent it too, if the draft is circulated or the holder is updated. An updated recipient is also sent the newest revision of each of its other superseded sheets, if any choice of sheets would let that go.
 - They're sent no other sheet that the issue could do without. Nobody else is sent anything.
 - Each delivery's reason is true, and a sheet that it names is in the same delivery.
-- A recipient has broken references just if no choice of sheets would work for it. Each one that's reported is broken for the cause that's given, and up to 1,000 for a recipient, none is missed.
+- A recipient has broken references exactly when no choice of sheets would work for it. Each one that's reported is broken in the plan, for the cause that's given, and none is missed unless the recipient has over 1,000. That such a plan adds the right sheets for its references is only tested.
 - The blocked sheets in CHECK's plan are just the superseded ones that an updated recipient holds and isn't sent.
 - After a circulated issue, nobody holds an old revision of a sheet that was in its draft.
 - An updated recipient keeps a superseded sheet only if no choice of sheets could have replaced it.
 - Someone who isn't selected gets a sheet that they don't hold at any revision only if another sheet in their set refers to it.
-- COMMIT issues the revisions just as they were staged. It refuses a draft that's out of date, sends nothing or has a staged revision that goes to nobody. It refuses any other sound one only as over a limit or as `changed`.
+- COMMIT issues the revisions just as they were staged. It refuses a draft that's out of date, sends nothing or has a staged revision that goes to nobody. Any other draft without a broken reference can be refused only as `held`, `changed` or `limit`. That a draft within the limits isn't refused as `limit` is only tested.
 - While a session remembers a CHECK, its COMMIT sends nobody a revision that wasn't in that CHECK's plan. It's refused as `changed` only if the draft is neither out of date nor broken, and needs a delivery that wasn't in that plan.
 - A session remembers the plan that CHECK last listed, until an edit or a COMMIT is accepted.
-- An edit changes just the sheet or the recipients that it names, in the way that it says, and one that's refused changes nothing.
-- No COMMIT gets past a hold, and no request but RESUME or DISCARD ends one.
+- An edit changes just the sheet or the recipients that it names, in the way that it says, and one that's refused leaves the draft as it was.
+- No COMMIT gets past a hold (`ERR held`), and no request but RESUME or DISCARD ends one.
 
-**Proved of a return** (src/returns.stet):
+**Proved of a return** (src/returns.stet and src/session.stet):
 - It's the next issue, and has no deliveries. It takes just the named sheets out of that recipient's set, and its withdrawal list has just those. Nobody else's set changes, and nor does any sheet's current revision.
-- It's refused as `missing` just if the recipient is unknown or doesn't hold one of the sheets, and otherwise as `broken` just if a revision that it would keep refers to one. One that's refused changes nothing.
+- It's refused as `missing` if the recipient is unknown or doesn't hold one of the sheets, or else as `broken` if a revision that it would keep refers to one. Neither refusal changes the register, and any other return is accepted.
 - It leaves the session's draft and CHECK as they were, and doesn't end a hold.
 
-It's also proved that no request is carried out before a token is accepted or before the earlier replies have been sent, and that the list behind SUPERSEDED has exactly those who hold an old revision.
+**Also proved:**
+- No request is carried out before a token is accepted.
+- A reply that's been written to the connection goes out before the next request is carried out. That each reply is written at once is only tested.
+- The list behind SUPERSEDED has exactly those who hold an old revision.
 
-**Where the proofs stop.** They begin with a parsed request and end with the register's rows or a plan, so they say nothing about the text that's read or sent. They cover calls that return, and don't rule out a panic. They trust Stet's store, and its check of a token. Most of them also suppose that the register began empty and that only this program has changed it.
+**Where the proofs stop:**
+- They begin with a parsed request and end with the register's rows or a plan, so they say nothing about the text that's read or sent.
+- The rules on a session cover one request at a time. That it keeps its draft, CHECK and hold from one request to the next, even after a refusal, is only tested.
+- They don't rule out a panic, running out of memory or a failure to save. So a COMMIT or a RETURN that the rules accept may still get `ERR down`, `ERR unsure` or no reply, and in the last two cases it may have been recorded.
+- They trust Stet's store, and its check of a token. Most of them also suppose that the register began empty and that only this program has changed it.
 
 **Also checked on every change,** which isn't saved if the check fails: that the references in each changed set lead somewhere, that the holders of each revised sheet are on the withdrawal list, that sets change as their lists say, and that revisions, labels and lists stay as they were issued. That these checks let a sound issue through is only tested.
 
