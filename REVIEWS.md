@@ -26,3 +26,27 @@ I saw each of these. The small examples begin as the ticket's cases do: acme hol
    - Move the folder while the server runs, and put a copy in its place. Two RETURNs sent at once got `OK`, and were missing after a restart. In another run, a COMMIT 15 seconds after the move was rightly refused.
 
 NOTES.md's other question also stands: `RETURN acme WALL` gets `ERR broken` while acme keeps PLAN. The ticket doesn't list that refusal, but SPEC.md's first rule needs it, so I'd keep it.
+
+## 2027-01-07, at c63607f (a second look at the same code)
+**No bug found.** There are more gaps for the owner to decide, and those above still stand.
+
+### What I tried, on the built server
+- What the last model left out. 90,000 random drafts, of which 23,653 were broken, agreed with a new model on each delivery's reason, the sheets that a broken plan adds, and each broken reference and its cause. So did cursors, up to 16 at once, read a few lines at a time between later issues and returns.
+- Scripts with CRLF, tabs, blank lines, a byte order mark, pasted dashes and HTTP lines. Names that are commands or begin with one another, sheets that refer to themselves, and numbers at the edge of their range.
+- Clients that type slowly, stop reading, close early, or send 100,000 lines at once. Neither 600 strangers nor a full server cost a drafter their draft.
+- Fifteen odd values of `DRAFTERS`, `DATA_THERE` with no register, and the data files' modes.
+- A long history: 5,000 circulated issues of about 25 sheets to 30 holders. Each took under 0.1 seconds on average, and the register then took 1.4 GB and 7 seconds to start. A register that had filled its memory started again after SIGTERM and SIGKILL, with every issue.
+- A CHECK of 10 million lines, and its COMMIT, at 20 seconds each. Other drafters' reads waited 1.3 seconds at most. SIGTERM during that COMMIT gave `ERR down` and saved nothing. When its connection was reset instead, it was saved, and sending it again gave `ERR empty`.
+
+### For the owner to decide, worst first
+I saw each of these. The small examples begin as those above do.
+
+1. **After a refusal, a script's next issue is merged into the refused one.** Send `STAGE TENDER A 9/WALL`, `SELECT acme` and COMMIT (`ERR broken`), and then `STAGE ROOF B 1`, `SELECT crux` and COMMIT (`ERR held`). Mend the mistake with `STAGE TENDER A 5/WALL`, and send RESUME, as the refusal suggests, and COMMIT. Crux is sent TENDER and WALL, and acme is sent ROOF, which neither issue meant. A hold stops only COMMIT, so the edits pile up. DRAFT shows that, but README.md doesn't warn of it.
+2. **A draft that's sent again can supersede a later revision** (labels have no order, in NOTES.md). Ann stages `WALL B 4 5`, and Bob circulates `WALL C 4 5`. Her own session would refuse her draft as `outdated`. But if she has lost it, and stages and circulates B from a new one, it's accepted, with `bolt WALL C replaced B`.
+3. **A refused CHECK doesn't stop COMMIT** (in README.md). Ann sends `INCLUDE ROOF`, `SELECT bolt` and `CHECK bolt`, which gets `ERR syntax` and starts no hold. Bob issues ROOF B, and her COMMIT sends it to bolt unseen. Likewise, after a mistyped `RETURN blot WALL`, a script goes on to circulate WALL to bolt, as the ticket asks.
+4. **An issue can make another sheet impossible to send, with no warning** (allowed by an earlier ticket). After `STAGE WALL B 4` and `SELECT bolt`, CHECK doesn't mention PLAN. Once that's committed, sending PLAN to crux gets `ERR broken`, and WALL is blocked for acme.
+5. **Two slips in a STAGE line are issued for good.** With the label left out, `STAGE ROOF 1 2 3` is revision 1, with details 2 and 3. A carriage return with no line feed counts as a space, so `STAGE ROOF B 1`, a CR and `STAGE EAVE A 2` give ROOF the details 1, STAGE, EAVE, A and 2.
+6. **There are three ways to lose a draft that README.md and NOTES.md don't give.**
+   - A line has 30 seconds to arrive. Sent a character every half second, as by a terminal that sends each key, a long STAGE gets `BYE the connection was idle for too long`.
+   - A client that reads nothing of a long reply for 60 seconds, as a pager might, has its connection reset. I saw it with a CHECK of 200,000 lines.
+   - Other sessions' CHECKs can fill memory. With `STET_MEMORY` at 400 MB and nothing issued, two sessions each keep a CHECK of 400,000 deliveries. A third one's CHECK resets its connection, with no reply.
