@@ -2,8 +2,8 @@
 import tasks
 import time
 import server/scenarios {
-  checkpoint, close, kill, power_loss, send_sigterm, set_disk_fault, start, wait, write_bytes,
-  write_bytes_until,
+  checkpoint, close, DiskFault, kill, power_loss, send_sigterm, set_disk_fault, start, wait,
+  write_bytes, write_bytes_until,
 }
 
 with scenarios
@@ -1186,6 +1186,78 @@ test "a return that races an issue which needs its sheet leaves no broken refere
     expect replies == ["OK 5", "OK 4"]
       or replies == ["OK 4", "ERR broken 5/WALL on PLAN would lead nowhere for bolt"]
     converse("> HOLDINGS bolt\nLIST 2\nPLAN A current\nWALL A current")
+  })
+}
+
+// ## Holds
+
+const held = "ERR held an earlier request failed, so send RESUME or DISCARD"
+
+test "a script's next issue isn't merged into a refused one" {
+  with_three_holders(() => {
+    converse("""
+      > STAGE TENDER A 9/WALL
+      > SELECT acme
+      > COMMIT
+      ERR broken 9/WALL on TENDER leads nowhere for acme
+      """)
+    requests = [
+      "STAGE ROOF B 1", "SELECT crux", "COMMIT", "INCLUDE ROOF", "UNSTAGE TENDER", "UPDATE bolt",
+      "DESELECT acme", "CIRCULATE ON",
+    ]
+    for request in requests { expect (request, send("ann", request)) == (request, held) }
+    expect send("ann", "STAGE").starts_with("ERR syntax ")
+    converse("""
+      > DRAFT
+      LIST 2
+      staged TENDER A
+      selected acme
+      > RESUME
+      > STAGE TENDER A 5/WALL
+      > COMMIT
+      OK 4
+      """)
+    expect fetch_all("DELIVERIES 4") == ["acme TENDER A chosen"]
+  })
+}
+
+test "a refused edit stops only COMMIT, an unknown command stops edits, and a blank line nothing" {
+  with_three_holders(() => {
+    expect send("ann", "STAGE TENDER").starts_with("ERR syntax ")
+    converse("""
+      > STAGE EAVE A 1
+      > SELECT acme
+      > COMMIT
+      {held}
+      > SELECT crux
+      {held}
+      > RETURN crux ROOF
+      OK 4
+      > DISCARD
+      > STAGE EAVE A 1
+      """)
+    expect send("ann", "") == "ERR unknown that isn't a command"
+    converse("""
+      > SELECT bolt
+      > COMIT
+      ERR unknown that isn't a command
+      > SELECT crux
+      {held}
+      > RESUME
+      > COMMIT
+      OK 5
+      """)
+    expect fetch_all("DELIVERIES 5") == ["bolt EAVE A chosen"]
+  })
+}
+
+test "a COMMIT that couldn't be saved stops edits too" {
+  with_three_holders(() => {
+    converse("> STAGE EAVE A 1\n> SELECT acme")
+    (fault, code) = each((DiskFault.full, "down"), (DiskFault.error, "unsure"))
+    set_disk_fault(fault)
+    expect send("ann", "COMMIT").starts_with("ERR {code} ")
+    converse("> SELECT crux\n{held}\n> DRAFT\nLIST 2\nstaged EAVE A\nselected acme")
   })
 }
 
