@@ -1261,6 +1261,60 @@ test "a COMMIT that couldn't be saved stops edits too" {
   })
 }
 
+// `other` is a request that has nothing to do with a hold, whether or not it's refused.
+type Kind = edit_draft | malformed_edit | commit | malformed_commit | unknown | release | other
+
+table Step       | kind: Kind        | line: Str {
+  stage          | :edit_draft       | "STAGE EAVE A 1"
+  stage_broken   | :edit_draft       | "STAGE TENDER A 9/WALL"
+  stage_used     | :edit_draft       | "STAGE WALL A"
+  include        | :edit_draft       | "INCLUDE ROOF"
+  unstage        | :edit_draft       | "UNSTAGE TENDER"
+  select         | :edit_draft       | "SELECT acme"
+  select_missing | :edit_draft       | "SELECT nobody"
+  update         | :edit_draft       | "UPDATE bolt"
+  deselect       | :edit_draft       | "DESELECT acme"
+  circulate      | :edit_draft       | "CIRCULATE ON"
+  bare_stage     | :malformed_edit   | "STAGE"
+  bad_discard    | :malformed_edit   | "DISCARD all"
+  commit         | :commit           | "commit"
+  bad_commit     | :malformed_commit | "COMMIT now"
+  misspelled     | :unknown          | "COMIT"
+  resume         | :release          | "RESUME"
+  discard        | :release          | "DISCARD"
+  bad_resume     | :other            | "RESUME now"
+  blank          | :other            | " \t"
+  check          | :other            | "CHECK"
+  return         | :other            | "RETURN crux ROOF"
+  recipient      | :other            | "RECIPIENT dale"
+}
+
+test "whatever is sent, a refused draft stays as it was until RESUME or DISCARD" (steps: [Step]) {
+  with_three_holders(() => {
+    var refused_draft: Text? = none, is_commit_held = false
+    for step in steps {
+      draft = send("ann", "DRAFT")
+      reply = send("ann", step.line)
+      is_held = match step.kind {
+        :edit_draft => refused_draft is not none
+        :commit => is_commit_held
+        else => false
+      }
+
+      expect (step, reply == held) == (step, is_held)
+      if step.kind is :release {
+        refused_draft = none
+        is_commit_held = false
+      } else if reply.starts_with("ERR ") and step.kind is not :other {
+        is_commit_held = true
+        if step.kind is :commit | :malformed_commit | :unknown { refused_draft = draft }
+      }
+
+      if refused_draft is some(kept) { expect send("ann", "DRAFT") == kept }
+    }
+  })
+}
+
 // ## Cursors
 
 test "everyone who held a superseded sheet is on the withdrawal list, selected or not" {
