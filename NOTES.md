@@ -18,6 +18,7 @@
 11. An updated recipient keeps a superseded sheet only if no choice of sheets could have replaced it.
 12. Someone who isn't selected gets a sheet that they've never held, or have returned, only if a reference needs it.
 13. A return takes just the named sheets out of that recipient's set, and each is on its withdrawal list. Nobody else's set changes.
+14. After a refused COMMIT, the draft stays just as it was until RESUME or DISCARD.
 
 ## Other rules
 - Every staged or included sheet goes to every selected recipient who doesn't already hold that revision. It also goes to a holder of an older revision, if the draft is circulated or the holder is updated. It's never left out, so if it can't go, the draft is broken.
@@ -28,6 +29,7 @@
 - A committed issue's withdrawal list has the revisions that it supersedes or replaces. One that was superseded earlier and is still held is in SUPERSEDED and HOLDINGS, and isn't repeated in each later issue.
 - A draft that would send nobody anything is refused, and so is one with a staged revision that would go to nobody. That comes after `broken`. The refusal names that revision only if the draft uses CIRCULATE or UPDATE.
 - A RETURN is refused for its syntax first, then for an unknown recipient, then for the first named sheet that isn't held, and last as `broken`. The references that count are those on the revisions that the recipient would keep, even superseded ones.
+- A COMMIT that gets `ERR syntax`, `held`, `down` or `unsure` counts as refused, and so holds edits. A held edit gets `ERR held` before any refusal but `syntax`, even if it's over a limit.
 - Labels needn't be in any order. A sheet's current revision is the one that was issued last. Two sheets may have the same label.
 - Sheets, labels and details are shown in upper case, and recipients in lower case.
 - Staging a sheet again replaces what the draft had for it. A detail or a reference that's repeated counts once.

@@ -146,7 +146,7 @@ A request is one line of words. The reply is `OK …`, or `ERR code explanation`
 | `DRAFT` | `staged sheet label`, `included sheet`, `selected recipient`, `updated recipient` or `circulate on` |
 | `CHECK` | `broken recipient sheet reference cause`, then `blocked recipient sheet old-label current-label`, and then the issue's lists, with `deliver` or `withdraw` before each line |
 | `COMMIT` | Records the issue, empties the draft, and gives the issue's number |
-| `RESUME` | Allows a COMMIT again after a refusal (see below) |
+| `RESUME` | Allows edits and COMMIT again after a refusal (see below) |
 | `RETURN recipient sheet…` | Records that the recipient has handed those sheets back, and gives that issue's number |
 | `DELIVERIES issue [recipient]` | Opens a cursor on `recipient sheet label reason` |
 | `WITHDRAWALS issue [recipient]` | Opens a cursor on `recipient sheet old-label status current-label` |
@@ -164,7 +164,8 @@ A request is one line of words. The reply is `OK …`, or `ERR code explanation`
 - A withdrawal's status is `replaced` if the issue delivers the new revision, `returned` if the issue is a return, and otherwise `outstanding`. A return's two labels may be the same.
 - A returned sheet counts as never held, so CIRCULATE and UPDATE don't send it unless a reference needs it. It stays in the register, and can be sent again. RETURN gets `ERR missing` for a sheet that the recipient doesn't hold, and `ERR broken` for one that a sheet which it keeps refers to. It leaves the draft and its CHECK alone, works during a hold, and neither starts nor ends one.
 - After a CHECK that gave a list, COMMIT gets `ERR changed` if another drafter's issue, or anyone's RETURN, means that it would make a delivery that wasn't on that list. Send CHECK to see the new list, and RESUME. An accepted STAGE, INCLUDE, UNSTAGE, SELECT, UPDATE, DESELECT, CIRCULATE, DISCARD or COMMIT makes the session forget its CHECK, even if the draft is left as it was. With no CHECK to compare, COMMIT goes ahead.
-- Once a COMMIT, an edit of the draft or an unknown command has been refused, COMMIT gets `ERR held` until you send RESUME or DISCARD. So a script with a mistake in it can't issue what's left.
+- Once an edit of the draft has been refused, COMMIT gets `ERR held` until you send RESUME or DISCARD. So a script with a mistake in it can't issue what's left.
+- Once any COMMIT or an unknown command has been refused, every well-formed edit but DISCARD gets `ERR held` too, and changes nothing. So a script's next issue isn't merged into a refused one. Send RESUME first, and then mend the draft. A blank line holds nothing.
 - If a COMMIT gets `ERR unsure` or no reply, send the same issue again. That's safe, since its labels would be refused as `used`, and nobody is sent a revision that they hold. A draft that's sent again has no CHECK, so check it again too. ISSUES can't tell you that it failed, because it leaves out an issue that's still being saved. A RETURN can be sent again too, and gets `ERR missing` if the first was saved. In either case, first see whether anyone has since returned or sent those sheets, since you would undo that.
 
 Names are letters, digits, `-`, `.` and `_`, in either case: up to 32 for a sheet or a recipient, and 16 for a label or a detail. A register has room for 10,000 sheets and 1,000 recipients, and a sheet for 250 details and 250 references. NOTES.md has the other limits. The whole register is kept in memory as well as on disk, which takes about 4 GB once 1,000 recipients each hold 10,000 sheets with the longest names. Every issue's lists are kept too, so it grows with each issue. A session keeps its CHECK too, which takes about 60 MB for 400,000 deliveries. On that full register, an issue to everyone takes the server to about 5 GB, and a CHECK in which every sheet is blocked for everyone takes it to 11 GB. Once three quarters of the machine's memory (or of `STET_MEMORY`) is used, a large COMMIT may lose its connection and its draft, with no reply.
@@ -192,6 +193,7 @@ Names are letters, digits, `-`, `.` and `_`, in either case: up to 32 for a shee
 - A session remembers the plan that CHECK last listed, until an edit or a COMMIT is accepted.
 - An edit changes just the sheet or the recipients that it names, in the way that it says, and one that's refused leaves the draft as it was.
 - No COMMIT gets past a hold (`ERR held`), and no request but RESUME or DISCARD ends one.
+- A COMMIT that's refused, for any reason, leaves the draft as it was and starts a hold on edits. During that hold, every edit but DISCARD gets `ERR held`, and the draft stays just as it was until RESUME or DISCARD. That a malformed COMMIT or an unknown command starts one too is only tested.
 
 **Proved of a return** (src/returns.stet and src/session.stet):
 - It's the next issue, and has no deliveries. It takes just the named sheets out of that recipient's set, and its withdrawal list has just those. Nobody else's set changes, and nor does any sheet's current revision.
@@ -213,7 +215,8 @@ Names are letters, digits, `-`, `.` and `_`, in either case: up to 32 for a shee
 
 **Only tested:**
 - Against a model that tries every choice of sheets: the lines of CHECK, and that COMMIT then records the same ones, that the reasons lead back to a chosen sheet or an update, what `changed` and `empty` name, and, with and without returns, the lines of cursors, HOLDINGS, SUPERSEDED, SHEETS, SHOW and REVISIONS.
-- By examples: parsing, that a session gives its own draft, or a RETURN's own names, to the proved code, the other replies, which edits are refused, which refusals start a hold, that RETURN works during one, where the limits lie, an issue's drafter and time, and drafters who commit or return at once.
+- By drawn scripts: which requests get `ERR held`, and that a refused draft reads the same until RESUME or DISCARD.
+- By examples: parsing, that a session gives its own draft, or a RETURN's own names, to the proved code, the other replies, which edits are refused, where the limits lie, an issue's drafter and time, and drafters who commit or return at once.
 - By timing the built server: that a reissue isn't slowed by the references on the old revisions of its chosen sheets.
 - By slow/full_register.stet, which the gate doesn't run: that an issue to 1,000 recipients who each hold 10,000 sheets is saved.
 - By simulated crashes and disk faults: that an issue or a return is saved whole or not at all, and that a confirmed one is kept.

@@ -6,7 +6,9 @@ import ./refusal { Refusal }
 import ./register { max_sheets, Register }
 
 const max_selected = 100
-const max_items = 500_000  // Details and references, over all of the staged sheets.
+const max_details = 250     // on one sheet
+const max_references = 250  // on one sheet
+const max_items = 500_000   // Details and references, over all of the staged sheets.
 
 pub type Edit =
   | stage(Sheet, Revision)
@@ -84,6 +86,10 @@ pub fn Draft.apply(edit self, register: Register, change: Edit) {
 
 // This replaces whatever the draft had for the sheet.
 fn Draft.stage(edit self, register: Register, sheet: Sheet, revision: Revision) {
+  if revision.details.size > max_details or revision.references.size > max_references {
+    fail Refusal(:limit, "a sheet can have {max_details} details and {max_references} references")
+  }
+
   register.check_label_is_new(sheet, revision.label)
   if @staged.size >= max_sheets and not @staged.has(sheet) {
     fail Refusal(:limit, "a draft can stage {max_sheets} sheets")

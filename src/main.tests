@@ -136,6 +136,22 @@ test "a draft is edited, and belongs to its session" {
   })
 }
 
+test "a sheet has 250 details and 250 references at most, and a hold comes before that limit" {
+  with_server(() => {
+    most = List.filled_by(250, i => "{i} {i}/WALL").join(" ")
+    too_many = "STAGE PLAN A {most} {each("X", "X/WALL")}"
+    converse("""
+      > STAGE PLAN A {most}
+      > {too_many}
+      ERR limit a sheet can have 250 details and 250 references
+      > COMMIT
+      {held}
+      > {too_many}
+      {held}
+      """)
+  })
+}
+
 // ## Checks
 
 test "a check reports what leads nowhere, and what each recipient would get" {
@@ -220,8 +236,8 @@ test "a detail can't be dropped until the sheets that refer to it are revised" {
     > SELECT acme
     > COMMIT
     ERR broken 5/WALL on PLAN leads nowhere for acme
-    > STAGE PLAN B 1 6/WALL
     > RESUME
+    > STAGE PLAN B 1 6/WALL
     > COMMIT
     OK 2
     > INCLUDE WALL
@@ -289,7 +305,12 @@ test "a script with a mistake in it doesn't issue what's left" {
     mistake = each("STAGE ROOF A", "STAGE ROOF B 1/", "STGAE ROOF B", "SELECT blot", "COMMIT")
     replies = send("ann", "{mistake}\nSTAGE WALL B 5\nSELECT acme\nCOMMIT\nCOMMIT").lines()
     expect replies.size == 5 and replies[3..].all(reply => reply.starts_with("ERR held "))
-    converse("> RESUME\n> COMMIT\nOK 2")
+    converse("> RESUME")
+    if mistake is "STGAE ROOF B" | "COMMIT" {
+      converse("> DRAFT\nLIST 0\n> STAGE WALL B 5\n> SELECT acme")
+    }
+
+    converse("> COMMIT\nOK 2")
   })
 }
 
@@ -399,6 +420,7 @@ test "a new sheet can't rely on a detail that's only on a superseded revision" {
       deliver bolt PLAN A chosen
       > COMMIT
       ERR broken 5/WALL on PLAN leads nowhere for bolt
+      > RESUME
       > SELECT acme
       > CHECK
       LIST 4
@@ -740,13 +762,13 @@ test "a circulated issue has to suit every holder, and send each staged sheet to
     converse("""
       > COMMIT
       ERR broken 5/WALL on PLAN leads nowhere for acme
+      > RESUME
       > STAGE PLAN B 4/WALL
       > STAGE KEY A 1
-      > RESUME
       > COMMIT
       ERR empty nobody would be sent KEY A
-      > UNSTAGE KEY
       > RESUME
+      > UNSTAGE KEY
       > COMMIT
       OK 4
       """)
@@ -904,8 +926,8 @@ test "nothing is sent for a blocked sheet's sake, and a staged revision can unbl
       blocked acme WALL A B
       > COMMIT
       ERR empty nobody would be sent anything
-      > STAGE PLAN B 4/WALL
       > RESUME
+      > STAGE PLAN B 4/WALL
       > COMMIT
       OK 6
       """)
@@ -940,6 +962,7 @@ test "a new sheet doesn't go to someone who's only updated" {
     > UPDATE acme
     > COMMIT
     ERR empty nobody would be sent KEY A
+    > RESUME
     > SELECT acme
     > CHECK
     LIST 4
@@ -1510,6 +1533,7 @@ test "an issue survives a power failure, and so do its labels and references" {
         > SELECT acme
         > COMMIT
         ERR broken 5/WALL on PLAN leads nowhere for acme
+        > RESUME
         > STAGE WALL B 5
         ERR used WALL B was in issue 2
         """,

@@ -7,9 +7,6 @@ import ./queries { Query }
 import ./refusal { Refusal }
 import ./register { IssueNumber }
 
-const max_details = 250     // on one sheet
-const max_references = 250  // on one sheet
-
 pub type Request =
   | quit
   | add_recipient(Recipient)
@@ -26,33 +23,44 @@ pub type Request =
 
 pub type Reply = done | number(Int) | listing(List<Text>) | page(Page) | refused(Refusal) | bye
 
-table Verb    | affects_draft: Bool | arguments: Str {
-  quit        | false               | ""
-  recipient   | false               | "name"
-  stage       | true                | "sheet label [detail | detail/sheet]..."
-  include     | true                | "sheet"
-  unstage     | true                | "sheet"
-  select      | true                | "recipient..."
-  update      | true                | "recipient..."
-  deselect    | true                | "recipient..."
-  circulate   | true                | "ON | OFF"
-  discard     | true                | ""
-  check       | false               | ""
-  commit      | true                | ""
-  draft       | false               | ""
-  resume      | false               | ""
-  return      | false               | "recipient sheet..."
-  deliveries  | false               | "issue [recipient]"
-  withdrawals | false               | "issue [recipient]"
-  fetch       | false               | "cursor count"
-  close       | false               | "cursor"
-  recipients  | false               | ""
-  holdings    | false               | "recipient"
-  sheets      | false               | ""
-  revisions   | false               | "sheet"
-  show        | false               | "sheet label"
-  superseded  | false               | "sheet"
-  issues      | false               | ""
+// What a session stops after a refusal, until RESUME or DISCARD. A client may send several issues
+// without waiting for the replies, and an issue can't be undone.
+pub type Hold =
+  | off
+  | commits            // Part of the issue is missing, so the rest mustn't go.
+  | commits_and_edits  // The issue may be over, so the next one mustn't be merged into it.
+
+pub fn Hold.stricter(self, other: Hold) -> Hold {
+  if Int(other) > Int(self) { other } else { self }
+}
+
+table Verb    | hold: Hold         | arguments: Str {
+  quit        | :off               | ""
+  recipient   | :off               | "name"
+  stage       | :commits           | "sheet label [detail | detail/sheet]..."
+  include     | :commits           | "sheet"
+  unstage     | :commits           | "sheet"
+  select      | :commits           | "recipient..."
+  update      | :commits           | "recipient..."
+  deselect    | :commits           | "recipient..."
+  circulate   | :commits           | "ON | OFF"
+  discard     | :commits           | ""
+  check       | :off               | ""
+  commit      | :commits_and_edits | ""
+  draft       | :off               | ""
+  resume      | :off               | ""
+  return      | :off               | "recipient sheet..."
+  deliveries  | :off               | "issue [recipient]"
+  withdrawals | :off               | "issue [recipient]"
+  fetch       | :off               | "cursor count"
+  close       | :off               | "cursor"
+  recipients  | :off               | ""
+  holdings    | :off               | "recipient"
+  sheets      | :off               | ""
+  revisions   | :off               | "sheet"
+  show        | :off               | "sheet label"
+  superseded  | :off               | "sheet"
+  issues      | :off               | ""
 }
 
 // Returns the token in a connection's first line, which has to be "OPEN token".
@@ -61,18 +69,27 @@ pub fn parse_open(line: [u8]) -> Text? {
   if verb.equals_no_case_ascii("OPEN") { token } else { none }
 }
 
-// A word that isn't a command counts, since it may be a misspelling of one that does.
-pub fn may_affect_draft(line: [u8]) -> Bool {
-  word = line.words().first() else return false
-  Verb.from_name(word.utf8_lossy().lower_ascii())?.affects_draft else true
+// A line with no command may have been meant as a COMMIT, unless it's blank.
+pub fn hold_if_refused(line: [u8]) -> Hold {
+  verb = parse_verb(line) catch _ {
+    return if line.trim().is_empty() { :off } else { :commits_and_edits }
+  }
+
+  verb.hold
+}
+
+fn parse_verb(line: [u8]) -> Verb {
+  word = line.words().first() else ""
+  Verb.from_name(word.utf8_lossy().lower_ascii())
+    else fail Refusal(:unknown, "that isn't a command")
 }
 
 pub fn parse(line: [u8]) -> Request {
+  claim if succeeds and result is :commit { hold_if_refused(line) is :commits_and_edits }
+
+  verb = parse_verb(line)
   text = line.utf8_lossy()
   words = text.words().list()
-  verb = Verb.from_name((words.first() else "").lower_ascii())
-    else fail Refusal(:unknown, "that isn't a command")
-
   match (verb, words[1..]) {
     (:quit, []) => :quit
     (:recipient, [name]) => :add_recipient(parse_recipient(name))
@@ -115,10 +132,6 @@ fn parse_revision(label: Str, items: [Str]) -> Revision {
     } else {
       details.add(parse_detail(detail))
     }
-  }
-
-  if details.size > max_details or references.size > max_references {
-    fail Refusal(:limit, "a sheet can have {max_details} details and {max_references} references")
   }
 
   Revision { label: parse_label(label), details, references: references.into_list() }
@@ -179,4 +192,11 @@ fn with_lines(header: Str, lines: [Text]) -> Text {
   var text = "{header}\n"
   for line in lines { text.add("{line}\n") }
   text
+}
+
+// ## For the proofs
+
+pub spec fn is_commit(line: [u8]) -> Bool {
+  request = parse(line) catch _ { return false }
+  request is :commit
 }

@@ -14,10 +14,9 @@ test "a malformed item is refused" {
   expect staged(item) fails Refusal { code: :syntax, .. }
 }
 
-test "a sheet has 250 details and 250 references at most" {
+test "all of the largest sheet's items are read" {
   most = List.filled_by(250, i => "{i} {i}/WALL").join(" ")
   expect staged(most).item_count() == 500
-  expect staged("{most} {each("X", "X/WALL")}") fails Refusal { code: :limit, .. }
 }
 
 test "each kind of name has its longest size" {

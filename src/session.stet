@@ -6,7 +6,7 @@ import ./cursors { Cursors }
 import ./drafts { Draft }
 import ./names { Recipient, Sheet }
 import ./plans { Plan }
-import ./protocol { Reply, Request }
+import ./protocol { Hold, Reply, Request }
 import ./queries
 import ./refusal { Refusal }
 import ./register { database, Issue, Register }
@@ -19,31 +19,42 @@ pub type Session {
 
   // The plan that CHECK last listed for the draft as it stands. COMMIT delivers nothing beyond it.
   checked: Frozen<Plan>? = none,
-
-  // A client may send a whole issue without waiting for the replies. If part of it is refused, the
-  // COMMIT at the end mustn't issue the rest, since that can't be undone.
-  is_held: Bool = false,
+  hold: Hold = :off,
 }
 
 pub fn Session.new(drafter: Str) -> Session { Session { drafter } }
 
 pub fn Session.respond(edit self, line: [u8]) -> Reply {
-  claim if old @is_held and not @is_held {
+  // A refused COMMIT leaves the draft as it was, and holds it.
+  claim if fails {
+    identical(@draft, old @draft) and identical(@checked, old @checked)
+  }
+
+  claim if fails and protocol.is_commit(line) { @hold is :commits_and_edits }
+
+  // Only RESUME and DISCARD end or weaken a hold, or let a held draft change.
+  claim if old @hold is not :off and @hold is :off {
     succeeds and protocol.parse(line) is :resume | :edit_draft(:discard)
   }
 
-  claim if fails { identical(@checked, old @checked) }
+  claim if old @hold is :commits_and_edits {
+    (@hold is :commits_and_edits and identical(@draft, old @draft))
+      or (succeeds and protocol.parse(line) is :resume | :edit_draft(:discard))
+  }
 
   @carry_out(protocol.parse(line)) catch e {
-    if protocol.may_affect_draft(line) { @is_held = true }
+    @hold = @hold.stricter(protocol.hold_if_refused(line))
     fail e
   }
 }
 
 fn Session.carry_out(edit self, request: Request) -> Reply {
   // Only RESUME and DISCARD end a hold, and no COMMIT gets past one.
-  claim @is_held == (old @is_held and request is not :resume | :edit_draft(:discard))
-  claim if old @is_held and request is :commit { fails Refusal { code: :held, .. } }
+  claim @hold == if request is :resume | :edit_draft(:discard) { Hold.off } else { old @hold }
+  claim if old @hold is not :off and request is :commit { fails Refusal { code: :held, .. } }
+  claim if old @hold is :commits_and_edits and request is :edit_draft(change) {
+    change is :discard or fails Refusal { code: :held, .. }
+  }
 
   // An accepted edit or COMMIT forgets the CHECK, a new list replaces it, and nothing else touches
   // it.
@@ -55,7 +66,8 @@ fn Session.carry_out(edit self, request: Request) -> Reply {
     identical(@checked, old @checked)
   }
 
-  claim if request is :return_sheets(_, _) { identical(@draft, old @draft) }
+  // Nothing else touches the draft.
+  claim identical(@draft, old @draft) or (succeeds and request is :edit_draft(_) | :commit)
 
   match request {
     :quit => :bye
@@ -64,13 +76,15 @@ fn Session.carry_out(edit self, request: Request) -> Reply {
       :done
     }
     :edit_draft(change) => {
+      if @hold is :commits_and_edits and change is not :discard { fail held() }
+
       @draft.apply(database.state(), change)
       @checked = none
-      if change is :discard { @is_held = false }
+      if change is :discard { @hold = :off }
       :done
     }
     :resume => {
-      @is_held = false
+      @hold = :off
       :done
     }
     :show_draft => :listing(@draft.lines())
@@ -87,6 +101,10 @@ fn Session.carry_out(edit self, request: Request) -> Reply {
   }
 }
 
+fn held() -> Refusal {
+  Refusal(:held, "an earlier request failed, so send RESUME or DISCARD")
+}
+
 fn Session.check(edit self) -> Reply {
   (lines, plan) = read_register(register => {
     found = Plan(register, @draft)
@@ -98,15 +116,13 @@ fn Session.check(edit self) -> Reply {
 }
 
 fn Session.commit(edit self) -> Reply {
-  claim if old @is_held { saved_state.Database.change never called }
+  claim if old @hold is not :off { saved_state.Database.change never called }
   claim if fails { identical(self, old self) }
   claim before plans.commit(_, draft, checked, _) {
     identical(draft, old @draft) and identical(checked, old @checked)
   }
 
-  if @is_held {
-    fail Refusal(:held, "an earlier request failed, so send RESUME or DISCARD")
-  }
+  if @hold is not :off { fail held() }
 
   number = database.change(rules.no_caller(), (register, tx) => {
     plans.commit(edit register, @draft, @checked, Issue { drafter: @drafter, at: tx.now })
