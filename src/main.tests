@@ -1284,6 +1284,19 @@ test "a COMMIT that couldn't be saved stops edits too" {
   })
 }
 
+test "a carriage return doesn't join two requests, and CRLF still ends one" {
+  with_three_holders(() => {
+    expect send("ann", "STAGE ROOF B 1\rSTAGE EAVE A 2").starts_with("ERR syntax ")
+    converse("> DRAFT\nLIST 0\n> SELECT crux\n{held}\n> RESUME")
+
+    expect send("ann", "RETURN acme PLAN \rWALL").starts_with("ERR syntax ")
+    converse("> HOLDINGS acme\nLIST 2\nPLAN A current\nWALL A current\n> COMMIT\n{held}\n> RESUME")
+
+    expect send("ann", "STAGE ROOF B 1\r\nSELECT crux\r\nCOMMIT\r") == "OK\nOK\nOK 4"
+    converse("> SHOW ROOF B\nLIST 1\ndetail 1")
+  })
+}
+
 // `other` is a request that has nothing to do with a hold, whether or not it's refused.
 type Kind = edit_draft | malformed_edit | commit | malformed_commit | unknown | release | other
 
