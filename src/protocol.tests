@@ -31,3 +31,39 @@ test "whatever a line holds, a refusal is one printable line" (verb: Verb, rest:
     expect refusal.explanation.bytes.all(c => c is ' '..='~')
   }
 }
+
+table Gap         | text: Str | has_return: Bool {
+  space           | " "       | false
+  tab             | "\t"      | false
+  carriage_return | "\r"      | true
+  spaced_return   | " \r "    | true
+  two_returns     | "\r\r"    | true
+}
+
+fn outcome_of(line: Str) -> (Request?, refusal.Code?, Hold) {
+  hold = hold_if_refused(line)
+  request = parse(line) catch found { return (none, found.code, hold) }
+  (request, none, hold)
+}
+
+// The first word is a command, or if there's none, something else.
+test "a line is read as its words, unless a carriage return comes between two of them" (
+  verb: Verb?,
+  ends: (Gap?, Gap?),
+  gaps: [Gap],
+) {
+  var line = Text(verb?.name else "comit")
+  plain = line + " 1".repeat(gaps.size)
+  for gap in gaps { line.add("{gap.text}1") }
+
+  outcome = outcome_of("{ends.0?.text else ""}{line}{ends.1?.text else ""}")
+  if gaps.any(gap => gap.has_return) {
+    expect outcome == (none, :syntax, :commits_and_edits)
+  } else {
+    expect outcome == outcome_of(plain)
+  }
+}
+
+test "a blank line holds nothing, even if it has a carriage return" (gaps: [Gap]) {
+  expect outcome_of(gaps.map(gap => gap.text).join("")) == (none, :unknown, :off)
+}
