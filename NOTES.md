@@ -31,6 +31,7 @@
 - A RETURN is refused for its syntax first, then for an unknown recipient, then for the first named sheet that isn't held, and last as `broken`. The references that count are those on the revisions that the recipient would keep, even superseded ones.
 - A COMMIT that gets `ERR syntax`, `held`, `down` or `unsure` counts as refused, and so holds edits. A held edit gets `ERR held` before any refusal but `syntax`, even if it's over a limit.
 - Labels needn't be in any order. A sheet's current revision is the one that was issued last. Two sheets may have the same label.
+- Words are separated by spaces, tabs or form feeds. A carriage return before a line's first word or after its last is ignored.
 - Sheets, labels and details are shown in upper case, and recipients in lower case.
 - Staging a sheet again replaces what the draft had for it. A detail or a reference that's repeated counts once.
 - If another issue revises a sheet after you staged it, CHECK and COMMIT refuse the draft until you stage that sheet again or unstage it.

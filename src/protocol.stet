@@ -69,7 +69,7 @@ pub fn parse_open(line: [u8]) -> Text? {
   if verb.equals_no_case_ascii("OPEN") { token } else { none }
 }
 
-// A line with no command may have been meant as a COMMIT, unless it's blank.
+// A line that isn't one command may have been meant as a COMMIT, unless it's blank.
 pub fn hold_if_refused(line: [u8]) -> Hold {
   verb = parse_verb(line) catch _ {
     return if line.trim().is_empty() { :off } else { :commits_and_edits }
@@ -79,6 +79,11 @@ pub fn hold_if_refused(line: [u8]) -> Hold {
 }
 
 fn parse_verb(line: [u8]) -> Verb {
+  // It may have been meant to end a line, so the first word can't speak for the rest.
+  if line.trim().has('\r') {
+    fail Refusal(:syntax, "a carriage return can't come between two words")
+  }
+
   word = line.words().first() else ""
   Verb.from_name(word.utf8_lossy().lower_ascii())
     else fail Refusal(:unknown, "that isn't a command")

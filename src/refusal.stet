@@ -2,7 +2,7 @@
 
 pub type Code =
   | unknown   // There's no such command.
-  | syntax    // An argument is missing, extra or malformed.
+  | syntax    // An argument is missing, extra or malformed, or a carriage return splits the line.
   | missing   // There's nothing by that name, or the recipient doesn't hold the sheet.
   | used      // The sheet has already been issued with that label.
   | exists    // That name is already in use.
