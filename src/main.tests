@@ -1212,6 +1212,96 @@ test "a return that races an issue which needs its sheet leaves no broken refere
   })
 }
 
+// ## Stranded references
+
+fn stranded_lines() -> List<Text> {
+  lines = send("ann", "CHECK").lines().map(line => Text(line))
+  expect lines[0] == "LIST {lines.size - 1}"
+  lines.filter(line => line.starts_with("stranded "))
+}
+
+test "CHECK warns of a reference to a detail that the draft drops, and COMMIT goes ahead" {
+  with_three_holders(() => {
+    converse("""
+      > STAGE WALL B 4
+      > SELECT bolt
+      > CHECK
+      LIST 4
+      stranded PLAN 5/WALL
+      withdraw acme WALL A outstanding B
+      deliver bolt WALL B chosen
+      withdraw bolt WALL A replaced B
+      > COMMIT
+      OK 4
+      > STAGE WALL C 4
+      > SELECT bolt
+      """)
+    expect stranded_lines().is_empty()
+  })
+}
+
+test "a reference is stranded whether or not anyone holds it, until its sheet is staged" {
+  with_three_holders(() => converse("""
+    > STAGE WALL B 4
+    > CIRCULATE ON
+    > CHECK
+    LIST 6
+    broken acme PLAN 5/WALL no-such-detail
+    stranded PLAN 5/WALL
+    deliver acme WALL B update
+    withdraw acme WALL A replaced B
+    deliver bolt WALL B update
+    withdraw bolt WALL A replaced B
+    > CIRCULATE OFF
+    > RETURN acme PLAN
+    OK 4
+    > CHECK
+    LIST 3
+    stranded PLAN 5/WALL
+    withdraw acme WALL A outstanding B
+    withdraw bolt WALL A outstanding B
+    > STAGE PLAN B 4/WALL
+    > CHECK
+    LIST 2
+    withdraw acme WALL A outstanding B
+    withdraw bolt WALL A outstanding B
+    """))
+}
+
+test "stranded references are on current revisions, in the order of their sheets and then SHOW's" {
+  with_three_holders(() => {
+    issue(4, "STAGE KEY A 5/WALL 1/ROOF 4/WALL", "crux")
+    converse("""
+      > STAGE WALL B 6
+      > STAGE ROOF B 2
+      > CHECK
+      LIST 8
+      stranded KEY 5/WALL
+      stranded KEY 1/ROOF
+      stranded KEY 4/WALL
+      stranded PLAN 5/WALL
+      withdraw acme WALL A outstanding B
+      withdraw bolt WALL A outstanding B
+      withdraw crux ROOF A outstanding B
+      withdraw crux WALL A outstanding B
+      > DISCARD
+      """)
+    issue(5, "STAGE PLAN B 4/WALL", "bolt")
+    converse("> STAGE WALL B 4")
+    expect stranded_lines() == ["stranded KEY 5/WALL"]
+  })
+}
+
+test "a reference that's stranded only since the CHECK doesn't stop the issue" {
+  with_three_holders(() => {
+    converse("> STAGE WALL B 5\n> SELECT bolt")
+    expect stranded_lines().is_empty()
+    open("bob", "bob")
+    issue(4, "STAGE KEY A 4/WALL", "acme", "bob")
+    converse("> COMMIT\nOK 5")
+  })
+}
+
 // ## Holds
 
 const held = "ERR held an earlier request failed, so send RESUME or DISCARD"
