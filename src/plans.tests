@@ -30,6 +30,7 @@ data Proposal {
 data Lists {
   broken: List<Text> = [],
   blocked: List<Text> = [],
+  stranded: List<Text> = [],
   unsent: List<Text> = [],  // The staged revisions that go to nobody.
   deliveries: List<Text> = [],
   reasons: Map<Text, List<Text>> = Map(),
@@ -173,6 +174,17 @@ fn Model.plan(self, proposal: Proposal) -> (Lists, Model) {
     }
   }
 
+  // The issue leaves this sheet as it is, and takes away what its reference led to.
+  for sheet in sheet_names {
+    print = @newest.get(sheet) else continue
+    if print != after.newest[sheet] { continue }
+    for reference in print.references {
+      if has_detail(@newest, reference) and not has_detail(after.newest, reference) {
+        lists.stranded.push_unique("{sheet} {reference}")
+      }
+    }
+  }
+
   (lists, after)
 }
 
@@ -289,8 +301,9 @@ fn lines_of_kind(lines: [Text], kind: Str) -> List<Text> {
 fn expect_check(register: Register, draft: Draft, expected: Lists) -> (List<Text>, List<Text>) {
   lines = Plan(register, draft).lines()
   (deliveries, withdrawals) = (lines_of_kind(lines, "deliver"), lines_of_kind(lines, "withdraw"))
-  problems =
-    expected.broken.map(line => "broken {line}") + expected.blocked.map(line => "blocked {line}")
+  problems = expected.broken.map(line => "broken {line}")
+    + expected.blocked.map(line => "blocked {line}")
+    + expected.stranded.map(line => "stranded {line}")
   expect lines.size == problems.size + deliveries.size + withdrawals.size
   expect lines.first_items(problems.size) == problems
   expect_deliveries(deliveries, expected)
@@ -477,6 +490,7 @@ fn compare_with_model(seed: u64, only_selects: Bool, has_returns: Bool = false) 
     (deliveries, withdrawals) = expect_check(register, draft, expected)
     for line in expected.broken { seen.add(line.words().list()[3]) }
     if not expected.blocked.is_empty() { seen.add("blocked") }
+    if not expected.stranded.is_empty() { seen.add("stranded") }
 
     other = CheckedDraft(register, model, random_proposal(edit rng, model, "Q{step}", only_selects))
     before = copy register
@@ -535,6 +549,6 @@ test "the comparison reaches every outcome" {
   for outcome in ["blocked", "update"] { expect seen.swap_remove(outcome) != only_selects }
   expect seen.keys().sorted() == [
     "broken", "changed", "chosen", "empty", "follows", "needed-by", "no-such-detail",
-    "no-such-sheet", "outdated", "withdrawn-detail",
+    "no-such-sheet", "outdated", "stranded", "withdrawn-detail",
   ]
 }
