@@ -19,6 +19,7 @@
 12. Someone who isn't selected gets a sheet that they've never held, or have returned, only if a reference needs it.
 13. A return takes just the named sheets out of that recipient's set, and each is on its withdrawal list. Nobody else's set changes.
 14. After a refused COMMIT, the draft stays just as it was until RESUME or DISCARD.
+15. CHECK shows exactly the references that the draft would strand.
 
 ## Other rules
 - Every staged or included sheet goes to every selected recipient who doesn't already hold that revision. It also goes to a holder of an older revision, if the draft is circulated or the holder is updated. It's never left out, so if it can't go, the draft is broken.
@@ -43,4 +44,5 @@
 - CHECK lists 1,000 broken references for each recipient, and then says `more-broken recipient`.
 - A session can have 16 cursors open. A draft can select 100 recipients, update or circulate to any number, and stage 500,000 details and references in all.
 - An issue's lists can have 500,000 lines. The resulting sets of everyone who's selected, updated or sent anything can have 20,000,000 references in all. An issue of that size can take 20 seconds, during which other writes wait. The old revisions of sheets that the server adds by itself aren't counted, so bringing 24 recipients up to date that way, with 10,000 sheets of 250 references each, takes about 40 seconds. That wait is accepted, and has no limit.
+- An included sheet isn't staged, so its references can be stranded. CHECK can give 2.5 million `stranded` lines, and gives none if it's refused.
 - Blocked sheets count toward no limit, so CHECK can give 10 million `blocked` lines. One that would bring 10,000 others, with 48 references each, costs 0.2 seconds for each updated holder, so a COMMIT for 1,000 of them makes other writes wait about 3 minutes.

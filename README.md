@@ -87,7 +87,7 @@ When A-101 comes to refer to that detail, the server adds A-501 for bolt. It als
     > COMMIT
     OK 5
 
-**A catch-up** needs no sheets. Acme missed A-101 B. It now misses S-201 C too, which refers to a detail that's then dropped. UPDATE sends it all that can go, and CHECK says what can't.
+**A catch-up** needs no sheets. Acme missed A-101 B. It now misses S-201 C too, which refers to a detail that's then dropped, despite CHECK's warning. UPDATE sends it all that can go, and CHECK says what can't.
 
     > STAGE S-201 C 1 2 7/A-501
     OK
@@ -99,6 +99,12 @@ When A-101 comes to refer to that detail, the server adds A-501 for bolt. It als
     OK
     > SELECT acme
     OK
+    > CHECK
+    LIST 4
+    stranded S-201 7/A-501
+    deliver acme A-501 D chosen
+    withdraw acme A-501 C replaced D
+    withdraw bolt A-501 C outstanding D
     > COMMIT
     OK 7
     > UPDATE acme
@@ -144,7 +150,7 @@ A request is one line of words, which ends in LF or CRLF. The reply is `OK …`,
 | `UPDATE recipient…` | Says who gets the current revision of each superseded sheet that they hold. A staged revision counts as current |
 | `DESELECT recipient…` | Undoes both SELECT and UPDATE |
 | `DRAFT` | `staged sheet label`, `included sheet`, `selected recipient`, `updated recipient` or `circulate on` |
-| `CHECK` | `broken recipient sheet reference cause`, then `blocked recipient sheet old-label current-label`, and then the issue's lists, with `deliver` or `withdraw` before each line |
+| `CHECK` | `broken recipient sheet reference cause`, then `blocked recipient sheet old-label current-label`, then `stranded sheet reference`, and then the issue's lists, with `deliver` or `withdraw` before each line |
 | `COMMIT` | Records the issue, empties the draft, and gives the issue's number |
 | `RESUME` | Allows edits and COMMIT again after a refusal (see below) |
 | `RETURN recipient sheet…` | Records that the recipient has handed those sheets back, and gives that issue's number |
@@ -159,6 +165,7 @@ A request is one line of words, which ends in LF or CRLF. The reply is `OK …`,
 
 - A delivery's reason is `chosen` if the sheet is in the draft and the recipient is selected. Otherwise it's `update` if it replaces a held revision, and the sheet is circulated or the recipient is updated. Otherwise it's `needed-by S` if sheet S refers to a detail on it that the recipient lacks, or `follows S` if the recipient's old revision refers to a detail that S no longer has. A sheet that the server adds isn't circulated.
 - A `blocked` sheet is a superseded one that an updated recipient keeps, since no choice of sheets would let it go without a broken reference. It stays outstanding, and doesn't stop COMMIT. A sheet in the draft is never left out this way, so INCLUDE a blocked sheet and CHECK to see what stops it.
+- A `stranded` reference is to a detail that the draft drops: one that's on a staged sheet's last issued revision, but not on the staged one. It's on the current revision of a sheet that isn't staged, whether or not anyone holds that, and after the issue that sheet couldn't be sent to anyone. These lines are in sheet order and then in SHOW's order, and count toward no limit. They only warn, so they don't stop COMMIT, cause `changed` or get recorded.
 - COMMIT gets `ERR empty` if nobody would be sent anything, or if a staged revision would go to nobody.
 - A broken reference's cause is `no-such-sheet`, `no-such-detail` if the recipient wouldn't hold the detail, or `withdrawn-detail` if the reference is on a delivered sheet and the recipient would hold the detail only on a superseded revision.
 - A withdrawal's status is `replaced` if the issue delivers the new revision, `returned` if the issue is a return, and otherwise `outstanding`. A return's two labels may be the same.
@@ -186,6 +193,7 @@ Names are letters, digits, `-`, `.` and `_`, in either case: up to 32 for a shee
 - Each delivery's reason is true, and a sheet that it names is in the same delivery.
 - A recipient has broken references exactly when no choice of sheets would work for it. Each one that's reported is broken in the plan, for the cause that's given, and none is missed unless the recipient has over 1,000. That such a plan adds the right sheets for its references is only tested.
 - The blocked sheets in CHECK's plan are just the superseded ones that an updated recipient holds and isn't sent.
+- The stranded references that are found for CHECK (src/stranded.stet) are exactly those on the current revisions of unstaged sheets that lead to a current detail now, and wouldn't after the issue. Their order, that none is repeated, and that CHECK prints them are only tested.
 - After a circulated issue, nobody holds an old revision of a sheet that was in its draft.
 - An updated recipient keeps a superseded sheet only if no choice of sheets could have replaced it.
 - Someone who isn't selected gets a sheet that they don't hold at any revision only if another sheet in their set refers to it.

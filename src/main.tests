@@ -1292,6 +1292,21 @@ test "stranded references are on current revisions, in the order of their sheets
   })
 }
 
+test "an included sheet's references can be stranded, and any number of them are listed" {
+  with_recipients(() => {
+    sheets = ["A", "A-10", "A-9", "A.1", "A1", "A_1"]
+    details = List.filled_by(250, i => "{250 - i}")
+    for sheet in sheets.reversed() {
+      converse("> STAGE {sheet} A {details.map(it => "{it}/WALL").join(" ")}")
+    }
+
+    issue(1, "STAGE WALL A {details.join(" ")}", "acme")
+    converse("> STAGE WALL B\n> INCLUDE A1")
+    expect stranded_lines()
+      == sheets.flat_map(sheet => details.map(it => "stranded {sheet} {it}/WALL"))
+  })
+}
+
 test "a reference that's stranded only since the CHECK doesn't stop the issue" {
   with_three_holders(() => {
     converse("> STAGE WALL B 5\n> SELECT bolt")

@@ -17,6 +17,7 @@ import ./promises {
 }
 import ./refusal { Refusal }
 import ./register { Issue, IssueNumber, max_sheets, Register }
+import ./stranded { Stranded }
 import ./transmittals { Holdings, Transmittal, Withdrawal }
 
 // These two limit how long an issue takes, since other writers wait for it (NOTES.md). Each is a
@@ -431,7 +432,7 @@ fn Plan.check_was_shown(self, shown: Plan) {
 }
 
 // The broken references come first, since they stop the issue.
-pub fn Plan.lines(self) -> List<Text> {
+pub fn Plan.lines(self, warnings: [Stranded]) -> List<Text> {
   var lines = List<Text>()
   for recipient, found in @broken {
     for Broken { from, reference, cause } in found.first_items(max_broken_listed)
@@ -447,6 +448,10 @@ pub fn Plan.lines(self) -> List<Text> {
       Withdrawal { label, superseded_by } = kept[sheet]
       lines.push("blocked {recipient} {sheet} {label} {superseded_by}")
     }
+  }
+
+  for Stranded { from, reference } in warnings {
+    lines.push("stranded {from} {reference.notation()}")
   }
 
   for recipient, transmittal in @transmittals {

@@ -299,7 +299,7 @@ fn lines_of_kind(lines: [Text], kind: Str) -> List<Text> {
 
 // Returns CHECK's delivery and withdrawal lines.
 fn expect_check(register: Register, draft: Draft, expected: Lists) -> (List<Text>, List<Text>) {
-  lines = Plan(register, draft).lines()
+  lines = Plan(register, draft).lines(stranded.references(register, draft))
   (deliveries, withdrawals) = (lines_of_kind(lines, "deliver"), lines_of_kind(lines, "withdraw"))
   problems = expected.broken.map(line => "broken {line}")
     + expected.blocked.map(line => "blocked {line}")

@@ -5,7 +5,8 @@ import ./audit
 import ./drawings { DrawingSet, Revision }
 import ./names { Label, Recipient, Sheet }
 import ./promises {
-  all_lists_are_true, earlier_lists_are_fixed, is_valid, no_withdrawn_detail_is_sent, revision_of,
+  all_lists_are_true, current_revision, earlier_lists_are_fixed, is_valid,
+  no_withdrawn_detail_is_sent, revision_of,
 }
 import ./refusal { Refusal }
 import ./transmittals { Holdings, Transmittal }
@@ -106,6 +107,15 @@ pub fn Register.issue(self, number: IssueNumber) -> Issue {
 
 pub fn Register.current_label(self, sheet: Sheet) -> Label {
   @sheets.get(sheet) else fail Refusal(:missing, "{sheet} has never been issued")
+}
+
+// It's none if the sheet has never been issued.
+pub fn Register.last_issued(self, sheet: Sheet) -> Frozen<Revision>? {
+  claim identical(result, current_revision(self, sheet))
+
+  label = try @sheets.get(sheet)
+  issued = @revisions.get((sheet, label)) else panic("a stored label is an issued revision's")
+  issued.revision
 }
 
 pub fn Register.check_label_is_new(self, sheet: Sheet, label: Label) {

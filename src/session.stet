@@ -11,6 +11,7 @@ import ./queries
 import ./refusal { Refusal }
 import ./register { database, Issue, Register }
 import ./returns
+import ./stranded { Stranded }
 
 pub type Session {
   drafter: Text,
@@ -61,7 +62,9 @@ fn Session.carry_out(edit self, request: Request) -> Reply {
   claim if succeeds and request is :edit_draft(_) | :commit {
     @checked is none
   } else if succeeds and request is :check {
-    @checked is some(plan) and result is :listing(lines) and lines == plan.lines()
+    @checked is some(plan)
+      and result is :listing(lines)
+      and any warnings: List<Stranded> { lines == plan.lines(warnings) }
   } else {
     identical(@checked, old @checked)
   }
@@ -108,7 +111,7 @@ fn held() -> Refusal {
 fn Session.check(edit self) -> Reply {
   (lines, plan) = read_register(register => {
     found = Plan(register, @draft)
-    (found.lines(), Frozen.of(found))
+    (found.lines(stranded.references(register, @draft)), Frozen.of(found))
   })
 
   @checked = plan
