@@ -71,6 +71,23 @@ test "a line can have 32,768 bytes" {
   })
 }
 
+fn longest_names(count: Size) -> Text { List.filled_by(count, i => i.zero_pad(32)).join(" ") }
+
+test "a line has room for all that the register's limits let any request name" {
+  with_server(() => {
+    items = List.filled_by(250, i => "{i.zero_pad(16)} {i.zero_pad(16)}/{i.zero_pad(32)}")
+    converse("> STAGE {longest_names(1)} {0.zero_pad(16)} {items.join(" ")}")
+
+    request = each(
+      "RETURN {longest_names(1)} {longest_names(register.max_sheets)}",
+      "SELECT {longest_names(register.max_recipients)}",
+      "UPDATE {longest_names(register.max_recipients)}",
+      "DESELECT {longest_names(register.max_recipients)}",
+    )
+    expect send("ann", request).starts_with("ERR missing {longest_names(1)} isn't ")
+  })
+}
+
 test "a recipient is added once, however it's spelled, and survives a power failure" {
   with_server(() => {
     expect send("ann", "RECIPIENT acme") == "OK"

@@ -12,7 +12,7 @@ import ./refusal { Refusal }
 import ./transmittals { Holdings, Transmittal }
 
 pub const max_sheets = 10_000
-const max_recipients = 1_000
+pub const max_recipients = 1_000
 
 pub type IssueNumber = distinct Int  // These count from 1.
 
