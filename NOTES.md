@@ -1,8 +1,7 @@
 # Notes
 
 ## Open questions about the spec
-- What should happen when a recipient returns a sheet that one of its other sheets refers to? The ticket doesn't refuse that, but it would break rule 1, which the ticket doesn't name. So for now it gets `ERR broken`, which names the reference, and the sheet that refers to it has to be returned first or in the same RETURN.
-- Should a RETURN be able to span several lines? One line has room for about 990 sheets with the longest names. A larger package can go back in several RETURNs, unless more sheets than that refer to each other in a circle. For now those can't be returned.
+None.
 
 ## Rules that must always hold
 1. After an issue, even a return, every reference in a recipient's set leads to a detail that the recipient holds.
@@ -40,7 +39,7 @@
 - Only drafters connect, each with a token, and all may do everything.
 - A sheet can't be cancelled, nor a recipient removed.
 - A reply is sent before the next request is carried out, even if a client sends many at once.
-- A draft, its CHECK and its cursors belong to one connection, and are lost when that ends. A session ends after 8 hours of silence, or at a line of over 32,768 bytes.
+- A draft, its CHECK and its cursors belong to one connection, and are lost when that ends. A session ends after 8 hours of silence, or at a line of over 400,000 bytes, not counting its ending. The OPEN line can have 1,024.
 - CHECK lists 1,000 broken references for each recipient, and then says `more-broken recipient`.
 - A session can have 16 cursors open. A draft can select 100 recipients, update or circulate to any number, and stage 500,000 details and references in all.
 - An issue's lists can have 500,000 lines. The resulting sets of everyone who's selected, updated or sent anything can have 20,000,000 references in all. An issue of that size can take 20 seconds, during which other writes wait. The old revisions of sheets that the server adds by itself aren't counted, so bringing 24 recipients up to date that way, with 10,000 sheets of 250 references each, takes about 40 seconds. That wait is accepted, and has no limit.

@@ -169,7 +169,7 @@ A request is one line of words, which ends in LF or CRLF. The reply is `OK …`,
 - COMMIT gets `ERR empty` if nobody would be sent anything, or if a staged revision would go to nobody.
 - A broken reference's cause is `no-such-sheet`, `no-such-detail` if the recipient wouldn't hold the detail, or `withdrawn-detail` if the reference is on a delivered sheet and the recipient would hold the detail only on a superseded revision.
 - A withdrawal's status is `replaced` if the issue delivers the new revision, `returned` if the issue is a return, and otherwise `outstanding`. A return's two labels may be the same.
-- A returned sheet counts as never held, so CIRCULATE and UPDATE don't send it unless a reference needs it. It stays in the register, and can be sent again. RETURN gets `ERR missing` for a sheet that the recipient doesn't hold, and `ERR broken` for one that a sheet which it keeps refers to. It leaves the draft and its CHECK alone, works during a hold, and neither starts nor ends one.
+- A returned sheet counts as never held, so CIRCULATE and UPDATE don't send it unless a reference needs it. It stays in the register, and can be sent again. A RETURN is one line, which has room for all that a recipient holds. It gets `ERR missing` for a sheet that the recipient doesn't hold, and `ERR broken` for one that a sheet which it keeps refers to. It leaves the draft and its CHECK alone, works during a hold, and neither starts nor ends one.
 - After a CHECK that gave a list, COMMIT gets `ERR changed` if another drafter's issue, or anyone's RETURN, means that it would make a delivery that wasn't on that list. Send CHECK to see the new list, and RESUME. An accepted STAGE, INCLUDE, UNSTAGE, SELECT, UPDATE, DESELECT, CIRCULATE, DISCARD or COMMIT makes the session forget its CHECK, even if the draft is left as it was. With no CHECK to compare, COMMIT goes ahead.
 - Once an edit of the draft has been refused, COMMIT gets `ERR held` until you send RESUME or DISCARD. So a script with a mistake in it can't issue what's left.
 - Once any COMMIT or an unknown command has been refused, every well-formed edit but DISCARD gets `ERR held` too, and changes nothing. So a script's next issue isn't merged into a refused one. Send RESUME first, and then mend the draft. A blank line holds nothing.

@@ -64,10 +64,12 @@ test "a session ends after 8 hours of silence, and not before" {
   })
 }
 
-test "a line can have 32,768 bytes" {
+test "a line can have 400,000 bytes before its ending, but only after OPEN" {
   with_server(() => {
-    expect send("ann", "RESUME".pad_end(32_768)) == "OK"
-    expect send("ann", "RESUME".pad_end(32_769)) == "BYE the line is too long"
+    ending = each("", "\r")
+    expect send("ann", "RESUME".pad_end(400_000) + ending) == "OK"
+    expect send("ann", "RESUME".pad_end(400_001) + ending) == "BYE the line is too long"
+    expect send("stranger", "OPEN token-for-tests-ann".pad_end(1_025)) == "BYE the line is too long"
   })
 }
 
@@ -104,7 +106,7 @@ test "a malformed request is told what's wrong" {
     expect send("ann", "RECIPIENT café") == "ERR syntax 'caf%C3%A9' isn't a recipient's name"
     expect send("ann", "DRAW") == "ERR unknown that isn't a command"
     expect send("ann", "") == "ERR unknown that isn't a command"
-    expect send("ann", "x".repeat(40_000)) == "BYE the line is too long"
+    expect send("ann", "x".repeat(500_000)) == "BYE the line is too long"
   })
 }
 

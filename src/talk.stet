@@ -9,7 +9,7 @@ import ./refusal { Refusal }
 import ./session { Session }
 
 const max_open_line_size = 1_024
-const max_line_size = 32_768
+const max_line_size = 400_000  // A RETURN of every sheet can take 330,000 bytes.
 
 // Only a drafter who has signed in may stay quiet for this long.
 const session_idle_timeout = 8h

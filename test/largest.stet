@@ -86,9 +86,8 @@ fn catch_up_at_the_limits(edit connection: Connection) {
   confirm(edit connection, "CHECK", too_large)
 }
 
-// One line has room for 991 sheets.
-fn return_from(first: Int) -> Text {
-  sheets = List.filled_by(Size(min(991, sheet_count - first)), i => sheet(first + i))
+fn return_from(first: Int, most: Int = 991) -> Text {
+  sheets = List.filled_by(Size(min(most, sheet_count - first)), i => sheet(first + i))
   "RETURN {0.zero_pad(32)} {sheets.join(" ")}"
 }
 
@@ -98,16 +97,19 @@ fn return_at_the_limits(edit connection: Connection) {
     panic("the return wasn't refused as broken")
   }
 
+  confirm(edit connection, return_from(0, most: sheet_count), "OK 9")
+
+  // Sheets with no references can go back a part at a time.
   for number in 0..sheet_count { confirm(edit connection, "STAGE {sheet(number)} D") }
   confirm(edit connection, "SELECT {0.zero_pad(32)}")
-  confirm(edit connection, "COMMIT", "OK 9")
+  confirm(edit connection, "COMMIT", "OK 10")
 
   for part in 0..11 {
-    confirm(edit connection, return_from(991 * part), "OK {10 + part}")
+    confirm(edit connection, return_from(991 * part), "OK {11 + part}")
   }
 
   confirm(edit connection, "HOLDINGS {0.zero_pad(32)}", "LIST 0")
-  confirm(edit connection, "WITHDRAWALS 10", "OK 1")
+  confirm(edit connection, "WITHDRAWALS 11", "OK 1")
   confirm(edit connection, "FETCH 1 10000", "LIST 991 end")
 }
 
