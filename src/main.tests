@@ -163,6 +163,50 @@ test "a long reply that's left unread doesn't lose the draft, or hold up another
   })
 }
 
+// Each place where a session can be waiting for its drafter.
+table Pause           | before: Str  | after: Str | reply: Str {
+  between_requests    | ""           | "RESUME\n" | "OK\n"
+  in_a_line           | "RES"        | "UME\n"    | "OK\n"
+  in_a_line_ending    | "RESUME\r"   | "\n"       | "OK\n"
+  in_a_reply          | "CHECK\n"    | ""         | ""
+  in_a_reply_and_line | "CHECK\nRES" | "UME\n"    | "OK\n"
+}
+
+test "only 8 hours of silence ends a session, wherever it comes" {
+  with_server(() => {
+    stage_for_thirty(100)
+    (draft, check) = (send("ann", "DRAFT"), send("ann", "CHECK"))
+    pause = each(Pause.all)
+    expected = if pause.before.starts_with("CHECK") {
+      "{check}\n{pause.reply}"
+    } else {
+      pause.reply
+    }
+
+    for time in [40s, 75s, 8h - 1m, 8h - 1m] {
+      send_only("ann", pause.before)
+      wait(time, jumps: 10)
+      expect write_bytes("ann", pause.after, 10s).bytes() == expected.bytes
+      expect send("ann", "DRAFT") == draft
+    }
+
+    send_only("ann", pause.before)
+    wait(8h + 1m, jumps: 10)
+    expect write_bytes("ann", "", 10s).is_closed()
+  })
+}
+
+test "a line can take any time, so long as no gap in it lasts 8 hours" {
+  with_server(() => {
+    for piece in ["RE", "SU", "ME"] {
+      send_only("ann", piece)
+      wait(8h - 1m, jumps: 10)
+    }
+
+    expect send("ann", "") == "OK"
+  })
+}
+
 // Expects the connection to be closed as idle within a second of that much more time.
 fn expect_idle_after(connection: Str, time: Duration) {
   wait(time - 1s, jumps: 10)
