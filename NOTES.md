@@ -1,7 +1,7 @@
 # Notes
 
 ## Open questions about the spec
-None.
+- Should typing keep a session alive while a long reply is waiting to be read? The server takes in nothing until that reply has gone, so for now only reading counts then, and a reply that's left unread for 8 hours ends the session. It sees reading in steps of up to about 360 KB.
 
 ## Rules that must always hold
 1. After an issue, even a return, every reference in a recipient's set leads to a detail that the recipient holds.
@@ -39,7 +39,9 @@ None.
 - Only drafters connect, each with a token, and all may do everything.
 - A sheet can't be cancelled, nor a recipient removed.
 - A reply is sent before the next request is carried out, even if a client sends many at once.
-- A draft, its CHECK and its cursors belong to one connection, and are lost when that ends. A session ends after 8 hours of silence, or at a line of over 400,000 bytes, not counting its ending. The OPEN line can have 1,024.
+- A draft, its CHECK and its cursors belong to one connection, and are lost when that ends. A session ends after 8 hours with nothing sent or read, even partway through a line or a reply, or at a line of over 400,000 bytes, not counting its ending. A full server never ends one to make room.
+- Someone who hasn't signed in has 60 seconds to begin the OPEN line, and then 30 to finish it. It can have 1,024 bytes.
+- A shutdown waits up to 4 seconds for an unfinished line or an unread reply.
 - CHECK lists 1,000 broken references for each recipient, and then says `more-broken recipient`.
 - A session can have 16 cursors open. A draft can select 100 recipients, update or circulate to any number, and stage 500,000 details and references in all.
 - An issue's lists can have 500,000 lines. The resulting sets of everyone who's selected, updated or sent anything can have 20,000,000 references in all. An issue of that size can take 20 seconds, during which other writes wait. The old revisions of sheets that the server adds by itself aren't counted, so bringing 24 recipients up to date that way, with 10,000 sheets of 250 references each, takes about 40 seconds. That wait is accepted, and has no limit.

@@ -136,7 +136,7 @@ When A-101 comes to refer to that detail, the server adds A-501 for bolt. It als
     BYE
 
 ## The protocol
-A request is one line of words, which ends in LF or CRLF. The reply is `OK …`, or `ERR code explanation`, or `LIST n` followed by n lines. `BYE` comes before the server closes a session. src/refusal.stet explains each code but `denied`, which ends a connection that doesn't begin with a valid OPEN.
+A request is one line of words, which ends in LF or CRLF. The reply is `OK …`, or `ERR code explanation`, or `LIST n` followed by n lines. `BYE` comes before the server closes a session. After OPEN, a line can have 400,000 bytes, and you can pause for up to 8 hours, even partway through a line or a reply. src/refusal.stet explains each code but `denied`, which ends a connection that doesn't begin with a valid OPEN.
 
 | Request | What it does, or each line of its list |
 |-|-|
@@ -227,6 +227,7 @@ Names are letters, digits, `-`, `.` and `_`, in either case: up to 32 for a shee
 - By drawn scripts: which requests get `ERR held`, and that a refused draft reads the same until RESUME or DISCARD.
 - By drawn lines: that spacing doesn't change how a line is read, and that a carriage return between two words refuses it and holds the draft.
 - By examples: parsing, that a session gives its own draft, or a RETURN's own names, to the proved code, the other replies, which edits are refused, where the limits lie, an issue's drafter and time, and drafters who commit or return at once.
+- On a simulated clock: that a session outlasts a pause of under 8 hours between requests, in a line or in a reply, how long a stranger gets, and that a shutdown takes under 4 seconds.
 - By timing the built server: that a reissue isn't slowed by the references on the old revisions of its chosen sheets.
 - By slow/full_register.stet, which the gate doesn't run: that an issue to 1,000 recipients who each hold 10,000 sheets is saved.
 - By simulated crashes and disk faults: that an issue or a return is saved whole or not at all, and that a confirmed one is kept.

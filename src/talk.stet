@@ -1,6 +1,7 @@
 // Handles one connection: it signs the drafter in, and then passes each line to their session.
 import error
 import net
+import tasks
 import server/auth_throttle
 import server/config
 import server/listener
@@ -11,11 +12,14 @@ import ./session { Session }
 const max_open_line_size = 1_024
 const max_line_size = 400_000  // A RETURN of every sheet can take 330,000 bytes.
 
-// Only a drafter who has signed in may stay quiet for this long.
+// This runs from the first byte of OPEN. It isn't the listener's `request_read_timeout`, which
+// would apply to a session's lines too.
+const open_line_timeout = 30s
+
+// Only a drafter who has signed in may stay quiet for this long, even within a line or a reply.
 const session_idle_timeout = 8h
 
 pub const options: listener.Options = listener.Options {
-  request_read_timeout: 30s,
   shutdown_timeout: 4s,
   files_per_connection: 0,
   memory_per_connection: 1 << 20,  // for a usual draft
@@ -32,6 +36,8 @@ pub fn handle_connection(edit connection: listener.Connection, drafters: config.
 
   drafter = sign_in(edit connection, drafters) else return
   connection.idle_timeout = session_idle_timeout
+  connection.write_timeout = session_idle_timeout
+  connection.evict_when_full = :never  // A full server would otherwise drop a slow line's sender.
   connection.send("OK {drafter}\n")
 
   var session = Session(drafter)
@@ -54,7 +60,9 @@ pub fn handle_connection(edit connection: listener.Connection, drafters: config.
 // Returns the drafter's name, or none if the connection should be closed.
 fn sign_in(edit connection: listener.Connection, drafters: config.Tokens) -> Text? {
   connection.mark_idle()
-  token = protocol.parse_open(connection.read_line(max_open_line_size)) else {
+  _ = connection.peek(1)
+  line = tasks.limit_waits(open_line_timeout, () => connection.read_line(max_open_line_size))
+  token = protocol.parse_open(line) else {
     connection.send("ERR denied begin with OPEN token\n")
     return none
   }
