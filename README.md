@@ -174,7 +174,7 @@ A request is one line of words, which ends in LF or CRLF. The reply is `OK …`,
 - Once an edit of the draft has been refused, COMMIT gets `ERR held` until you send RESUME or DISCARD. So a script with a mistake in it can't issue what's left.
 - Once any COMMIT or an unknown command has been refused, every well-formed edit but DISCARD gets `ERR held` too, and changes nothing. So a script's next issue isn't merged into a refused one. Send RESUME first, and then mend the draft. A blank line holds nothing.
 - After OPEN, a line with a carriage return between two of its words gets `ERR syntax`, and isn't carried out. Whatever its first word, even RETURN, it holds the draft as an unknown command does.
-- If a COMMIT gets `ERR unsure` or no reply, send the same issue again. That's safe, since its labels would be refused as `used`, and nobody is sent a revision that they hold. A draft that's sent again has no CHECK, so check it again too. ISSUES can't tell you that it failed, because it leaves out an issue that's still being saved. A RETURN can be sent again too, and gets `ERR missing` if the first was saved. In either case, first see whether anyone has since returned or sent those sheets, since you would undo that.
+- If a COMMIT gets `ERR unsure` or no reply, send the same issue again, after DISCARD if it's in the same session. That's safe, since its labels would be refused as `used`, and nobody is sent a revision that they hold. A draft that's sent again has no CHECK, so check it again too. ISSUES can't tell you that it failed, because it leaves out an issue that's still being saved. A RETURN can be sent again too, and gets `ERR missing` if the first was saved. In either case, first see whether anyone has since returned or sent those sheets, since you would undo that.
 
 Names are letters, digits, `-`, `.` and `_`, in either case: up to 32 for a sheet or a recipient, and 16 for a label or a detail. A register has room for 10,000 sheets and 1,000 recipients, and a sheet for 250 details and 250 references. NOTES.md has the other limits. The whole register is kept in memory as well as on disk, which takes about 4 GB once 1,000 recipients each hold 10,000 sheets with the longest names. Every issue's lists are kept too, so it grows with each issue. A session keeps its CHECK too, which takes about 60 MB for 400,000 deliveries. On that full register, an issue to everyone takes the server to about 5 GB, and a CHECK in which every sheet is blocked for everyone takes it to 11 GB. Once three quarters of the machine's memory (or of `STET_MEMORY`) is used, a large COMMIT may lose its connection and its draft, with no reply.
 
@@ -226,7 +226,7 @@ Names are letters, digits, `-`, `.` and `_`, in either case: up to 32 for a shee
 - Against a model that tries every choice of sheets: the lines of CHECK, and that COMMIT then records the same ones, that the reasons lead back to a chosen sheet or an update, what `changed` and `empty` name, and, with and without returns, the lines of cursors, HOLDINGS, SUPERSEDED, SHEETS, SHOW and REVISIONS.
 - By drawn scripts: which requests get `ERR held`, and that a refused draft reads the same until RESUME or DISCARD.
 - By drawn lines: that spacing doesn't change how a line is read, and that a carriage return between two words refuses it and holds the draft.
-- By examples: parsing, that a session gives its own draft, or a RETURN's own names, to the proved code, the other replies, which edits are refused, where the limits lie, an issue's drafter and time, and drafters who commit or return at once.
+- By examples: parsing, that a session gives its own draft, or a RETURN's own names, to the proved code, the other replies, which edits are refused, that RETURN works during a hold, where the limits lie, an issue's drafter and time, and drafters who commit or return at once.
 - On a simulated clock: that a session outlasts a pause of under 8 hours between requests, in a line or in a reply, how long a stranger gets, and that a shutdown takes under 4 seconds.
 - By timing the built server: that a reissue isn't slowed by the references on the old revisions of its chosen sheets.
 - By slow/full_register.stet, which the gate doesn't run: that an issue to 1,000 recipients who each hold 10,000 sheets is saved.
