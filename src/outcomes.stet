@@ -473,7 +473,7 @@ pub spec fn updates_all_that_can_go(before: Register, after: Register, draft: Dr
   }
 }
 
-// Rule 12. Another sheet that the recipient holds refers to each one that's new to it.
+// Rule 4, for someone who isn't selected: another sheet in their set refers to each new one.
 pub spec fn adds_only_referenced(before: Register, after: Register, draft: Draft) -> Bool {
   every recipient: Recipient {
     every sheet: Sheet {

@@ -22,7 +22,7 @@ pub fn record(
   claim earlier_lists_are_fixed(old register, register)
   claim if fails { identical(register, old register) }
 
-  // It's the next issue, and it takes just the named sheets, from just that recipient (rule 13).
+  // It's the next issue, and it takes just the named sheets, from just that recipient (rule 5).
   claim if succeeds {
     result == (old register).next_issue() and register.issues.size() == Int(result)
   }
