@@ -176,7 +176,15 @@ A request is one line of words, which ends in LF or CRLF. The reply is `OK …`,
 - After OPEN, a line with a carriage return between two of its words gets `ERR syntax`, and isn't carried out. Whatever its first word, even RETURN, it holds the draft as an unknown command does.
 - If a COMMIT gets `ERR unsure` or no reply, send the same issue again, after DISCARD if it's in the same session. That's safe, since its labels would be refused as `used`, and nobody is sent a revision that they hold. A draft that's sent again has no CHECK, so check it again too. ISSUES can't tell you that it failed, because it leaves out an issue that's still being saved. A RETURN can be sent again too, and gets `ERR missing` if the first was saved. In either case, first see whether anyone has since returned or sent those sheets, since you would undo that.
 
-Names are letters, digits, `-`, `.` and `_`, in either case: up to 32 for a sheet or a recipient, and 16 for a label or a detail. A register has room for 10,000 sheets and 1,000 recipients, and a sheet for 250 details and 250 references. NOTES.md has the other limits. The whole register is kept in memory as well as on disk, which takes about 4 GB once 1,000 recipients each hold 10,000 sheets with the longest names. Every issue's lists are kept too, so it grows with each issue. A session keeps its CHECK too, which takes about 60 MB for 400,000 deliveries. On that full register, an issue to everyone takes the server to about 5 GB, and a CHECK in which every sheet is blocked for everyone takes it to 11 GB. Once three quarters of the machine's memory (or of `STET_MEMORY`) is used, a large COMMIT may lose its connection and its draft, with no reply.
+Names are letters, digits, `-`, `.` and `_`, in either case: up to 32 for a sheet or a recipient, and 16 for a label or a detail. A register has room for 10,000 sheets and 1,000 recipients, and a sheet for 250 details and 250 references. NOTES.md has the other limits. The whole register is kept in memory as well as on disk, which takes about 4 GB once 1,000 recipients each hold 10,000 sheets with the longest names. Every issue's lists are kept too, so it grows with each issue. A session keeps its CHECK too, which takes about 60 MB for 400,000 deliveries. On that full register, an issue to everyone takes the server to about 5 GB, and a CHECK in which every sheet is blocked for everyone takes it to 11 GB.
+
+## Known limits
+- **Labels have no order.** A sheet's current revision is the one that was issued last. So if you lose a draft and stage it again, it can supersede a later revision that someone issued meanwhile. Look at REVISIONS first.
+- **A STAGE with its label left out takes the first detail as the label.** `STAGE ROOF 1 2 3` is revision 1, with details 2 and 3.
+- **When memory is nearly full, a CHECK, a COMMIT or a RETURN can lose the connection and the draft,** with no reply. That can happen once three quarters of the machine's memory (or of `STET_MEMORY`) is used, and other sessions' CHECKs count toward it.
+- **Two accidents to the data folder can lose confirmed issues.** If the journal is cut short after the server is killed, the server starts without the last issue, and only its log says so. And the folder mustn't be moved or replaced while the server runs.
+- **A heavy catch-up with blocked sheets can stop all writes for longer than the 3 minutes in NOTES.md.** One for 100 holders took 112 seconds, and a draft can update 1,000.
+- **A single sheet can be too large to circulate,** since every reference in its holders' sets counts toward the issue's limit. If it gets `ERR limit`, SELECT its holders in batches instead.
 
 ## What's proved, checked and tested
 **Proved of every change to the register,** including any command that's added later (src/promises.stet):
