@@ -1,40 +1,15 @@
 // These tests run the real main on a simulated network, disk and clock.
-import tasks
 import time
 import server/scenarios {
   checkpoint, close, DiskFault, kill, power_loss, send_sigterm, set_disk_fault, start, wait,
   write_bytes, write_bytes_until,
 }
+import ./scenes/helpers {
+  check_draft, converse, drafters_of_issues, fetch_all, held, issue, open, race, send, wall_changed,
+  with_recipients, with_server, with_three_holders,
+}
 
 with scenarios
-
-// Starts the server, with a session open on the connection "ann".
-fn with_server(scenario: fn()) {
-  drafters = "DRAFTERS=ann:token-for-tests-ann,bob:token-for-tests-bob"
-  scenarios.run(main, settings: ["--listen", "127.0.0.1:8090", drafters], () => {
-    open("ann")
-    scenario()
-  })
-}
-
-// Sends a request on the named connection, which stays open. Returns the reply, which is empty if
-// there wasn't one.
-fn send(connection: Str, request: Str) -> Text {
-  write_bytes(connection, "{request}\n", 10s).bytes().utf8_lossy().trim_end()
-}
-
-fn open(connection: Str, drafter: Str = "ann") {
-  expect send(connection, "OPEN token-for-tests-{drafter}") == "OK {drafter}"
-}
-
-// Sends each line that begins with "> ", and expects the lines below it as the reply. A request
-// with none below it has to get a plain OK.
-fn converse(transcript: Str, connection: Str = "ann") {
-  for exchange in transcript.trim_prefix("> ").split_text("\n> ") {
-    (request, reply) = exchange.cut('\n')
-    expect (request, send(connection, request)) == (request, reply else "OK")
-  }
-}
 
 test "nothing is run without a drafter's token" {
   with_server(() => {
@@ -498,27 +473,23 @@ test "a mistake that isn't about the draft doesn't hold it" {
   })
 }
 
-// Opens a session for each of the sheets, and commits them all to acme at once.
-fn commit_together(sheets: [Str]) -> List<Text> {
-  for i, sheet in sheets {
-    open("drafter-{i}")
-    converse("> STAGE {sheet}\n> SELECT acme", "drafter-{i}")
-  }
-
-  simulate(only: [], () => tasks.map_index(sheets.size, i => send("drafter-{i}", "COMMIT")))
-    .sorted()
+// Ann and bob each stage a revision, and commit it to acme at once. The replies are sorted.
+fn commit_together(from_ann: Str, from_bob: Str) -> List<Text> {
+  open("bob", "bob")
+  converse("> STAGE {from_ann}\n> SELECT acme")
+  converse("> STAGE {from_bob}\n> SELECT acme", "bob")
+  race("COMMIT", "COMMIT").sorted()
 }
 
 test "of two drafters who issue the same label at once, one succeeds" {
   with_first_issue(() => {
-    expect commit_together(["WALL B 5 6", "WALL B 5 7"])
-      == ["ERR used WALL B was in issue 2", "OK 2"]
+    expect commit_together("WALL B 5 6", "WALL B 5 7") == ["ERR used WALL B was in issue 2", "OK 2"]
   })
 }
 
 test "a drafter can't supersede a revision that came out after they staged theirs" {
   with_first_issue(() => {
-    replies = commit_together(["WALL B 5", "WALL C 5"])
+    replies = commit_together("WALL B 5", "WALL C 5")
     expect replies[0].starts_with("ERR outdated WALL ") and replies[1] == "OK 2"
   })
 }
@@ -541,24 +512,12 @@ test "a draft that's out of date is refused until its sheet is staged again or u
 test "two issues that are each sound can't break a reference between them" {
   with_first_issue(() => {
     converse("> STAGE WALL B 5 6\n> SELECT acme\n> COMMIT\nOK 2")
-    expect commit_together(["WALL C 5", "DOOR A 6/WALL"])
+    expect commit_together("WALL C 5", "DOOR A 6/WALL")
       == ["ERR broken 6/WALL on DOOR leads nowhere for acme", "OK 3"]
   })
 }
 
 // ## Withdrawn details
-
-fn with_recipients(scenario: fn()) {
-  with_server(() => {
-    converse("> RECIPIENT acme\n> RECIPIENT bolt\n> RECIPIENT crux")
-    scenario()
-  })
-}
-
-// Makes one edit, and commits it to the recipients as the issue with that number.
-fn issue(number: Int, request: Str, recipients: Str, connection: Str = "ann") {
-  converse("> {request}\n> SELECT {recipients}\n> COMMIT\nOK {number}", connection)
-}
 
 // After this, WALL B has dropped detail 5, and bolt still holds WALL A.
 fn with_withdrawn_detail(scenario: fn()) {
@@ -699,16 +658,12 @@ fn with_stale_check(scenario: fn()) {
   })
 }
 
-const wall_changed = "ERR changed CHECK didn't show that bolt gets WALL B"
-
-fn check_draft(connection: Str = "ann") { expect send(connection, "CHECK").starts_with("LIST ") }
-
 test "a revision that CHECK didn't show isn't sent until the draft is checked again" {
   with_stale_check(() => converse("""
     > COMMIT
     {wall_changed}
     > COMMIT
-    ERR held an earlier request failed, so send RESUME or DISCARD
+    {held}
     > RESUME
     > COMMIT
     {wall_changed}
@@ -850,8 +805,7 @@ test "a checked issue that races a revision sends what was shown, or nothing" {
     check_draft()
     converse("> STAGE WALL B 5\n> SELECT acme", "bob")
 
-    drafters = each(["ann", "bob"], ["bob", "ann"])
-    replies = simulate(only: [], () => tasks.map(drafters, it => send(it, "COMMIT"))).sorted()
+    replies = race("COMMIT", "COMMIT").sorted()
     holdings = send("ann", "HOLDINGS bolt")
     if replies == ["OK 2", "OK 3"] {
       expect holdings == "LIST 1\nWALL A outstanding B"
@@ -862,25 +816,6 @@ test "a checked issue that races a revision sends what was shown, or nothing" {
 }
 
 // ## Circulating
-
-// After this, acme holds PLAN A and WALL A, bolt holds WALL A, and crux holds ROOF A.
-fn with_three_holders(scenario: fn()) {
-  with_recipients(() => {
-    converse("> STAGE WALL A 4 5")
-    issue(1, "STAGE PLAN A 5/WALL", "acme")
-    issue(2, "INCLUDE WALL", "bolt")
-    issue(3, "STAGE ROOF A 1", "crux")
-    scenario()
-  })
-}
-
-// Opens a cursor, and returns all of its lines.
-fn fetch_all(request: Str, connection: Str = "ann") -> List<Text> {
-  cursor = Text(send(connection, request).trim_prefix("OK "))
-  lines = send(connection, "FETCH {cursor} 10000").lines().map(line => Text(line))
-  expect lines[0] == "LIST {lines.size - 1} end"
-  lines[1..]
-}
 
 test "a circulated sheet goes to its holders, and to whoever is selected" {
   with_three_holders(() => {
@@ -989,9 +924,7 @@ test "a circulated issue that races a delivery leaves nobody with the old revisi
     open("bob", "bob")
     converse("> INCLUDE WALL\n> SELECT crux", "bob")
 
-    drafters = each(["ann", "bob"], ["bob", "ann"])
-    replies = simulate(only: [], () => tasks.map(drafters, it => send(it, "COMMIT")))
-    expect replies.sorted() == ["OK 4", "OK 5"]
+    expect race("COMMIT", "COMMIT").sorted() == ["OK 4", "OK 5"]
     converse("> SUPERSEDED WALL\nLIST 0\n> HOLDINGS crux\nLIST 2\nROOF A current\nWALL B current")
   })
 }
@@ -1140,7 +1073,7 @@ test "UPDATE and CIRCULATE are edits of the draft" {
     > DRAFT
     LIST 0
     > COMMIT
-    ERR held an earlier request failed, so send RESUME or DISCARD
+    {held}
     > UPDATE
     ERR syntax usage: UPDATE recipient...
     > CIRCULATE
@@ -1194,10 +1127,6 @@ test "over 100 recipients can be circulated to, or updated" {
 
 // ## Returns
 
-fn drafters_of_issues(connection: Str = "ann") -> List<Text> {
-  send(connection, "ISSUES").lines()[1..].map(line => Text(line.cut_last(' ').1 else ""))
-}
-
 fn expect_plan_is_returned(connection: Str) {
   expect fetch_all("WITHDRAWALS 4", connection) == ["acme PLAN A returned A"]
   expect fetch_all("DELIVERIES 4", connection).is_empty()
@@ -1236,7 +1165,7 @@ test "a returned revision is no longer outstanding, and a return works during a 
       > RETURN crux ROOF
       OK 6
       > COMMIT
-      ERR held an earlier request failed, so send RESUME or DISCARD
+      {held}
       """)
     expect fetch_all("WITHDRAWALS 5") == ["bolt WALL A returned B"]
     expect fetch_all("WITHDRAWALS 4") == ["acme WALL A outstanding B", "bolt WALL A outstanding B"]
@@ -1343,14 +1272,6 @@ test "the references that stop a return are on the revisions that the recipient 
       OK 6
       """)
   })
-}
-
-// Sends ann's request and bob's at once, and returns their replies in that order.
-fn race(from_ann: Str, from_bob: Str) -> List<Text> {
-  requests = [("ann", from_ann), ("bob", from_bob)]
-  order = each([0, 1], [1, 0])
-  replies = simulate(only: [], () => tasks.map(order, i => send(requests[i].0, requests[i].1)))
-  order.map(i => replies[i])
 }
 
 test "of two drafters who return the same sheet at once, one succeeds" {
@@ -1478,8 +1399,6 @@ test "a reference that's stranded only since the CHECK doesn't stop the issue" {
 }
 
 // ## Holds
-
-const held = "ERR held an earlier request failed, so send RESUME or DISCARD"
 
 test "a script's next issue isn't merged into a refused one" {
   with_three_holders(() => {
