@@ -322,74 +322,62 @@ test "a check says when there are more broken references than it lists" {
 
 // ## Issues
 
-// After this, acme and bolt both hold PLAN A, WALL A and ROOF A, and cole holds nothing.
-fn with_first_issue(scenario: fn()) {
-  with_server(() => {
+test "each recipient is sent what its own set needs" {
+  with_three_holders(() => {
+    issue(4, "INCLUDE PLAN", "bolt")
     converse("""
-      > RECIPIENT acme
-      > RECIPIENT bolt
-      > RECIPIENT cole
-      > STAGE PLAN A 1 5/WALL
-      > STAGE WALL A 5
-      > STAGE ROOF A 1/PLAN
-      > SELECT acme bolt
+      > STAGE WALL B 5 6
+      > SELECT acme
       > COMMIT
-      OK 1
+      OK 5
+      > STAGE PLAN B 1 6/WALL
+      > SELECT acme bolt crux
+      > CHECK
+      LIST 8
+      deliver acme PLAN B chosen
+      withdraw acme PLAN A replaced B
+      deliver bolt PLAN B chosen
+      deliver bolt WALL B needed-by PLAN
+      withdraw bolt PLAN A replaced B
+      withdraw bolt WALL A replaced B
+      deliver crux PLAN B chosen
+      deliver crux WALL B needed-by PLAN
+      > COMMIT
+      OK 6
+      > DRAFT
+      LIST 0
       """)
-    scenario()
   })
 }
 
-test "each recipient is sent what its own set needs" {
-  with_first_issue(() => converse("""
-    > STAGE WALL B 5 6
-    > SELECT acme
-    > COMMIT
-    OK 2
-    > STAGE PLAN B 1 6/WALL
-    > SELECT acme bolt cole
-    > CHECK
-    LIST 8
-    deliver acme PLAN B chosen
-    withdraw acme PLAN A replaced B
-    deliver bolt PLAN B chosen
-    deliver bolt WALL B needed-by PLAN
-    withdraw bolt PLAN A replaced B
-    withdraw bolt WALL A replaced B
-    deliver cole PLAN B chosen
-    deliver cole WALL B needed-by PLAN
-    > COMMIT
-    OK 3
-    > DRAFT
-    LIST 0
-    """))
-}
-
 test "a detail can't be dropped until the sheets that refer to it are revised" {
-  with_first_issue(() => converse("""
-    > STAGE WALL B 6
-    > SELECT acme
-    > COMMIT
-    ERR broken 5/WALL on PLAN leads nowhere for acme
-    > RESUME
-    > STAGE PLAN B 1 6/WALL
-    > COMMIT
-    OK 2
-    > INCLUDE WALL
-    > SELECT bolt
-    > CHECK
-    LIST 4
-    deliver bolt PLAN B follows WALL
-    deliver bolt WALL B chosen
-    withdraw bolt PLAN A replaced B
-    withdraw bolt WALL A replaced B
-    > COMMIT
-    OK 3
-    """))
+  with_three_holders(() => {
+    issue(4, "INCLUDE PLAN", "bolt")
+    converse("""
+      > STAGE WALL B 6
+      > SELECT acme
+      > COMMIT
+      ERR broken 5/WALL on PLAN leads nowhere for acme
+      > RESUME
+      > STAGE PLAN B 1 6/WALL
+      > COMMIT
+      OK 5
+      > INCLUDE WALL
+      > SELECT bolt
+      > CHECK
+      LIST 4
+      deliver bolt PLAN B follows WALL
+      deliver bolt WALL B chosen
+      withdraw bolt PLAN A replaced B
+      withdraw bolt WALL A replaced B
+      > COMMIT
+      OK 6
+      """)
+  })
 }
 
 test "an issue has to send somebody something" {
-  with_first_issue(() => converse("""
+  with_three_holders(() => converse("""
     > STAGE WALL B 5
     > COMMIT
     ERR empty nobody would be sent anything
@@ -402,7 +390,7 @@ test "an issue has to send somebody something" {
 }
 
 test "a sheet is either staged or included, and an included one goes at its newest revision" {
-  with_first_issue(() => {
+  with_three_holders(() => {
     converse("""
       > INCLUDE WALL
       > INCLUDE ROOF
@@ -414,29 +402,29 @@ test "a sheet is either staged or included, and an included one goes at its newe
       staged ROOF B
       included WALL
       > UNSTAGE ROOF
-      > SELECT cole
+      > SELECT crux
       """)
     open("other", "bob")
-    converse("> STAGE WALL B 5\n> SELECT acme\n> COMMIT\nOK 2", "other")
-    converse("> CHECK\nLIST 1\ndeliver cole WALL B chosen")
+    converse("> STAGE WALL B 5\n> SELECT acme\n> COMMIT\nOK 4", "other")
+    converse("> CHECK\nLIST 1\ndeliver crux WALL B chosen")
   })
 }
 
 test "a label is never reused, even once it's superseded or in another case" {
-  with_first_issue(() => converse("""
+  with_three_holders(() => converse("""
     > STAGE WALL B 5
     > SELECT acme bolt
     > COMMIT
-    OK 2
+    OK 4
     > STAGE wall a 5
     ERR used WALL A was in issue 1
     > STAGE WALL B 5
-    ERR used WALL B was in issue 2
+    ERR used WALL B was in issue 4
     """))
 }
 
 test "a script with a mistake in it doesn't issue what's left" {
-  with_first_issue(() => {
+  with_three_holders(() => {
     mistake = each("STAGE ROOF A", "STAGE ROOF B 1/", "STGAE ROOF B", "SELECT blot", "COMMIT")
     replies = send("ann", "{mistake}\nSTAGE WALL B 5\nSELECT acme\nCOMMIT\nCOMMIT").lines()
     expect replies.size == 5 and replies[3..].all(reply => reply.starts_with("ERR held "))
@@ -445,7 +433,7 @@ test "a script with a mistake in it doesn't issue what's left" {
       converse("> DRAFT\nLIST 0\n> STAGE WALL B 5\n> SELECT acme")
     }
 
-    converse("> COMMIT\nOK 2")
+    converse("> COMMIT\nOK 4")
   })
 }
 
@@ -467,9 +455,9 @@ test "a refusal holds the draft just if its command could have changed the issue
 }
 
 test "a mistake that isn't about the draft doesn't hold it" {
-  with_first_issue(() => {
+  with_three_holders(() => {
     expect send("ann", each("", "RECIPIENT acme", "DRAFT 1")).starts_with("ERR ")
-    converse("> STAGE WALL B 5\n> SELECT acme\n> COMMIT\nOK 2")
+    converse("> STAGE WALL B 5\n> SELECT acme\n> COMMIT\nOK 4")
   })
 }
 
@@ -482,38 +470,38 @@ fn commit_together(from_ann: Str, from_bob: Str) -> List<Text> {
 }
 
 test "of two drafters who issue the same label at once, one succeeds" {
-  with_first_issue(() => {
-    expect commit_together("WALL B 5 6", "WALL B 5 7") == ["ERR used WALL B was in issue 2", "OK 2"]
+  with_three_holders(() => {
+    expect commit_together("WALL B 5 6", "WALL B 5 7") == ["ERR used WALL B was in issue 4", "OK 4"]
   })
 }
 
 test "a drafter can't supersede a revision that came out after they staged theirs" {
-  with_first_issue(() => {
+  with_three_holders(() => {
     replies = commit_together("WALL B 5", "WALL C 5")
-    expect replies[0].starts_with("ERR outdated WALL ") and replies[1] == "OK 2"
+    expect replies[0].starts_with("ERR outdated WALL ") and replies[1] == "OK 4"
   })
 }
 
 test "a draft that's out of date is refused until its sheet is staged again or unstaged" {
-  with_first_issue(() => {
+  with_three_holders(() => {
     converse("> STAGE WALL C 5\n> STAGE DOOR A\n> SELECT acme")
     open("other", "bob")
-    converse("> STAGE WALL B 5\n> SELECT acme\n> COMMIT\nOK 2", "other")
+    converse("> STAGE WALL B 5\n> SELECT acme\n> COMMIT\nOK 4", "other")
     converse("""
       > CHECK
       ERR outdated WALL B was issued after you staged C
       > {each("STAGE WALL C 5", "UNSTAGE WALL")}
       > COMMIT
-      OK 3
+      OK 5
       """)
   })
 }
 
 test "two issues that are each sound can't break a reference between them" {
-  with_first_issue(() => {
-    converse("> STAGE WALL B 5 6\n> SELECT acme\n> COMMIT\nOK 2")
+  with_three_holders(() => {
+    converse("> STAGE WALL B 5 6\n> SELECT acme\n> COMMIT\nOK 4")
     expect commit_together("WALL C 5", "DOOR A 6/WALL")
-      == ["ERR broken 6/WALL on DOOR leads nowhere for acme", "OK 3"]
+      == ["ERR broken 6/WALL on DOOR leads nowhere for acme", "OK 5"]
   })
 }
 
@@ -1538,23 +1526,23 @@ test "whatever is sent, a refused draft stays as it was until RESUME or DISCARD"
 // ## Cursors
 
 test "everyone who held a superseded sheet is on the withdrawal list, selected or not" {
-  with_first_issue(() => converse("""
+  with_three_holders(() => converse("""
     > STAGE WALL B 5
-    > SELECT bolt cole
+    > SELECT bolt crux
     > COMMIT
-    OK 2
-    > WITHDRAWALS 2
+    OK 4
+    > WITHDRAWALS 4
     OK 1
     > FETCH 1 10
     LIST 2 end
     acme WALL A outstanding B
     bolt WALL A replaced B
-    > DELIVERIES 2 cole
+    > DELIVERIES 4 crux
     OK 2
     > FETCH 2 10
     LIST 1 end
-    cole WALL B chosen
-    > DELIVERIES 2 acme
+    crux WALL B chosen
+    > DELIVERIES 4 acme
     OK 3
     > FETCH 3 10
     LIST 0 end
@@ -1562,32 +1550,38 @@ test "everyone who held a superseded sheet is on the withdrawal list, selected o
 }
 
 test "a cursor keeps its place while other issues are made, and closes at its end" {
-  with_first_issue(() => converse("""
-    > DELIVERIES 1
-    OK 1
-    > FETCH 1 2
-    LIST 2 more
-    acme PLAN A chosen
-    acme ROOF A chosen
+  with_three_holders(() => converse("""
+    > STAGE PLAN B 5/WALL
+    > STAGE ROOF B 1
     > STAGE WALL B 5
     > SELECT acme bolt
     > COMMIT
-    OK 2
+    OK 4
+    > DELIVERIES 4
+    OK 1
+    > FETCH 1 2
+    LIST 2 more
+    acme PLAN B chosen
+    acme ROOF B chosen
+    > STAGE WALL C 5
+    > SELECT acme bolt
+    > COMMIT
+    OK 5
     > FETCH 1 1
     LIST 1 more
-    acme WALL A chosen
+    acme WALL B chosen
     > FETCH 1 3
     LIST 3 end
-    bolt PLAN A chosen
-    bolt ROOF A chosen
-    bolt WALL A chosen
+    bolt PLAN B chosen
+    bolt ROOF B chosen
+    bolt WALL B chosen
     > FETCH 1 3
     ERR missing cursor 1 isn't open
     """))
 }
 
 test "a session has 16 cursors of its own, on lists that exist" {
-  with_first_issue(() => {
+  with_three_holders(() => {
     for id in 1..=16 { expect send("ann", "DELIVERIES 1") == "OK {id}" }
     open("other")
     expect send("other", "CLOSE 1") == "ERR missing cursor 1 isn't open"
@@ -1595,8 +1589,8 @@ test "a session has 16 cursors of its own, on lists that exist" {
       > DELIVERIES 1
       ERR limit a session can have 16 cursors open
       > CLOSE 3
-      > DELIVERIES 2
-      ERR missing there's no issue 2
+      > DELIVERIES 4
+      ERR missing there's no issue 4
       > WITHDRAWALS 1 nobody
       ERR missing nobody isn't a recipient
       > FETCH 1 0
@@ -1610,59 +1604,57 @@ test "a session has 16 cursors of its own, on lists that exist" {
 // ## Queries
 
 test "a holder stays on a sheet's withdrawal list until they're sent its current revision" {
-  with_first_issue(() => converse("""
+  with_three_holders(() => converse("""
     > STAGE WALL 2 5
-    > SELECT cole
+    > SELECT crux
     > COMMIT
-    OK 2
+    OK 4
     > STAGE WALL 10 5
     > SELECT bolt
     > COMMIT
-    OK 3
+    OK 5
     > SUPERSEDED WALL
     LIST 2
     acme A
-    cole 2
+    crux 2
     > HOLDINGS acme
-    LIST 3
+    LIST 2
     PLAN A current
-    ROOF A current
     WALL A outstanding 10
     > INCLUDE WALL
     > SELECT acme bolt
     > COMMIT
-    OK 4
+    OK 6
     > SUPERSEDED WALL
     LIST 1
-    cole 2
+    crux 2
     > REVISIONS WALL
     LIST 3
     A 1
-    2 2
-    10 3
+    2 4
+    10 5
     """))
 }
 
 test "the register lists its recipients, sheets and issues" {
-  with_first_issue(() => {
+  with_three_holders(() => {
     converse("""
       > RECIPIENTS
       LIST 3
       acme
       bolt
-      cole
+      crux
       > SHEETS
       LIST 3
       PLAN A
       ROOF A
       WALL A
-      > SHOW PLAN A
-      LIST 2
-      detail 1
-      reference 5/WALL
       """)
+    issue(4, "STAGE KEY A 1 5/WALL", "acme")
+    converse("> SHOW KEY A\nLIST 2\ndetail 1\nreference 5/WALL")
+
     issues = send("ann", "ISSUES")
-    expect issues.starts_with("LIST 1\n1 20") and issues.ends_with("Z ann")
+    expect issues.starts_with("LIST 4\n1 20") and issues.ends_with("Z ann")
     for query in ["SHOW PLAN B", "HOLDINGS nobody", "REVISIONS DOOR", "SUPERSEDED DOOR"] {
       expect send("ann", query).starts_with("ERR missing ")
     }
@@ -1670,46 +1662,44 @@ test "the register lists its recipients, sheets and issues" {
 }
 
 test "an issue is recorded with its own drafter, and the time of its commit" {
-  with_first_issue(() => {
+  with_three_holders(() => {
     open("other", "bob")
     converse("> STAGE WALL B 5\n> SELECT acme", "other")
     wait(1m)
     earliest = Clock.now()
-    converse("> COMMIT\nOK 2", "other")
+    converse("> COMMIT\nOK 4", "other")
     latest = Clock.now()
 
-    words = send("ann", "ISSUES").lines()[2].words().map(word => Text(word))
-    expect words[0] == "2" and words[2] == "bob"
+    words = send("ann", "ISSUES").lines()[4].words().map(word => Text(word))
+    expect words[0] == "4" and words[2] == "bob"
     expect time.parse(words[1]) is some(at) and earliest <= at <= latest
   })
 }
 
 // ## Failures
 
-// Everything that a second issue of WALL could change.
+// Everything that issue 4, a revision of WALL, could change.
 fn wall_records(connection: Str) -> Text {
-  requests = ["REVISIONS WALL", "HOLDINGS acme", "WITHDRAWALS 2", "FETCH 1 10"]
+  requests = ["REVISIONS WALL", "HOLDINGS acme", "WITHDRAWALS 4", "FETCH 1 10"]
   requests.map(request => send(connection, request)).join("\n")
 }
 
 const wall_before = """
   LIST 1
   A 1
-  LIST 3
+  LIST 2
   PLAN A current
-  ROOF A current
   WALL A current
-  ERR missing there's no issue 2
+  ERR missing there's no issue 4
   ERR missing cursor 1 isn't open
   """
 
 const wall_after = """
   LIST 2
   A 1
-  B 2
-  LIST 3
+  B 4
+  LIST 2
   PLAN A current
-  ROOF A current
   WALL B current
   OK 1
   LIST 2 end
@@ -1718,8 +1708,8 @@ const wall_after = """
   """
 
 test "an issue survives a power failure, and so do its labels and references" {
-  with_first_issue(() => {
-    converse("> STAGE WALL B 5\n> SELECT acme\n> COMMIT\nOK 2")
+  with_three_holders(() => {
+    converse("> STAGE WALL B 5\n> SELECT acme\n> COMMIT\nOK 4")
     power_loss()
     start([])
     open("after", "bob")
@@ -1732,7 +1722,7 @@ test "an issue survives a power failure, and so do its labels and references" {
         ERR broken 5/WALL on PLAN leads nowhere for acme
         > RESUME
         > STAGE WALL B 5
-        ERR used WALL B was in issue 2
+        ERR used WALL B was in issue 4
         """,
       connection: "after",
     )
@@ -1740,19 +1730,19 @@ test "an issue survives a power failure, and so do its labels and references" {
 }
 
 test "a draft is kept when the disk is full, and can be committed later" {
-  with_first_issue(() => {
+  with_three_holders(() => {
     set_disk_fault(:full)
     converse("> STAGE WALL B 5\n> SELECT acme\n> COMMIT\nERR down nothing was saved")
     expect wall_records("ann") == wall_before
 
     set_disk_fault(:ok)
-    converse("> RESUME\n> COMMIT\nOK 2")
+    converse("> RESUME\n> COMMIT\nOK 4")
     expect wall_records("ann") == wall_after
   })
 }
 
 test "a commit whose sync fails isn't said to have saved nothing, and is safe to send again" {
-  with_first_issue(() => {
+  with_three_holders(() => {
     converse("> STAGE WALL B 5\n> SELECT acme")
     set_disk_fault(:error)
     converse("> COMMIT\nERR unsure it may have been saved")
@@ -1763,30 +1753,30 @@ test "a commit whose sync fails isn't said to have saved nothing, and is safe to
     open("after")
     _ = send("after", "STAGE WALL B 5\nSELECT acme\nCOMMIT")
     expect wall_records("after") == wall_after
-    expect send("after", "ISSUES").starts_with("LIST 2\n")
+    expect send("after", "ISSUES").starts_with("LIST 4\n")
   })
 }
 
 test "an issue is confirmed once it's saved, without waiting for the rest of its script" {
-  with_first_issue(() => {
+  with_three_holders(() => {
     set_disk_fault(:slow(3s))
     script = "STAGE WALL B 5\nSELECT acme\nCOMMIT\nINCLUDE WALL\nSELECT bolt\nCOMMIT\n"
-    replies = write_bytes_until("ann", script, 1m, reply => reply.bytes().contains("OK 2\n"))
-    expect replies.bytes().utf8_lossy() == "OK\nOK\nOK 2\nOK\nOK\n"
-    expect write_bytes("ann", "", 1m).bytes() == "OK 3\n"
+    replies = write_bytes_until("ann", script, 1m, reply => reply.bytes().contains("OK 4\n"))
+    expect replies.bytes().utf8_lossy() == "OK\nOK\nOK 4\nOK\nOK\n"
+    expect write_bytes("ann", "", 1m).bytes() == "OK 5\n"
   })
 }
 
 test "an issue that's still being saved isn't listed yet, and is safe to send again" {
-  with_first_issue(() => {
+  with_three_holders(() => {
     converse("> STAGE WALL B 5\n> SELECT acme")
     set_disk_fault(:slow(3s))
     expect write_bytes("ann", "COMMIT\n", 1s).bytes().is_empty()
     close("ann")
 
     open("after")
-    expect send("after", "ISSUES").starts_with("LIST 1\n")
-    converse("> STAGE WALL B 5\n> SELECT acme\n> COMMIT\nERR used WALL B was in issue 2", "after")
+    expect send("after", "ISSUES").starts_with("LIST 3\n")
+    converse("> STAGE WALL B 5\n> SELECT acme\n> COMMIT\nERR used WALL B was in issue 4", "after")
     expect wall_records("after") == wall_after
   })
 }
@@ -1794,7 +1784,7 @@ test "an issue that's still being saved isn't listed yet, and is safe to send ag
 // This runs many times, each with a different fault inside `simulate`: a crash, a power loss, a
 // full disk or a failed sync, at each write and sync in turn.
 test "whatever fails, an issue is recorded whole or not at all, and a confirmed one is kept" {
-  with_first_issue(() => {
+  with_three_holders(() => {
     converse("> STAGE WALL B 5\n> SELECT acme")
     reply = simulate(() => send("ann", "COMMIT"))
 
@@ -1803,7 +1793,7 @@ test "whatever fails, an issue is recorded whole or not at all, and a confirmed 
     converse("> RECIPIENT dale", "reader")
     records = wall_records("reader")
     expect records == wall_after or records == wall_before
-    if reply == "OK 2" { expect records == wall_after }
+    if reply == "OK 4" { expect records == wall_after }
     if reply.starts_with("ERR down") { expect records == wall_before }
   })
 }
