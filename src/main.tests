@@ -423,44 +423,6 @@ test "a label is never reused, even once it's superseded or in another case" {
     """))
 }
 
-test "a script with a mistake in it doesn't issue what's left" {
-  with_three_holders(() => {
-    mistake = each("STAGE ROOF A", "STAGE ROOF B 1/", "STGAE ROOF B", "SELECT blot", "COMMIT")
-    replies = send("ann", "{mistake}\nSTAGE WALL B 5\nSELECT acme\nCOMMIT\nCOMMIT").lines()
-    expect replies.size == 5 and replies[3..].all(reply => reply.starts_with("ERR held "))
-    converse("> RESUME")
-    if mistake is "STGAE ROOF B" | "COMMIT" {
-      converse("> DRAFT\nLIST 0\n> STAGE WALL B 5\n> SELECT acme")
-    }
-
-    converse("> COMMIT\nOK 4")
-  })
-}
-
-test "a refusal holds the draft just if its command could have changed the issue" {
-  holding = "STAGE INCLUDE UNSTAGE SELECT UPDATE DESELECT CIRCULATE DISCARD COMMIT"
-  harmless = """
-    QUIT RECIPIENT CHECK DRAFT RESUME RETURN DELIVERIES WITHDRAWALS FETCH CLOSE
-    RECIPIENTS HOLDINGS SHEETS REVISIONS SHOW SUPERSEDED ISSUES
-    """
-  with_server(() => {
-    for (commands, code) in [(holding, "held"), (harmless, "empty")] {
-      for command in commands.words() {
-        expect send("ann", "{command} ? ? ?").starts_with("ERR syntax ")
-        expect (command, send("ann", "COMMIT").words().get(1)) == (command, code)
-        converse("> RESUME")
-      }
-    }
-  })
-}
-
-test "a mistake that isn't about the draft doesn't hold it" {
-  with_three_holders(() => {
-    expect send("ann", each("", "RECIPIENT acme", "DRAFT 1")).starts_with("ERR ")
-    converse("> STAGE WALL B 5\n> SELECT acme\n> COMMIT\nOK 4")
-  })
-}
-
 // Ann and bob each stage a revision, and commit it to acme at once. The replies are sorted.
 fn commit_together(from_ann: Str, from_bob: Str) -> List<Text> {
   open("bob", "bob")
@@ -1387,6 +1349,51 @@ test "a reference that's stranded only since the CHECK doesn't stop the issue" {
 }
 
 // ## Holds
+
+// Sends the mistake and then the rest of an issue, without waiting for any reply.
+fn expect_script_is_held(mistake: Str) {
+  replies = send("ann", "{mistake}\nSTAGE WALL B 5\nSELECT acme\nCOMMIT\nCOMMIT").lines()
+  expect replies.size == 5 and replies[3..].all(reply => reply == held)
+}
+
+test "a script with a mistaken edit doesn't issue what's left, which stays in the draft" {
+  with_three_holders(() => {
+    expect_script_is_held(each("STAGE ROOF A", "STAGE ROOF B 1/", "SELECT blot"))
+    converse("> RESUME\n> COMMIT\nOK 4")
+  })
+}
+
+test "a script with an unknown command or a refused COMMIT doesn't even stage what's left" {
+  with_three_holders(() => {
+    expect_script_is_held(each("STGAE ROOF B", "COMMIT"))
+    converse("> RESUME\n> DRAFT\nLIST 0")
+    issue(4, "STAGE WALL B 5", "acme")
+  })
+}
+
+test "a refusal holds the draft just if its command could have changed the issue" {
+  holding = "STAGE INCLUDE UNSTAGE SELECT UPDATE DESELECT CIRCULATE DISCARD COMMIT"
+  harmless = """
+    QUIT RECIPIENT CHECK DRAFT RESUME RETURN DELIVERIES WITHDRAWALS FETCH CLOSE
+    RECIPIENTS HOLDINGS SHEETS REVISIONS SHOW SUPERSEDED ISSUES
+    """
+  with_server(() => {
+    for (commands, code) in [(holding, "held"), (harmless, "empty")] {
+      for command in commands.words() {
+        expect send("ann", "{command} ? ? ?").starts_with("ERR syntax ")
+        expect (command, send("ann", "COMMIT").words().get(1)) == (command, code)
+        converse("> RESUME")
+      }
+    }
+  })
+}
+
+test "a mistake that isn't about the draft doesn't hold it" {
+  with_three_holders(() => {
+    expect send("ann", each("", "RECIPIENT acme", "DRAFT 1")).starts_with("ERR ")
+    converse("> STAGE WALL B 5\n> SELECT acme\n> COMMIT\nOK 4")
+  })
+}
 
 test "a script's next issue isn't merged into a refused one" {
   with_three_holders(() => {
