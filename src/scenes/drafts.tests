@@ -56,6 +56,22 @@ test "a sheet has 250 details and 250 references at most, and a hold comes befor
   })
 }
 
+test "a STAGE is refused for its syntax, then its size, then its label, however it's spaced" {
+  with_three_holders(() => {
+    details = List.filled_by(251, i => "{i}").join(" ")
+    expect send("ann", "\rSTAGE\u{c}ROOF B\t1") == "OK"
+    converse("""
+      > STAGE WALL A {details}
+      ERR limit a sheet can have 250 details and 250 references
+      > STAGE WALL A/B {details}
+      ERR syntax 'A%2FB' isn't a revision label
+      > DRAFT
+      LIST 1
+      staged ROOF B
+      """)
+  })
+}
+
 // ## Checks
 
 test "a check reports what leads nowhere, and what each recipient would get" {
@@ -74,6 +90,28 @@ test "a check reports what leads nowhere, and what each recipient would get" {
     deliver acme PLAN A chosen
     deliver acme WALL A chosen
     """))
+}
+
+test "a check lists what's broken, blocked and stranded, and then the issue" {
+  with_three_holders(() => {
+    issue(4, "STAGE PLAN B 4/WALL", "bolt")
+    issue(5, "STAGE WALL B 5", "crux")
+    issue(6, "STAGE KEY A 1/ROOF", "crux")
+    converse("""
+      > STAGE ROOF B 2
+      > SELECT crux
+      > UPDATE bolt
+      > CHECK
+      LIST 5
+      broken crux KEY 1/ROOF no-such-detail
+      blocked bolt WALL A B
+      stranded KEY 1/ROOF
+      deliver crux ROOF B chosen
+      withdraw crux ROOF A replaced B
+      > COMMIT
+      ERR broken 1/ROOF on KEY leads nowhere for crux
+      """)
+  })
 }
 
 test "a check says when there are more broken references than it lists" {

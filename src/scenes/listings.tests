@@ -62,6 +62,29 @@ test "a cursor keeps its place while other issues are made, and closes at its en
     """))
 }
 
+test "a cursor outlasts a return, a hold and a refused FETCH" {
+  with_three_holders(() => converse("""
+    > DELIVERIES 1
+    OK 1
+    > FETCH 1 1
+    LIST 1 more
+    acme PLAN A chosen
+    > RETURN acme PLAN WALL
+    OK 4
+    > COMIT
+    ERR unknown that isn't a command
+    > FETCH 1 10001
+    ERR syntax '10001' isn't a count from 1 to 10000
+    > FETCH 1 10000
+    LIST 1 end
+    acme WALL A chosen
+    > CLOSE 1
+    ERR missing cursor 1 isn't open
+    > DELIVERIES 0
+    ERR missing there's no issue 0
+    """))
+}
+
 test "a session has 16 cursors of its own, on lists that exist" {
   with_three_holders(() => {
     for id in 1..=16 { expect send("ann", "DELIVERIES 1") == "OK {id}" }

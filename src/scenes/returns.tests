@@ -1,5 +1,5 @@
 // Handing sheets back.
-import server/scenarios { power_loss, start }
+import server/scenarios { power_loss, send_sigterm, start }
 import ./helpers {
   check_draft, converse, drafters_of_issues, fetch_all, held, issue, open, race, send,
   with_three_holders,
@@ -151,6 +151,64 @@ test "the references that stop a return are on the revisions that the recipient 
       > RETURN acme ROOF
       OK 6
       """)
+  })
+}
+
+test "a sheet that refers to itself is shown as it was staged, and can be returned" {
+  with_three_holders(() => {
+    issue(4, "STAGE ROOF 1 3 2 3/ROOF 3", "crux")
+    converse("""
+      > SHOW ROOF 1
+      LIST 3
+      detail 3
+      detail 2
+      reference 3/ROOF
+      > REVISIONS ROOF
+      LIST 2
+      A 3
+      1 4
+      > RETURN crux ROOF
+      OK 5
+      """)
+    expect fetch_all("WITHDRAWALS 5") == ["crux ROOF 1 returned 1"]
+  })
+}
+
+const roof_deliveries: List<Text> = [
+  "bolt ROOF B update",
+  "bolt WALL A needed-by ROOF",
+  "crux ROOF B update",
+  "crux WALL A needed-by ROOF",
+]
+
+// Bolt returns WALL in issue 5, and issue 6 circulates a ROOF that refers to it.
+fn return_wall_and_circulate_roof() {
+  issue(4, "INCLUDE ROOF", "bolt")
+  converse("> RETURN bolt WALL\nOK 5\n> STAGE ROOF B 1 4/WALL\n> CIRCULATE ON\n> COMMIT\nOK 6")
+}
+
+test "a returned sheet is sent again when a circulated one needs it" {
+  with_three_holders(() => {
+    return_wall_and_circulate_roof()
+    expect fetch_all("DELIVERIES 6") == roof_deliveries
+  })
+}
+
+test "a return, and every reason for a delivery, read the same after a restart" {
+  with_three_holders(() => {
+    return_wall_and_circulate_roof()
+    converse("> STAGE WALL B 4")
+    issue(7, "STAGE PLAN B 4/WALL", "crux")
+    issue(8, "INCLUDE WALL", "acme")
+
+    send_sigterm()
+    start([])
+    open("after")
+    expect fetch_all("WITHDRAWALS 5", "after") == ["bolt WALL A returned A"]
+    expect fetch_all("DELIVERIES 6", "after") == roof_deliveries
+    expect fetch_all("DELIVERIES 8", "after") == ["acme PLAN B follows WALL", "acme WALL B chosen"]
+    expect send("after", "SUPERSEDED WALL") == "LIST 1\nbolt A"
+    expect send("after", "STAGE WALL A") == "ERR used WALL A was in issue 1"
   })
 }
 
