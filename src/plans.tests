@@ -26,16 +26,18 @@ data Proposal {
   is_circulated: Bool,
 }
 
-// A delivery is written without its reason, since several can be true. `reasons` has them all.
+fn Proposal.chosen(self) -> List<Text> { @staged.keys() + @included }
+
 data Lists {
-  broken: List<Text> = [],
-  blocked: List<Text> = [],
-  stranded: List<Text> = [],
-  unsent: List<Text> = [],  // The staged revisions that go to nobody.
-  deliveries: List<Text> = [],
-  reasons: Map<Text, List<Text>> = Map(),
-  withdrawals: List<Text> = [],
+  broken: List<Text>,
+  blocked: List<Text>,
+  stranded: List<Text>,
+  unsent: List<Text>,              // The staged revisions that go to nobody.
+  reasons: Map<Text, List<Text>>,  // Each delivery in order, with every reason that's true of it.
+  withdrawals: List<Text>,
 }
+
+fn Lists.deliveries(self) -> List<Text> { @reasons.keys() }
 
 fn has_detail(prints: Prints, detail: Str) -> Bool {
   prints.any((_, print) => print.details.has(detail))
@@ -112,77 +114,116 @@ fn reasons_for_adding(sheet: Str, had: Prints, has: Prints) -> List<Text> {
   reasons
 }
 
-// Returns the issue's lists, and what the model would be afterward.
-fn Model.plan(self, proposal: Proposal) -> (Lists, Model) {
-  var after = copy self, lists = Lists {}
-  for sheet, print in proposal.staged { after.newest[sheet] = print }
+// Returns what the recipient would hold after the issue.
+fn resulting_set(proposal: Proposal, name: Text, held: Prints, newest: Prints) -> Prints {
+  is_updated = proposal.updated.has(name)
+  superseded = held.keys().filter(sheet => held[sheet] != newest[sheet])
+  due = proposal.chosen().filter(sheet => {
+    proposal.selected.has(name)
+      or (superseded.has(sheet) and (proposal.is_circulated or is_updated))
+  })
 
-  chosen = proposal.staged.keys() + proposal.included
-  for name, held in @held {
-    is_updated = proposal.updated.has(name)
-    superseded = held.keys().filter(sheet => held[sheet] != after.newest[sheet])
-    due = chosen.filter(sheet => {
-      proposal.selected.has(name)
-        or (superseded.has(sheet) and (proposal.is_circulated or is_updated))
-    })
+  owed = due + superseded.filter(sheet => is_updated and can_send(held, newest, [sheet]))
+  prints = smallest_set(held, newest, owed, works)
+    else smallest_set(held, newest, owed, it => is_past_help(it, newest))
+    else panic("sending every sheet leaves nothing to send")
 
-    owed = due + superseded.filter(sheet => is_updated and can_send(held, after.newest, [sheet]))
-    prints = smallest_set(held, after.newest, owed, works)
-      else smallest_set(held, after.newest, owed, it => is_past_help(it, after.newest))
-      else panic("sending every sheet leaves nothing to send")
-    broken = broken_lines(name, held, prints, after.newest)
+  // Something is broken just if it would be with any other choice of sheets.
+  expect broken_lines(name, held, prints, newest).is_empty() == can_send(held, newest, due)
+  prints
+}
 
-    // Something is broken just if it would be with any other choice of sheets.
-    expect broken.is_empty() == can_send(held, after.newest, due)
-    lists.broken += broken
-    after.held[name] = prints
+fn true_reasons(
+  proposal: Proposal,
+  name: Text,
+  sheet: Text,
+  had: Prints,
+  has: Prints,
+) -> List<Text> {
+  is_chosen = proposal.chosen().has(sheet)
+  if is_chosen and proposal.selected.has(name) { return ["chosen"] }
+  if had.has(sheet) and (proposal.updated.has(name) or (proposal.is_circulated and is_chosen)) {
+    return ["update"]
   }
 
+  reasons_for_adding(sheet, had, has)
+}
+
+fn delivery_reasons(proposal: Proposal, before: Model, after: Model) -> Map<Text, List<Text>> {
+  var reasons = Map<Text, List<Text>>()
   for name in recipient_names {
+    (had, has) = (before.held[name], after.held[name])
     for sheet in sheet_names {
-      (had, has) = (@held[name].get(sheet)?.label, after.held[name].get(sheet)?.label)
-      if has is some(label) and had != has {
-        delivery = "{name} {sheet} {label}"
-        lists.deliveries.push(delivery)
-        lists.reasons[delivery] = if chosen.has(sheet) and proposal.selected.has(name) {
-          ["chosen"]
-        } else if had is not none
-            and (proposal.updated.has(name) or (proposal.is_circulated and chosen.has(sheet))) {
-          ["update"]
-        } else {
-          reasons_for_adding(sheet, @held[name], after.held[name])
-        }
-      }
-
-      label = had else continue
-      newest = after.newest[sheet].label
-      if had != has {
-        lists.withdrawals.push("{name} {sheet} {label} replaced {newest}")
-      } else if proposal.staged.has(sheet) {
-        lists.withdrawals.push("{name} {sheet} {label} outstanding {newest}")
-      }
-
-      if proposal.updated.has(name) and has != newest {
-        lists.blocked.push("{name} {sheet} {label} {newest}")
+      if has.get(sheet)?.label is some(label) and had.get(sheet)?.label != label {
+        reasons["{name} {sheet} {label}"] = true_reasons(proposal, name, sheet, had, has)
       }
     }
   }
 
-  for sheet, print in proposal.staged {
-    if after.held.all((_, prints) => prints.get(sheet) != print) {
-      lists.unsent.push("{sheet} {print.label}")
-    }
-  }
+  reasons
+}
 
-  // The issue leaves this sheet as it is, and takes away what its reference led to.
+fn withdrawal_lines(proposal: Proposal, before: Model, after: Model) -> List<Text> {
+  recipient_names.flat_map(name => sheet_names.filter_map(sheet => {
+    (label, newest) = ((try before.held[name].get(sheet)).label, after.newest[sheet].label)
+    if after.held[name][sheet].label != label {
+      "{name} {sheet} {label} replaced {newest}"
+    } else if proposal.staged.has(sheet) {
+      "{name} {sheet} {label} outstanding {newest}"
+    } else {
+      none
+    }
+  }))
+}
+
+fn blocked_lines(proposal: Proposal, after: Model) -> List<Text> {
+  updated = recipient_names.filter(name => proposal.updated.has(name))
+  updated.flat_map(name => sheet_names.filter_map(sheet => {
+    (label, newest) = ((try after.held[name].get(sheet)).label, after.newest[sheet].label)
+    if label == newest { none } else { "{name} {sheet} {label} {newest}" }
+  }))
+}
+
+// The issue leaves each of these sheets as it is, and takes away what its reference led to.
+fn stranded_lines(before: Model, after: Model) -> List<Text> {
+  var lines = List<Text>()
   for sheet in sheet_names {
-    print = @newest.get(sheet) else continue
+    print = before.newest.get(sheet) else continue
     if print != after.newest[sheet] { continue }
     for reference in print.references {
-      if has_detail(@newest, reference) and not has_detail(after.newest, reference) {
-        lists.stranded.push_unique("{sheet} {reference}")
+      if has_detail(before.newest, reference) and not has_detail(after.newest, reference) {
+        lines.push_unique("{sheet} {reference}")
       }
     }
+  }
+
+  lines
+}
+
+fn unsent_revisions(proposal: Proposal, after: Model) -> List<Text> {
+  proposal.staged.filter_map((sheet, print) => {
+    is_sent = after.held.any((_, prints) => prints.get(sheet) == print)
+    if is_sent { none } else { "{sheet} {print.label}" }
+  })
+}
+
+// Returns the issue's lists, and what the model would be afterward.
+fn Model.plan(self, proposal: Proposal) -> (Lists, Model) {
+  var after = copy self
+  for sheet, print in proposal.staged { after.newest[sheet] = print }
+  for name, held in @held {
+    after.held[name] = resulting_set(proposal, name, held, after.newest)
+  }
+
+  lists = Lists {
+    broken: recipient_names.flat_map(
+      name => broken_lines(name, @held[name], after.held[name], after.newest)
+    ),
+    blocked: blocked_lines(proposal, after),
+    stranded: stranded_lines(self, after),
+    unsent: unsent_revisions(proposal, after),
+    reasons: delivery_reasons(proposal, self, after),
+    withdrawals: withdrawal_lines(proposal, self, after),
   }
 
   (lists, after)
@@ -190,7 +231,7 @@ fn Model.plan(self, proposal: Proposal) -> (Lists, Model) {
 
 fn Lists.refusal(self) -> refusal.Code? {
   if not @broken.is_empty() { return :broken }
-  if @deliveries.is_empty() or not @unsent.is_empty() { :empty } else { none }
+  if @deliveries().is_empty() or not @unsent.is_empty() { :empty } else { none }
 }
 
 fn Model.superseded_holders(self, sheet: Str) -> List<Text> {
@@ -285,7 +326,7 @@ fn expect_deliveries(lines: [Text], expected: Lists) {
     if words.get(4) is some(cause) { causes["{words[0]} {words[1]}"] = "{words[0]} {cause}" }
   }
 
-  expect deliveries == expected.deliveries
+  expect deliveries == expected.deliveries()
   for start, _ in causes {
     var at = copy start
     for _ in sheet_names { at = causes.get(at) else break }
@@ -380,7 +421,7 @@ fn CheckedDraft.new(register: Register, model: Model, proposal: Proposal) -> Che
   draft = proposal.draft(register)
   (lists, _) = model.plan(proposal)
   plan = Frozen.of(Plan(register, draft))
-  CheckedDraft { proposal, draft, plan, deliveries: lists.deliveries }
+  CheckedDraft { proposal, draft, plan, deliveries: lists.deliveries() }
 }
 
 // Commits the draft to a copy of the register, in which `revised` has been issued since the CHECK.
@@ -393,7 +434,7 @@ fn CheckedDraft.expect_commit(
 ) -> refusal.Code? {
   (expected, _) = model.plan(@proposal)
   is_outdated = @proposal.staged.any((sheet, _) => revised.has(sheet))
-  unseen = expected.deliveries.filter(it => not @deliveries.has(it))
+  unseen = expected.deliveries().filter(it => not @deliveries.has(it))
   issue = Issue { drafter: "bob", at: Moment.epoch() }
   number = commit(edit register, @draft, @plan, issue) catch found {
     if is_outdated {
