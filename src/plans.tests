@@ -253,8 +253,16 @@ fn Print.lines(self, sheet: Str) -> List<Text> {
     + Set.of(@references).map(reference => "reference {reference}")
 }
 
+// What a run draws. If no draft uses CIRCULATE or UPDATE, old revisions pile up.
+table Mix                | has_updates: Bool | has_returns: Bool {
+  selections             | false             | false
+  selections_and_returns | false             | true
+  all_issues             | true              | false
+  all_issues_and_returns | true              | true
+}
+
 // Most references are to details that exist, or few issues would get through.
-fn random_proposal(edit rng: random.Rng, model: Model, label: Str, only_selects: Bool) -> Proposal {
+fn random_proposal(edit rng: random.Rng, model: Model, label: Str, mix: Mix) -> Proposal {
   var staged = Prints(), newest = copy model.newest
   for sheet in sheet_names.filter(_ => rng.below(3) == 0) {
     details = ["1", "2", "3"].filter(_ => rng.below(2) == 0).map(detail => "{detail}/{sheet}")
@@ -276,8 +284,8 @@ fn random_proposal(edit rng: random.Rng, model: Model, label: Str, only_selects:
     staged,
     included: model.newest.keys().filter(sheet => not staged.has(sheet) and rng.below(4) == 0),
     selected: recipient_names.filter(_ => rng.below(2) == 0),
-    updated: recipient_names.filter(_ => not only_selects and rng.below(4) == 0),
-    is_circulated: not only_selects and rng.below(4) == 0,
+    updated: recipient_names.filter(_ => mix.has_updates and rng.below(4) == 0),
+    is_circulated: mix.has_updates and rng.below(4) == 0,
   }
 }
 
@@ -386,6 +394,12 @@ fn expect_listings(register: Register, model: Model) {
   }
 }
 
+fn expect_rules_are_kept(before: Register, after: Register) {
+  var tx = saved_state.fake_tx("", Moment.epoch())
+  saved_state.run_rules(before, after, edit tx)
+  expect tx.broken_rule is none
+}
+
 // An issue as it was when it was committed.
 data PastIssue { staged: Prints, deliveries: List<Text>, withdrawals: List<Text> }
 
@@ -472,122 +486,120 @@ fn Model.hand_back(self, name: Text, sheets: [Text]) -> (List<Text>, Model) {
   (withdrawals, after)
 }
 
-// Tries a return between another drafter's CHECK and COMMIT, and gives the outcome.
-fn expect_random_return(
-  edit rng: random.Rng,
-  edit register: Register,
-  edit model: Model,
-  edit history: List<PastIssue>,
-) -> Text {
-  name = recipient_names[rng.below(recipient_names.size)]
-  sheets = List.filled_by(1 + rng.below(3), _ => sheet_names[rng.below(sheet_names.size)])
-  other = CheckedDraft(register, model, random_proposal(edit rng, model, "Q", only_selects: false))
-  before = copy register
+// The register and the model, as the same random requests change both.
+type Comparison {
+  rng: random.Rng,
+  register: Register = Register(),
+  model: Model,
+  history: List<PastIssue> = [],
+
+  // The refusals, kinds of line, causes of broken references and reasons that have come up.
+  seen: Set<Text> = Set(),
+}
+
+// Tries a return between another drafter's CHECK and COMMIT.
+fn Comparison.try_return(edit self) {
+  name = recipient_names[@rng.below(recipient_names.size)]
+  sheets = List.filled_by(1 + @rng.below(3), _ => sheet_names[@rng.below(sheet_names.size)])
+  other = CheckedDraft(@register, @model, random_proposal(edit @rng, @model, "Q", :all_issues))
+  before = copy @register
   issue = Issue { drafter: "ann", at: Moment.epoch() }
-  number = returns.record(
-    edit register,
-    Recipient(name),
-    sheets.map(it => Sheet(it)),
-    issue,
-  ) catch found {
-    expect model.hand_back(name, sheets) fails Refusal { code, .. } and code == found.code
-    expect_listings(register, model)
-    return "return {found.code.name}"
+  named = sheets.map(it => Sheet(it))
+  number = returns.record(edit @register, Recipient(name), named, issue) catch found {
+    expect @model.hand_back(name, sheets) fails Refusal { code, .. } and code == found.code
+    expect_listings(@register, @model)
+    @seen.add("return {found.code.name}")
+    return
   }
 
-  (withdrawals, after) = model.hand_back(name, sheets)
-  model = after
-  expect_rules_are_kept(before, register)
-  expect_listings(register, model)
-  history.push(PastIssue { staged: Prints(), deliveries: [], withdrawals })
-  expect Int(number) == history.size
+  (withdrawals, after) = @model.hand_back(name, sheets)
+  @model = after
+  expect_rules_are_kept(before, @register)
+  expect_listings(@register, @model)
+  @history.push(PastIssue { staged: Prints(), deliveries: [], withdrawals })
+  expect Int(number) == @history.size
 
-  is_changed = other.expect_commit(copy register, model, Prints()) == :changed
-  if is_changed { "return changed" } else { "return" }
+  is_changed = other.expect_commit(copy @register, @model, Prints()) == :changed
+  @seen.add(if is_changed { "return changed" } else { "return" })
 }
 
-fn expect_rules_are_kept(before: Register, after: Register) {
-  var tx = saved_state.fake_tx("", Moment.epoch())
-  saved_state.run_rules(before, after, edit tx)
-  expect tx.broken_rule is none
+// Checks and commits a draft, between another drafter's CHECK and COMMIT.
+fn Comparison.try_issue(edit self, step: Int, mix: Mix) {
+  proposal = random_proposal(edit @rng, @model, "R{step}", mix)
+  draft = proposal.draft(@register)
+  (expected, after) = @model.plan(proposal)
+  (deliveries, withdrawals) = expect_check(@register, draft, expected)
+  for line in expected.broken { @seen.add(line.words().list()[3]) }
+  if not expected.blocked.is_empty() { @seen.add("blocked") }
+  if not expected.stranded.is_empty() { @seen.add("stranded") }
+
+  other = CheckedDraft(@register, @model, random_proposal(edit @rng, @model, "Q{step}", mix))
+  before = copy @register
+  issue = Issue { drafter: "ann", at: Moment.epoch() }
+  number = commit(edit @register, draft, none, issue) catch found {
+    expect_refusal(found, proposal, expected)
+    @seen.add(found.code.name)
+    return
+  }
+
+  expect expected.refusal() is none
+  @model = after
+  expect_rules_are_kept(before, @register)
+
+  // COMMIT records just what CHECK listed.
+  expect read_list(@register, :deliveries, number) == deliveries
+  expect read_list(@register, :withdrawals, number) == withdrawals
+  for line in deliveries { @seen.add(line.words().list()[3]) }
+  expect_listings(@register, @model)
+  if other.expect_commit(copy @register, @model, proposal.staged) is some(code) {
+    @seen.add(code.name)
+  }
+
+  @history.push(PastIssue { staged: proposal.staged, deliveries, withdrawals })
 }
 
-// Returns the refusals, the causes of broken references and the reasons for deliveries that came
-// up. With `only_selects`, no draft uses CIRCULATE or UPDATE, so old revisions pile up.
-fn compare_with_model(seed: u64, only_selects: Bool, has_returns: Bool = false) -> Set<Text> {
-  var rng = random.new(seed), register = Register(), seen = Set<Text>()
-  var model = Model { held: Map.of(recipient_names, name => (name, Prints())) }
-  var history = List<PastIssue>()
-  for name in recipient_names { register.add_recipient(Recipient(name)) }
+// Returns the outcomes that came up.
+fn compare_with_model(seed: u64, mix: Mix) -> Set<Text> {
+  model = Model { held: Map.of(recipient_names, name => (name, Prints())) }
+  var comparison = Comparison { rng: random.new(seed), model }
+  for name in recipient_names { comparison.register.add_recipient(Recipient(name)) }
 
   for step in 0..30 {
-    if has_returns {
-      seen.add(expect_random_return(edit rng, edit register, edit model, edit history))
-    }
-
-    proposal = random_proposal(edit rng, model, "R{step}", only_selects)
-    draft = proposal.draft(register)
-    (expected, after) = model.plan(proposal)
-    (deliveries, withdrawals) = expect_check(register, draft, expected)
-    for line in expected.broken { seen.add(line.words().list()[3]) }
-    if not expected.blocked.is_empty() { seen.add("blocked") }
-    if not expected.stranded.is_empty() { seen.add("stranded") }
-
-    other = CheckedDraft(register, model, random_proposal(edit rng, model, "Q{step}", only_selects))
-    before = copy register
-    issue = Issue { drafter: "ann", at: Moment.epoch() }
-    number = commit(edit register, draft, none, issue) catch found {
-      expect_refusal(found, proposal, expected)
-      seen.add(found.code.name)
-      continue
-    }
-
-    expect expected.refusal() is none
-    model = after
-    expect_rules_are_kept(before, register)
-
-    // COMMIT records just what CHECK listed.
-    expect read_list(register, :deliveries, number) == deliveries
-    expect read_list(register, :withdrawals, number) == withdrawals
-    for line in deliveries { seen.add(line.words().list()[3]) }
-    expect_listings(register, model)
-    if other.expect_commit(copy register, model, proposal.staged) is some(code) {
-      seen.add(code.name)
-    }
-
-    history.push(PastIssue { staged: proposal.staged, deliveries, withdrawals })
+    if mix.has_returns { comparison.try_return() }
+    comparison.try_issue(step, mix)
   }
 
-  expect_history(register, history)
+  expect_history(comparison.register, comparison.history)
+  comparison.seen
+}
+
+fn outcomes_of(mix: Mix) -> Set<Text> {
+  var seen = Set<Text>()
+  for seed in 0..20 { seen.add_all(compare_with_model(u64(seed), mix)) }
   seen
 }
 
 test "checks and issues agree with the model" (seed: u64) {
-  _ = compare_with_model(seed, only_selects: true)
+  _ = compare_with_model(seed, :selections)
 }
 
 test "circulated issues and catch-ups agree with the model" (seed: u64) {
-  _ = compare_with_model(seed, only_selects: false)
+  _ = compare_with_model(seed, :all_issues)
 }
 
 test "returns, and the issues between them, agree with the model" (seed: u64) {
-  _ = compare_with_model(seed, only_selects: each(true, false), has_returns: true)
+  _ = compare_with_model(seed, each(:selections_and_returns, :all_issues_and_returns))
 }
 
 test "the comparison reaches every outcome of a return" {
-  var seen = Set<Text>()
-  for seed in 0..20 {
-    seen.add_all(compare_with_model(u64(seed), false, has_returns: true))
-  }
-
+  seen = outcomes_of(:all_issues_and_returns)
   expect seen.has_all(Set.of(["return", "return broken", "return changed", "return missing"]))
 }
 
 test "the comparison reaches every outcome" {
-  only_selects = each(true, false)
-  var seen = Set<Text>()
-  for seed in 0..20 { seen.add_all(compare_with_model(u64(seed), only_selects)) }
-  for outcome in ["blocked", "update"] { expect seen.swap_remove(outcome) != only_selects }
+  mix: Mix = each(:selections, :all_issues)
+  var seen = outcomes_of(mix)
+  for outcome in ["blocked", "update"] { expect seen.swap_remove(outcome) == mix.has_updates }
   expect seen.keys().sorted() == [
     "broken", "changed", "chosen", "empty", "follows", "needed-by", "no-such-detail",
     "no-such-sheet", "outdated", "stranded", "withdrawn-detail",
