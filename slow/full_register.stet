@@ -4,25 +4,20 @@
 import settings
 import server/listener { Connection }
 import ../test/client { confirm, with_server, with_session }
-
-fn name(number: Int) -> Text { number.zero_pad(32) }
-
-// The recipients are in 20 groups.
-fn group(number: Int) -> Text { List.filled_by(50, i => name(50 * number + i)).join(" ") }
-
-fn stage_sheets(edit connection: Connection, count: Size, label: Int) {
-  for sheet in 0..count {
-    confirm(edit connection, "STAGE {name(sheet)} {label.zero_pad(16)}")
-  }
+import ../test/samples {
+  add_recipients, include_sheets, max_recipients, max_sheets, name, names, stage_sheets,
 }
 
+// The recipients are in 20 groups.
+fn group(number: Int) -> Text { names(50 * number, count: 50) }
+
 fn fill_register(edit connection: Connection) {
-  for number in 0..1_000 { confirm(edit connection, "RECIPIENT {name(number)}") }
+  add_recipients(edit connection, max_recipients)
   for number in 0..20 {
     if number == 0 {
-      stage_sheets(edit connection, 10_000, label: 1)
+      stage_sheets(edit connection, max_sheets, label: 1)
     } else {
-      for sheet in 0..10_000 { confirm(edit connection, "INCLUDE {name(sheet)}") }
+      include_sheets(edit connection, max_sheets)
     }
 
     confirm(edit connection, "SELECT {group(number)}")

@@ -3,34 +3,31 @@
 import settings
 import server/listener { Connection }
 import ./client { confirm, with_server, with_session }
+import ./samples { add_recipients, include_sheets, names, stage_sheets }
 
 const sheet_count = 2_000
 const group_size = 10
 
-fn group(name: Str) -> List<Text> { List.filled_by(group_size, i => "{name}-{i}") }
-
-// Each sheet has one detail, and refers to the next few sheets, around in a circle.
-fn stage_every_sheet(edit connection: Connection, label: Str, detail: Int, reference_count: Size) {
-  for number in 0..sheet_count {
-    references = List.filled_by(reference_count, i => "{detail}/{(number + i + 1) % sheet_count}")
-    confirm(edit connection, "STAGE {number} {label} {detail} {references.join(" ")}")
-  }
+// A plain group's old sheets have no references, and a dense one's have as many as a draft allows.
+table Group | first: Int | reference_count: Size {
+  plain     | 0          | 0
+  dense     | group_size | 249
 }
 
-// Gives a group every sheet, with that many references on each.
-fn issue_to(edit connection: Connection, name: Str, reference_count: Size, issue: Int) {
-  for recipient in group(name) { confirm(edit connection, "RECIPIENT {recipient}") }
-  stage_every_sheet(edit connection, "{issue}", 1, reference_count)
-  confirm(edit connection, "SELECT {group(name).join(" ")}")
+fn Group.members(self) -> Text { names(@first, group_size) }
+
+fn issue_every_sheet(edit connection: Connection, group: Group, issue: Int) {
+  stage_sheets(edit connection, sheet_count, label: issue, reference_count: group.reference_count)
+  confirm(edit connection, "SELECT {group.members()}")
   confirm(edit connection, "COMMIT", "OK {issue}")
 }
 
-fn time_check(edit connection: Connection, name: Str, line_count: Int) -> Duration {
-  confirm(edit connection, "SELECT {group(name).join(" ")}")
+fn time_check(edit connection: Connection, group: Group, line_count: Int) -> Duration {
+  confirm(edit connection, "SELECT {group.members()}")
   start = Clock.monotonic()
   confirm(edit connection, "CHECK", "LIST {line_count}")
   elapsed = Clock.monotonic() - start
-  confirm(edit connection, "DESELECT {group(name).join(" ")}")
+  confirm(edit connection, "DESELECT {group.members()}")
   elapsed
 }
 
@@ -38,8 +35,8 @@ fn time_check(edit connection: Connection, name: Str, line_count: Int) -> Durati
 fn compare_groups(edit connection: Connection, what: Str, line_count: Int) {
   var plain: Duration = forever, dense: Duration = forever
   for _ in 0..5 {
-    plain = min(plain, time_check(edit connection, "plain", line_count))
-    dense = min(dense, time_check(edit connection, "dense", line_count))
+    plain = min(plain, time_check(edit connection, :plain, line_count))
+    dense = min(dense, time_check(edit connection, :dense, line_count))
   }
 
   if dense > plain * 3 {
@@ -48,13 +45,14 @@ fn compare_groups(edit connection: Connection, what: Str, line_count: Int) {
 }
 
 fn reissue(edit connection: Connection) {
-  issue_to(edit connection, "plain", reference_count: 0, issue: 1)
-  issue_to(edit connection, "dense", reference_count: 249, issue: 2)
+  add_recipients(edit connection, 2 * group_size)
+  issue_every_sheet(edit connection, :plain, issue: 1)
+  issue_every_sheet(edit connection, :dense, issue: 2)
 
   // One group is sent every sheet, and both groups withdraw every sheet.
   list_size = group_size * sheet_count
   for (what, detail) in [("keeping the details", 1), ("renumbering the details", 2)] {
-    stage_every_sheet(edit connection, "3", detail, reference_count: 1)
+    stage_sheets(edit connection, sheet_count, label: 3, detail: detail, reference_count: 1)
     compare_groups(edit connection, what, line_count: 3 * list_size)
   }
 
@@ -62,7 +60,7 @@ fn reissue(edit connection: Connection) {
   confirm(edit connection, "RECIPIENT other")
   confirm(edit connection, "SELECT other")
   confirm(edit connection, "COMMIT", "OK 3")
-  for number in 0..sheet_count { confirm(edit connection, "INCLUDE {number}") }
+  include_sheets(edit connection, sheet_count)
   compare_groups(edit connection, "including the renumbered sheets", line_count: 2 * list_size)
 }
 
