@@ -1,25 +1,30 @@
-// Starts the built server and talks to it, for the scripts in this folder.
+// Starts the built server and talks to it, for the scripts in this folder and in slow/.
 import exec
 import net
 import server/listener { Connection }
 
 const token: Literal = "token-for-the-test-scripts"
 
-// Returns the reply's first line, and skips the rest of a listing.
-pub fn ask(edit connection: Connection, request: Str) -> Text {
+// `lines` are those that follow a LIST.
+pub data Reply { head: Text, lines: List<Text> }
+
+pub fn ask(edit connection: Connection, request: Str) -> Reply {
   connection.send("{request}\n")
-  reply = connection.read_line(1_000).utf8_lossy()
-  if reply.words().list()[..] is ["LIST", count, ..] {
-    for _ in 0..(count.to_int() else panic("no count")) { _ = connection.read_line(1_000) }
+  var reply = Reply { head: read_line(edit connection), lines: [] }
+  if reply.head.words().list()[..] is ["LIST", word, ..] {
+    count = word.to_int() else panic("no count")
+    for _ in 0..count { reply.lines.push(read_line(edit connection)) }
   }
 
   reply
 }
 
+fn read_line(edit connection: Connection) -> Text { connection.read_line(1_000).utf8_lossy() }
+
 pub fn confirm(edit connection: Connection, request: Str, expected: Str = "OK") {
-  reply = ask(edit connection, request)
-  if reply != expected {
-    panic("{request.first_bytes(40)} got {reply}, and not {expected}")
+  head = ask(edit connection, request).head
+  if head != expected {
+    panic("{request.first_bytes(40)} got {head}, and not {expected}")
   }
 }
 

@@ -47,7 +47,7 @@ fn read_back(edit connection: Connection) {
 fn issue_to_newcomer(edit connection: Connection, number: Int) {
   confirm(edit connection, "INCLUDE {name(0)}")
   confirm(edit connection, "SELECT {name(number)}")
-  if not ask(edit connection, "COMMIT").starts_with("OK ") { panic("the issue was refused") }
+  if not ask(edit connection, "COMMIT").head.starts_with("OK ") { panic("the issue was refused") }
   confirm(edit connection, "HOLDINGS {name(number)}", "LIST 10000")
 }
 
@@ -73,30 +73,39 @@ fn catch_up_at_the_limits(edit connection: Connection) {
   confirm(edit connection, "CHECK", too_large)
 }
 
-fn return_from(first: Int, most: Int = 991) -> Text {
-  "RETURN {name(0)} {names(first, Size(min(most, max_sheets - first)))}"
+// The first recipient hands back that many sheets.
+fn return_request(first: Int, count: Size) -> Text { "RETURN {name(0)} {names(first, count)}" }
+
+// No part of the circle can go back without the rest.
+fn return_the_whole_set(edit connection: Connection) {
+  broken = "ERR broken {mark(1)}/{name(0)} on {name(9_951)} would lead nowhere for {name(0)}"
+  confirm(edit connection, return_request(0, count: 5_000), broken)
+  confirm(edit connection, return_request(0, count: max_sheets), "OK 9")
 }
 
-fn return_at_the_limits(edit connection: Connection) {
-  // No part of the circle can go back without the rest.
-  if not ask(edit connection, return_from(0)).starts_with("ERR broken ") {
-    panic("the return wasn't refused as broken")
-  }
+fn read_back_the_return(edit connection: Connection) {
+  confirm(edit connection, "HOLDINGS {name(0)}", "LIST 0")
+  confirm(edit connection, "WITHDRAWALS 9", "OK 1")
+  expected = List.filled_by(max_sheets, i => "{name(0)} {name(i)} {mark(2)} returned {mark(2)}")
+  page = ask(edit connection, "FETCH 1 10000")
+  if page.head != "LIST 10000 end" or page.lines != expected { panic("the return's list is wrong") }
 
-  confirm(edit connection, return_from(0, most: max_sheets), "OK 9")
+  confirm(edit connection, "x".repeat(500_000), "BYE the line is too long")
+}
 
-  // Sheets with no references can go back a part at a time.
+// Sheets with no references can go back a part at a time.
+fn return_in_parts(edit connection: Connection) {
   stage_sheets(edit connection, max_sheets, label: 3)
   confirm(edit connection, "SELECT {name(0)}")
   confirm(edit connection, "COMMIT", "OK 10")
 
-  for part in 0..11 {
-    confirm(edit connection, return_from(991 * part), "OK {11 + part}")
+  for part in 0..10 {
+    confirm(edit connection, return_request(1_000 * part, count: 1_000), "OK {11 + part}")
   }
 
   confirm(edit connection, "HOLDINGS {name(0)}", "LIST 0")
   confirm(edit connection, "WITHDRAWALS 11", "OK 1")
-  confirm(edit connection, "FETCH 1 10000", "LIST 991 end")
+  confirm(edit connection, "FETCH 1 10000", "LIST 1000 end")
 }
 
 fn main() {
@@ -106,6 +115,12 @@ fn main() {
     with_session(port, read_back)
     _ = tasks.map_index(5, i => with_session(port, it => issue_to_newcomer(edit it, 100 + i)))
     with_session(port, catch_up_at_the_limits)
-    with_session(port, return_at_the_limits)
+    with_session(port, return_the_whole_set)
+    with_session(port, read_back_the_return)
+  })
+
+  with_server(port, () => {
+    with_session(port, read_back_the_return)
+    with_session(port, return_in_parts)
   })
 }
