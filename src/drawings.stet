@@ -26,7 +26,7 @@ pub spec fn holds_detail(set: DrawingSet, reference: Reference) -> Bool {
   set.get(reference.sheet) is some(target) and target.details.has(reference.detail)
 }
 
-// Every reference in the set leads to a detail in the set.
+// A set is complete if every reference in it leads to a detail in it.
 pub spec fn is_complete(set: DrawingSet) -> Bool {
   every _, revision in set {
     every reference in revision.references { holds_detail(set, reference) }

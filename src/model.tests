@@ -38,7 +38,7 @@ fn has_detail(prints: Prints, detail: Str) -> Bool {
   prints.any((_, print) => print.details.has(detail))
 }
 
-fn works(prints: Prints) -> Bool {
+fn is_complete(prints: Prints) -> Bool {
   prints.all((_, print) => print.references.all(reference => has_detail(prints, reference)))
 }
 
@@ -119,7 +119,7 @@ fn resulting_set(proposal: Proposal, name: Text, held: Prints, newest: Prints) -
   })
 
   owed = due + superseded.filter(sheet => is_updated and can_send(held, newest, [sheet]))
-  prints = smallest_set(held, newest, owed, works)
+  prints = smallest_set(held, newest, owed, is_complete)
     else smallest_set(held, newest, owed, it => is_past_help(it, newest))
     else panic("sending every sheet leaves nothing to send")
 
@@ -254,7 +254,7 @@ pub fn Model.hand_back(self, name: Text, sheets: [Text]) -> (List<Text>, Model) 
 
   var after = copy self
   after.held[name].retain((sheet, _) => not sheets.has(sheet))
-  if not works(after.held[name]) { fail Refusal(:broken, "") }
+  if not is_complete(after.held[name]) { fail Refusal(:broken, "") }
 
   withdrawals = sheet_names.filter(sheet => sheets.has(sheet)).map(sheet => {
     "{name} {sheet} {@held[name][sheet].label} returned {@newest[sheet].label}"

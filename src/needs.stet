@@ -7,7 +7,7 @@
 // - The new revision drops a detail that one of the recipient's other sheets refers to. That sheet
 //   has to be brought up to date too.
 // So there's nothing to search for. Following those two from the chosen sheets gives the smallest
-// issue that could work, and if that leaves a broken reference, so would any other.
+// issue that could keep the set complete, and if that one doesn't, nor would any other.
 import ./drawings { DrawingSet, holds_detail, is_complete, leads_somewhere }
 import ./names { Sheet }
 
@@ -54,7 +54,11 @@ pub spec fn has_true_reasons(
 }
 
 // Sending just these sheets would leave every reference leading somewhere.
-pub spec fn would_work(held: DrawingSet, current: DrawingSet, sent: Map<Sheet, Reason>) -> Bool {
+pub spec fn stays_complete(
+  held: DrawingSet,
+  current: DrawingSet,
+  sent: Map<Sheet, Reason>,
+) -> Bool {
   every sheet: Sheet {
     if (if sent.has(sheet) { current.get(sheet) } else { held.get(sheet) }) is some(revision) {
       every reference in revision.references {
@@ -68,7 +72,7 @@ pub spec fn would_work(held: DrawingSet, current: DrawingSet, sent: Map<Sheet, R
   }
 }
 
-// No issue of the chosen sheets works without this one.
+// No issue of the chosen sheets leaves a complete set without this one.
 pub spec fn is_unavoidable(
   held: DrawingSet,
   current: DrawingSet,
@@ -77,7 +81,7 @@ pub spec fn is_unavoidable(
 ) -> Bool {
   opaque
   every sent: Map<Sheet, Reason> {
-    if would_work(held, current, sent) and chosen.all(it => sent.has(it)) { sent.has(sheet) }
+    if stays_complete(held, current, sent) and chosen.all(it => sent.has(it)) { sent.has(sheet) }
   }
 }
 
@@ -93,7 +97,7 @@ pub spec fn is_held_already(held: DrawingSet, current: DrawingSet, sheet: Sheet)
 
 // Sending just these sheets would leave no broken reference, whatever its cause.
 pub spec fn is_sound(held: DrawingSet, current: DrawingSet, sent: Map<Sheet, Reason>) -> Bool {
-  would_work(held, current, sent) and every sheet: Sheet {
+  stays_complete(held, current, sent) and every sheet: Sheet {
     if sent.has(sheet) {
       is_held_already(held, current, sheet) or not refers_to_nothing(current, sheet)
     }
@@ -114,10 +118,12 @@ pub fn needed_sheets(held: DrawingSet, current: DrawingSet, chosen: [Sheet]) -> 
   // Nothing is added that the issue could do without.
   claim every sheet, _ in result { is_unavoidable(held, current, chosen, sheet) }
 
-  // If any choice of sheets would work, this one does.
+  // If any choice of sheets would leave a complete set, this one does.
   claim every other: Map<Sheet, Reason> {
-    if is_complete(held) and would_work(held, current, other) and chosen.all(it => other.has(it)) {
-      would_work(held, current, result)
+    if is_complete(held)
+        and stays_complete(held, current, other)
+        and chosen.all(it => other.has(it)) {
+      stays_complete(held, current, result)
     }
   }
 
@@ -153,7 +159,7 @@ pub fn needed_sheets(held: DrawingSet, current: DrawingSet, chosen: [Sheet]) -> 
     }
   }
 
-  proof works_if_anything_does(held, current, chosen, needed)
+  proof stays_complete_if_any_choice_does(held, current, chosen, needed)
   proof sendable_sheets_go_together(held, current, needed)
   needed
 }
@@ -408,7 +414,7 @@ proof fn consequences_are_unavoidable(
   }
 }
 
-proof fn works_if_anything_does(
+proof fn stays_complete_if_any_choice_does(
   held: DrawingSet,
   current: DrawingSet,
   chosen: [Sheet],
@@ -417,8 +423,10 @@ proof fn works_if_anything_does(
   require every sheet, _ in sent { is_unavoidable(held, current, chosen, sheet) }
   require every sheet, _ in sent { is_followed(held, current, sent, sheet) }
   claim every other: Map<Sheet, Reason> {
-    if is_complete(held) and would_work(held, current, other) and chosen.all(it => other.has(it)) {
-      would_work(held, current, sent)
+    if is_complete(held)
+        and stays_complete(held, current, other)
+        and chosen.all(it => other.has(it)) {
+      stays_complete(held, current, sent)
     }
   }
 }

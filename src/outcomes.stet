@@ -80,7 +80,7 @@ pub spec fn resulting_revision<T>(
 }
 
 // Sending just these sheets would leave every reference leading somewhere.
-pub spec fn would_be_whole<T>(
+pub spec fn would_be_complete<T>(
   register: Register,
   draft: Draft,
   holdings: Holdings,
@@ -98,8 +98,8 @@ pub spec fn would_be_whole<T>(
   }
 }
 
-// This is one way to send the owed sheets that leaves a whole set. Only its keys matter.
-pub spec fn is_workable(
+// This is one way to send the owed sheets that leaves a complete set. Only its keys matter.
+pub spec fn is_complete_choice(
   register: Register,
   draft: Draft,
   recipient: Recipient,
@@ -107,7 +107,7 @@ pub spec fn is_workable(
   sent: Map<Sheet, Reason>,
 ) -> Bool {
   opaque
-  would_be_whole(register, draft, holdings, sent) and every sheet: Sheet {
+  would_be_complete(register, draft, holdings, sent) and every sheet: Sheet {
     not is_owed(register, draft, recipient, holdings, sheet) or sent.has(sheet)
   }
 }
@@ -137,7 +137,7 @@ pub spec fn would_be_sound<T>(
   holdings: Holdings,
   sent: Map<Sheet, T>,
 ) -> Bool {
-  would_be_whole(register, draft, holdings, sent)
+  would_be_complete(register, draft, holdings, sent)
     and avoids_withdrawn(register, draft, holdings, sent)
 }
 
@@ -254,7 +254,7 @@ pub spec fn sends_all_owed(
   }
 }
 
-// No way of sending the owed sheets works without each of these.
+// No way of sending the owed sheets leaves a complete set without each of these.
 pub spec fn sends_nothing_spare(
   register: Register,
   draft: Draft,
@@ -263,7 +263,7 @@ pub spec fn sends_nothing_spare(
   lists: Transmittal,
 ) -> Bool {
   every other: Map<Sheet, Reason> {
-    if is_workable(register, draft, recipient, holdings, other) {
+    if is_complete_choice(register, draft, recipient, holdings, other) {
       every sheet, _ in lists.deliveries { other.has(sheet) }
     }
   }
@@ -279,7 +279,7 @@ spec fn is_essential(
 ) -> Bool {
   holdings.get(sheet) != newest_revision(register, draft, sheet)?.label
     and every sent: Map<Sheet, Reason> {
-      if is_workable(register, draft, recipient, holdings, sent) { sent.has(sheet) }
+      if is_complete_choice(register, draft, recipient, holdings, sent) { sent.has(sheet) }
     }
 }
 
@@ -415,7 +415,7 @@ pub spec fn reports_blocked(
 // ## The whole issue
 
 // For one of the recipients, every choice of sheets leaves a broken reference.
-pub spec fn is_unworkable(register: Register, draft: Draft) -> Bool {
+pub spec fn has_no_sound_choice(register: Register, draft: Draft) -> Bool {
   any recipient: Recipient {
     register.recipients.row(recipient) is some(holdings)
       and not can_be_sent(register, draft, recipient, holdings)

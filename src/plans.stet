@@ -7,13 +7,13 @@ import ./names { Label, Recipient, Sheet }
 import ./needs { blocked_sheets, needed_sheets, Reason }
 import ./outcomes {
   adds_only_referenced, all_staged_have_to_be_sent, are_right, can_be_sent, has_new_labels,
-  has_something_to_send, has_to_be_sent, is_chosen, is_due, is_unworkable, is_up_to_date,
+  has_something_to_send, has_to_be_sent, is_chosen, is_due, has_no_sound_choice, is_up_to_date,
   leaves_no_old_revision, newest_revision, reports_blocked, reports_broken, sends_all_needed,
   takes_part, updates_all_that_can_go, would_be_sound,
 }
 import ./promises {
-  all_lists_are_true, current_revision, earlier_lists_are_fixed, is_filed, is_valid, is_whole,
-  lists_of, no_withdrawn_detail_is_sent,
+  all_lists_are_true, current_revision, earlier_lists_are_fixed, is_filed, is_valid,
+  holds_complete_set, lists_of, no_withdrawn_detail_is_sent,
 }
 import ./refusal { Refusal }
 import ./register { Issue, IssueNumber, max_sheets, Register }
@@ -135,23 +135,23 @@ fn Sheets.outcome_for(
 ) -> Outcome {
   proved require @describe(register, draft)
   proved require has_new_labels(register, draft)
-  claim if is_filed(register) and is_whole(register, holdings) {
+  claim if is_filed(register) and holds_complete_set(register, holdings) {
     are_right(register, draft, recipient, holdings, result.transmittal)
   }
 
-  claim if is_whole(register, holdings) {
+  claim if holds_complete_set(register, holdings) {
     result.broken.is_empty()
       == would_be_sound(register, draft, holdings, result.transmittal.deliveries)
   }
 
-  claim if is_filed(register) and is_whole(register, holdings) {
+  claim if is_filed(register) and holds_complete_set(register, holdings) {
     result.broken.is_empty() == can_be_sent(register, draft, recipient, holdings)
       and if result.broken.is_empty() {
         sends_all_needed(register, draft, recipient, holdings, result.transmittal)
       }
   }
 
-  claim if is_whole(register, holdings) {
+  claim if holds_complete_set(register, holdings) {
     reports_broken(register, draft, holdings, result.transmittal, result.broken)
   }
 
@@ -177,7 +177,7 @@ fn Sheets.outcome_for(
   spec unmarked = needed
   transmittal = transmittals.prepare(holdings, @current, @revised, mark_updates(needed, updates))
   proof {
-    if is_filed(register) and is_whole(register, holdings) {
+    if is_filed(register) and holds_complete_set(register, holdings) {
       labels_identify_revisions(self, register, draft, holdings, set)
       same_sheets_can_go(self, register, draft, holdings, set)
       prove every sheet in updates { set.has(sheet) and not is_held_already(set, @current, sheet) }
@@ -186,7 +186,7 @@ fn Sheets.outcome_for(
         self, register, draft, recipient, holdings, set, updates, owed, unmarked, transmittal,
       )
       nothing_is_spare(self, register, draft, recipient, holdings, set, owed, unmarked, transmittal)
-      works_if_anything_does(
+      is_sound_if_any_choice_is(
         self, register, draft, recipient, holdings, set, owed, unmarked, transmittal,
       )
     }
@@ -199,7 +199,7 @@ fn Sheets.outcome_for(
   var reference_count = 0
   for _, revision in set { reference_count += revision.references.size }
 
-  // One more than is listed shows whether the list is whole.
+  // One more than is listed shows whether there are more.
   broken = broken_references(set, @current, delivered, max_broken_listed + 1)
   var outcome = Outcome { transmittal, broken, reference_count }
   if is_updated {
@@ -352,7 +352,7 @@ pub fn commit(
   // Only a sound draft is refused as changed, and only for a delivery that the check didn't show.
   claim if is_valid(old register) and fails Refusal { code: :changed, .. } {
     is_up_to_date(old register, draft)
-      and not is_unworkable(old register, draft)
+      and not has_no_sound_choice(old register, draft)
       and checked is some(shown)
       and shown.omits_a_delivery(old register, draft)
   }
@@ -362,7 +362,7 @@ pub fn commit(
       and is_up_to_date(old register, draft)
       and has_something_to_send(old register, draft)
       and all_staged_have_to_be_sent(old register, draft)
-      and not is_unworkable(old register, draft) {
+      and not has_no_sound_choice(old register, draft) {
     succeeds or fails Refusal { code: :limit | :changed, .. }
   }
 

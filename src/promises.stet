@@ -28,7 +28,7 @@ pub spec fn has_detail(revision: Frozen<Revision>?, detail: Detail) -> Bool {
 }
 
 // Each sheet in the set was issued, and each reference on it leads to a detail in the set.
-pub spec fn is_whole(register: Register, holdings: Holdings) -> Bool {
+pub spec fn holds_complete_set(register: Register, holdings: Holdings) -> Bool {
   every sheet: Sheet {
     if holdings.has(sheet) {
       held_revision(register, holdings, sheet) is some(revision)
@@ -40,9 +40,11 @@ pub spec fn is_whole(register: Register, holdings: Holdings) -> Bool {
 }
 
 // Rule 1.
-pub spec fn every_set_is_whole(register: Register) -> Bool {
+pub spec fn every_set_is_complete(register: Register) -> Bool {
   every recipient: Recipient {
-    if register.recipients.row(recipient) is some(holdings) { is_whole(register, holdings) }
+    if register.recipients.row(recipient) is some(holdings) {
+      holds_complete_set(register, holdings)
+    }
   }
 }
 
@@ -96,7 +98,7 @@ pub spec fn has_no_early_lists(register: Register) -> Bool {
 pub spec fn is_valid(register: Register) -> Bool {
   is_filed(register)
     and has_no_early_lists(register)
-    and every_set_is_whole(register)
+    and every_set_is_complete(register)
     and every_holder_is_told(register)
 }
 

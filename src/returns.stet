@@ -2,7 +2,7 @@
 import ./drawings { DrawingSet }
 import ./names { Label, Recipient, Sheet }
 import ./promises {
-  all_lists_are_true, earlier_lists_are_fixed, every_set_is_whole, held_revision, is_valid,
+  all_lists_are_true, earlier_lists_are_fixed, every_set_is_complete, held_revision, is_valid,
   lists_of, no_withdrawn_detail_is_sent,
 }
 import ./refusal { Refusal }
@@ -64,7 +64,9 @@ pub fn record(
   number = register.record(issue, DrawingSet(), Map.of_pairs([(recipient, transmittal)]))
   prove takes_just(old register, register, recipient, sheets)
   proof {
-    if is_valid(old register) { sets_stay_whole(old register, register, recipient, sheets) }
+    if is_valid(old register) {
+      sets_stay_complete(old register, register, recipient, sheets)
+    }
   }
 
   number
@@ -140,12 +142,17 @@ spec fn is_one_needed(register: Register, holdings: Holdings, sheets: [Sheet]) -
   }
 }
 
-proof fn sets_stay_whole(before: Register, after: Register, recipient: Recipient, sheets: [Sheet]) {
-  require every_set_is_whole(before), takes_just(before, after, recipient, sheets)
+proof fn sets_stay_complete(
+  before: Register,
+  after: Register,
+  recipient: Recipient,
+  sheets: [Sheet],
+) {
+  require every_set_is_complete(before), takes_just(before, after, recipient, sheets)
   require before.recipients.row(recipient) is some(had) and not is_one_needed(before, had, sheets)
   require every key: (Sheet, Label) {
     identical(after.revisions.row(key), before.revisions.row(key))
   }
 
-  claim every_set_is_whole(after)
+  claim every_set_is_complete(after)
 }

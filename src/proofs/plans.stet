@@ -3,14 +3,14 @@ part of plans
 
 import ../drawings { is_broken, is_complete, refers_to_current }
 import ../needs {
-  has_true_reasons, is_held_already, is_sendable, is_sound, is_unavoidable, would_work,
+  has_true_reasons, is_held_already, is_sendable, is_sound, is_unavoidable, stays_complete,
 }
 import ../outcomes {
   avoids_withdrawn, can_go, gives_true_reasons, is_needed_by, is_owed, is_to_be_replaced,
-  is_workable, resulting_revision, sends_nothing_spare, sends_only_newest, withdraws_just_old,
-  would_be_broken, would_be_sound, would_be_whole,
+  is_complete_choice, resulting_revision, sends_nothing_spare, sends_only_newest,
+  withdraws_just_old, would_be_broken, would_be_sound, would_be_complete,
 }
-import ../promises { every_set_is_whole, held_revision, lists_are_true, revision_of }
+import ../promises { every_set_is_complete, held_revision, lists_are_true, revision_of }
 
 // The sheets and the held set were read from these rows, which keep the register's rules.
 spec fn mirror_rows(
@@ -23,7 +23,7 @@ spec fn mirror_rows(
   sheets.describe(register, draft)
     and has_new_labels(register, draft)
     and is_filed(register)
-    and is_whole(register, holdings)
+    and holds_complete_set(register, holdings)
     and every sheet: Sheet {
       identical(held.get(sheet), held_revision(register, holdings, sheet))
     }
@@ -83,7 +83,7 @@ proof fn labels_identify_revisions(
   }
 }
 
-proof fn same_choices_work(
+proof fn same_choices_are_sound(
   sheets: Sheets,
   register: Register,
   draft: Draft,
@@ -92,7 +92,8 @@ proof fn same_choices_work(
   sent: Map<Sheet, Reason>,
 ) {
   require mirror_rows(sheets, register, draft, holdings, held)
-  claim would_be_whole(register, draft, holdings, sent) == would_work(held, sheets.current, sent)
+  claim would_be_complete(register, draft, holdings, sent)
+    == stays_complete(held, sheets.current, sent)
   claim would_be_sound(register, draft, holdings, sent) == is_sound(held, sheets.current, sent)
 
   labels_identify_revisions(sheets, register, draft, holdings, held)
@@ -113,7 +114,7 @@ proof fn same_sheets_can_go(
   prove every sent: Map<Sheet, Reason> {
     would_be_sound(register, draft, holdings, sent) == is_sound(held, sheets.current, sent)
   } by {
-    same_choices_work(sheets, register, draft, holdings, held, sent)
+    same_choices_are_sound(sheets, register, draft, holdings, held, sent)
   }
 }
 
@@ -168,16 +169,16 @@ proof fn nothing_is_spare(
   claim sends_nothing_spare(register, draft, recipient, holdings, lists)
 
   prove every other: Map<Sheet, Reason> {
-    if is_workable(register, draft, recipient, holdings, other) {
+    if is_complete_choice(register, draft, recipient, holdings, other) {
       every sheet, _ in needed { other.has(sheet) }
     }
   } by {
-    same_choices_work(sheets, register, draft, holdings, held, other)
+    same_choices_are_sound(sheets, register, draft, holdings, held, other)
   }
 }
 
 // A needed sheet that's already held makes no difference.
-proof fn deliveries_work_as_needed(
+proof fn deliveries_are_as_sound_as_needed(
   sheets: Sheets,
   register: Register,
   draft: Draft,
@@ -199,7 +200,7 @@ proof fn deliveries_work_as_needed(
   }
 }
 
-proof fn works_if_anything_does(
+proof fn is_sound_if_any_choice_is(
   sheets: Sheets,
   register: Register,
   draft: Draft,
@@ -229,14 +230,14 @@ proof fn works_if_anything_does(
   }
 
   same_sheets_can_go(sheets, register, draft, holdings, held)
-  same_choices_work(sheets, register, draft, holdings, held, needed)
+  same_choices_are_sound(sheets, register, draft, holdings, held, needed)
   prove can_be_sent(register, draft, recipient, holdings)
     == would_be_sound(register, draft, holdings, needed)
   prove if can_be_sent(register, draft, recipient, holdings) {
-    is_workable(register, draft, recipient, holdings, needed)
+    is_complete_choice(register, draft, recipient, holdings, needed)
   }
 
-  deliveries_work_as_needed(sheets, register, draft, holdings, held, needed, lists)
+  deliveries_are_as_sound_as_needed(sheets, register, draft, holdings, held, needed, lists)
 }
 
 proof fn same_references_are_broken(
@@ -257,7 +258,7 @@ proof fn same_references_are_broken(
     )
   }
 
-  claim is_complete(set) == would_be_whole(register, draft, holdings, lists.deliveries)
+  claim is_complete(set) == would_be_complete(register, draft, holdings, lists.deliveries)
   claim refers_to_current(set, sheets.current, delivered)
     == avoids_withdrawn(register, draft, holdings, lists.deliveries)
   claim every broken: Broken {
@@ -275,8 +276,8 @@ proof fn bystander_needs_nothing(
 ) {
   require nothing.is_empty()
   require every sheet: Sheet { not is_owed(register, draft, recipient, holdings, sheet) }
-  claim if is_whole(register, holdings) {
-    is_workable(register, draft, recipient, holdings, nothing)
+  claim if holds_complete_set(register, holdings) {
+    is_complete_choice(register, draft, recipient, holdings, nothing)
       and can_be_sent(register, draft, recipient, holdings)
   }
 }
@@ -328,7 +329,7 @@ spec fn gets_sound_lists(
 }
 
 proof fn sets_are_as_planned(before: Register, after: Register, draft: Draft) {
-  require every_set_is_whole(before), issues_staged(before, after, draft)
+  require every_set_is_complete(before), issues_staged(before, after, draft)
   require every recipient: Recipient { gets_sound_lists(before, after, draft, recipient) }
   claim every recipient: Recipient {
     if before.recipients.row(recipient) is some(had)
@@ -350,9 +351,9 @@ proof fn sets_are_as_planned(before: Register, after: Register, draft: Draft) {
 }
 
 proof fn sound_lists_keep_promises(before: Register, after: Register, draft: Draft) {
-  require every_set_is_whole(before), issues_staged(before, after, draft)
+  require every_set_is_complete(before), issues_staged(before, after, draft)
   require every recipient: Recipient { gets_sound_lists(before, after, draft, recipient) }
-  claim every_set_is_whole(after)
+  claim every_set_is_complete(after)
   claim all_lists_are_true(before, after)
   claim no_withdrawn_detail_is_sent(before, after)
 
@@ -360,7 +361,7 @@ proof fn sound_lists_keep_promises(before: Register, after: Register, draft: Dra
 }
 
 proof fn new_sheets_are_referenced(before: Register, after: Register, draft: Draft) {
-  require every_set_is_whole(before), issues_staged(before, after, draft)
+  require every_set_is_complete(before), issues_staged(before, after, draft)
   require every recipient: Recipient { gets_sound_lists(before, after, draft, recipient) }
   require every recipient: Recipient {
     if before.recipients.row(recipient) is some(had) {
@@ -394,7 +395,7 @@ proof fn new_sheets_are_referenced(before: Register, after: Register, draft: Dra
 }
 
 proof fn selection_sends_staged(plan: Plan, register: Register, draft: Draft) {
-  require every_set_is_whole(register), has_new_labels(register, draft)
+  require every_set_is_complete(register), has_new_labels(register, draft)
   require every recipient: Recipient { plan.is_right_for(register, draft, recipient) }
   require any _, lists in plan.transmittals { not lists.deliveries.is_empty() }
   claim if not draft.is_circulated and draft.updated.is_empty() { plan.sends_all_staged(draft) }
