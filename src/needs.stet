@@ -17,6 +17,9 @@ pub type Reason =
   | follows(Sheet)    // The recipient's revision refers to a detail that's gone from that sheet.
   | update            // It replaces an old revision, by CIRCULATE or UPDATE.
 
+// For each sheet, some of those that refer to it.
+type SourcesByTarget = Map<Sheet, List<Sheet>>
+
 // Sending `sheet` means sending `target`, for a detail that only its current revision has.
 spec fn needs(held: DrawingSet, current: DrawingSet, sheet: Sheet, target: Sheet) -> Bool {
   opaque
@@ -27,11 +30,11 @@ spec fn needs(held: DrawingSet, current: DrawingSet, sheet: Sheet, target: Sheet
   }
 }
 
-// Sending `sheet` takes away a detail that the held revision of `source` refers to.
-spec fn strands(held: DrawingSet, current: DrawingSet, sheet: Sheet, source: Sheet) -> Bool {
+// Sending `target` means sending `sheet`, whose held revision refers to a detail that's gone.
+spec fn must_follow(held: DrawingSet, current: DrawingSet, sheet: Sheet, target: Sheet) -> Bool {
   opaque
-  held.get(source) is some(revision) and any reference in revision.references {
-    reference.sheet == sheet and not holds_detail(current, reference)
+  held.get(sheet) is some(revision) and any reference in revision.references {
+    reference.sheet == target and not holds_detail(current, reference)
   }
 }
 
@@ -47,7 +50,7 @@ pub spec fn has_true_reasons(
       :chosen => true
       :needed_by(source) =>
         source != sheet and sent.has(source) and needs(held, current, source, sheet)
-      :follows(target) => sent.has(target) and strands(held, current, target, sheet)
+      :follows(target) => sent.has(target) and must_follow(held, current, sheet, target)
       :update => false
     }
   }
@@ -112,7 +115,7 @@ pub spec fn is_sendable(held: DrawingSet, current: DrawingSet, sheet: Sheet) -> 
 // `current` has the newest revision of every sheet, including those that are being issued.
 pub fn needed_sheets(held: DrawingSet, current: DrawingSet, chosen: [Sheet]) -> Map<Sheet, Reason> {
   claim every sheet in chosen { result.has(sheet) }
-  claim every sheet, _ in result { is_followed(held, current, result, sheet) }
+  claim every sheet, _ in result { is_accompanied(held, current, result, sheet) }
   claim has_true_reasons(held, current, chosen, result)
 
   // Nothing is added that the issue could do without.
@@ -133,17 +136,16 @@ pub fn needed_sheets(held: DrawingSet, current: DrawingSet, chosen: [Sheet]) -> 
   }
 
   var needed = Map<Sheet, Reason>(), pending = List<Sheet>()
-  chosen_set = Set.of(chosen)
-  add_needs(edit needed, edit pending, chosen_set, :chosen)
+  add_needs(edit needed, edit pending, chosen, :chosen)
 
-  stranded = stranded_sheets(held, current, chosen_set)
+  followers = sheets_that_follow(held, current, Set.of(chosen))
   while not pending.is_empty() {
     invariant every sheet in chosen { needed.has(sheet) }
     invariant every sheet in pending { needed.has(sheet) }
     invariant has_true_reasons(held, current, chosen, needed)
     invariant every sheet, _ in needed { is_unavoidable(held, current, chosen, sheet) }
     invariant every sheet, _ in needed {
-      pending.has(sheet) or is_followed(held, current, needed, sheet)
+      pending.has(sheet) or is_accompanied(held, current, needed, sheet)
     }
 
     invariant if every sheet in chosen { is_sendable(held, current, sheet) } {
@@ -153,8 +155,9 @@ pub fn needed_sheets(held: DrawingSet, current: DrawingSet, chosen: [Sheet]) -> 
     sheet = pending.pop() else panic("it isn't empty")
     proof consequences_are_unavoidable(held, current, chosen, sheet)
     proof consequences_are_sendable(held, current, sheet)
-    add_needs(edit needed, edit pending, missing_targets(held, current, sheet), :needed_by(sheet))
-    if stranded.get(sheet) is some(sources) {
+    targets = missing_targets(held, current, sheet).into_list()
+    add_needs(edit needed, edit pending, targets, :needed_by(sheet))
+    if followers.get(sheet) is some(sources) {
       add_needs(edit needed, edit pending, sources, :follows(sheet))
     }
   }
@@ -168,7 +171,7 @@ pub fn needed_sheets(held: DrawingSet, current: DrawingSet, chosen: [Sheet]) -> 
 fn add_needs(
   edit needed: Map<Sheet, Reason>,
   edit pending: List<Sheet>,
-  sheets: Set<Sheet>,
+  sheets: [Sheet],
   reason: Reason,
 ) {
   claim every sheet: Sheet {
@@ -212,60 +215,61 @@ fn missing_targets(held: DrawingSet, current: DrawingSet, sheet: Sheet) -> Set<S
 
 // Returns, for each sheet that has dropped details, the held sheets that still refer to one. The
 // chosen sheets go anyway, so they're left out, which spares a reissue most of its work.
-fn stranded_sheets(
+fn sheets_that_follow(
   held: DrawingSet,
   current: DrawingSet,
   chosen: Set<Sheet>,
-) -> Map<Sheet, Set<Sheet>> {
+) -> SourcesByTarget {
   claim every sheet: Sheet {
     every source: Sheet {
-      is_listed(result, sheet, source)
-        == (not chosen.has(source) and strands(held, current, sheet, source))
+      is_source(result, sheet, source)
+        == (not chosen.has(source) and must_follow(held, current, source, sheet))
     }
   }
 
-  var stranded = Map<Sheet, Set<Sheet>>()
+  var followers = SourcesByTarget()
   for source, revision in held {
     invariant every sheet: Sheet {
       every other: Sheet {
-        is_listed(stranded, sheet, other)
+        is_source(followers, sheet, other)
           == (not _rest.has(other)
             and not chosen.has(other)
-            and strands(held, current, sheet, other))
+            and must_follow(held, current, other, sheet))
       }
     }
 
     if chosen.has(source) { continue }
 
-    spec before = stranded
+    spec before = followers
     for at, reference in revision.references {
       invariant every sheet: Sheet {
         every other: Sheet {
-          if is_listed(before, sheet, other) { is_listed(stranded, sheet, other) }
+          if is_source(before, sheet, other) { is_source(followers, sheet, other) }
         }
       }
 
       invariant every sheet: Sheet {
         every other: Sheet {
-          if is_listed(stranded, sheet, other) {
-            is_listed(before, sheet, other)
-              or (other == source and strands(held, current, sheet, source))
+          if is_source(followers, sheet, other) {
+            is_source(before, sheet, other)
+              or (other == source and must_follow(held, current, source, sheet))
           }
         }
       }
 
       invariant every i in 0..at {
         holds_detail(current, revision.references[i])
-          or is_listed(stranded, revision.references[i].sheet, source)
+          or is_source(followers, revision.references[i].sheet, source)
       }
 
       if not leads_somewhere(reference, current) {
-        stranded.get_or_insert(reference.sheet, Set()).add(source)
+        edit sources = followers.get_or_insert(reference.sheet, [])
+        if sources.last() != source { sources.push(source) }
       }
     }
   }
 
-  stranded
+  followers
 }
 
 // ## Catching up
@@ -288,7 +292,7 @@ pub fn blocked_sheets(held: DrawingSet, current: DrawingSet) -> Set<Sheet> {
   var sent = needed_sheets(held, current, held.keys())
   var pending = sent.keys().filter(sheet => has_dead_reference(current, sheet))
   if pending.is_empty() {
-    proof followed_sheets_are_sound(held, current, sent)
+    proof accompanied_sheets_are_sound(held, current, sent)
     return Set()
   }
 
@@ -306,7 +310,7 @@ pub fn blocked_sheets(held: DrawingSet, current: DrawingSet) -> Set<Sheet> {
 
     invariant every sheet: Sheet {
       if sent.has(sheet) and not pending.has(sheet) {
-        not refers_to_nothing(current, sheet) and is_followed(held, current, sent, sheet)
+        not refers_to_nothing(current, sheet) and is_accompanied(held, current, sent, sheet)
       }
     }
 
@@ -317,7 +321,7 @@ pub fn blocked_sheets(held: DrawingSet, current: DrawingSet) -> Set<Sheet> {
     pending += dropped_targets(held, current, sheet)
   }
 
-  proof followed_sheets_are_sound(held, current, sent)
+  proof accompanied_sheets_are_sound(held, current, sent)
   Set.of(held.keys().filter(sheet => not sent.has(sheet)))
 }
 
@@ -333,19 +337,19 @@ fn sheets_that_need(
   held: DrawingSet,
   current: DrawingSet,
   sent: Map<Sheet, Reason>,
-) -> Map<Sheet, List<Sheet>> {
+) -> SourcesByTarget {
   claim every target: Sheet {
     every source: Sheet {
-      is_needer(result, target, source)
+      is_source(result, target, source)
         == (sent.has(source) and needs(held, current, source, target))
     }
   }
 
-  var needers = Map<Sheet, List<Sheet>>()
+  var needers = SourcesByTarget()
   for source, _ in sent {
     invariant every target: Sheet {
       every other: Sheet {
-        is_needer(needers, target, other)
+        is_source(needers, target, other)
           == (sent.has(other) and not _rest.has(other) and needs(held, current, other, target))
       }
     }
@@ -355,8 +359,8 @@ fn sheets_that_need(
     for target in targets {
       invariant every sheet: Sheet {
         every other: Sheet {
-          is_needer(needers, sheet, other)
-            == (is_needer(before, sheet, other)
+          is_source(needers, sheet, other)
+            == (is_source(before, sheet, other)
               or (other == source and targets.has(sheet) and not _rest.has(sheet)))
         }
       }
@@ -370,7 +374,9 @@ fn sheets_that_need(
 
 // Returns the sheets that have dropped a detail which the held revision of this one refers to.
 fn dropped_targets(held: DrawingSet, current: DrawingSet, sheet: Sheet) -> List<Sheet> {
-  claim every target: Sheet { result.has(target) == strands(held, current, target, sheet) }
+  claim every target: Sheet {
+    result.has(target) == must_follow(held, current, sheet, target)
+  }
 
   revision = held.get(sheet) else return []
   revision.references.filter(it => not leads_somewhere(it, current)).map(it => it.sheet)
@@ -378,23 +384,19 @@ fn dropped_targets(held: DrawingSet, current: DrawingSet, sheet: Sheet) -> List<
 
 // ## For the proofs
 
-spec fn is_listed(stranded: Map<Sheet, Set<Sheet>>, sheet: Sheet, source: Sheet) -> Bool {
-  stranded.get(sheet) is some(sources) and sources.has(source)
-}
-
-spec fn is_needer(needers: Map<Sheet, List<Sheet>>, sheet: Sheet, source: Sheet) -> Bool {
-  needers.get(sheet) is some(sources) and sources.has(source)
+spec fn is_source(index: SourcesByTarget, target: Sheet, source: Sheet) -> Bool {
+  index.get(target) is some(sources) and sources.has(source)
 }
 
 // Everything that has to go with this sheet is there.
-spec fn is_followed(
+spec fn is_accompanied(
   held: DrawingSet,
   current: DrawingSet,
   sent: Map<Sheet, Reason>,
   sheet: Sheet,
 ) -> Bool {
   every other: Sheet {
-    if needs(held, current, sheet, other) or strands(held, current, sheet, other) {
+    if needs(held, current, sheet, other) or must_follow(held, current, other, sheet) {
       sent.has(other)
     }
   }
@@ -408,7 +410,7 @@ proof fn consequences_are_unavoidable(
 ) {
   require is_unavoidable(held, current, chosen, sheet)
   claim every other: Sheet {
-    if needs(held, current, sheet, other) or strands(held, current, sheet, other) {
+    if needs(held, current, sheet, other) or must_follow(held, current, other, sheet) {
       is_unavoidable(held, current, chosen, other)
     }
   }
@@ -421,7 +423,7 @@ proof fn stays_complete_if_any_choice_does(
   sent: Map<Sheet, Reason>,
 ) {
   require every sheet, _ in sent { is_unavoidable(held, current, chosen, sheet) }
-  require every sheet, _ in sent { is_followed(held, current, sent, sheet) }
+  require every sheet, _ in sent { is_accompanied(held, current, sent, sheet) }
   claim every other: Map<Sheet, Reason> {
     if is_complete(held)
         and stays_complete(held, current, other)
@@ -434,7 +436,7 @@ proof fn stays_complete_if_any_choice_does(
 proof fn consequences_are_sendable(held: DrawingSet, current: DrawingSet, sheet: Sheet) {
   claim if is_sendable(held, current, sheet) {
     every other: Sheet {
-      if needs(held, current, sheet, other) or strands(held, current, sheet, other) {
+      if needs(held, current, sheet, other) or must_follow(held, current, other, sheet) {
         is_sendable(held, current, other)
       }
     }
@@ -446,7 +448,7 @@ proof fn sendable_sheets_go_together(
   current: DrawingSet,
   sent: Map<Sheet, Reason>,
 ) {
-  require every sheet, _ in sent { is_followed(held, current, sent, sheet) }
+  require every sheet, _ in sent { is_accompanied(held, current, sent, sheet) }
   claim if is_complete(held) and every sheet, _ in sent { is_sendable(held, current, sheet) } {
     is_sound(held, current, sent)
   }
@@ -462,20 +464,20 @@ spec fn cannot_be_delivered(held: DrawingSet, current: DrawingSet, sheet: Sheet)
 proof fn causes_cannot_be_delivered(held: DrawingSet, current: DrawingSet, sheet: Sheet) {
   require cannot_be_delivered(held, current, sheet)
   claim every other: Sheet {
-    if needs(held, current, other, sheet) or strands(held, current, other, sheet) {
+    if needs(held, current, other, sheet) or must_follow(held, current, sheet, other) {
       cannot_be_delivered(held, current, other)
     }
   }
 }
 
-proof fn followed_sheets_are_sound(
+proof fn accompanied_sheets_are_sound(
   held: DrawingSet,
   current: DrawingSet,
   sent: Map<Sheet, Reason>,
 ) {
   require every sheet: Sheet {
     if sent.has(sheet) {
-      not refers_to_nothing(current, sheet) and is_followed(held, current, sent, sheet)
+      not refers_to_nothing(current, sheet) and is_accompanied(held, current, sent, sheet)
     }
   }
 

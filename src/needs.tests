@@ -24,7 +24,7 @@ test "a held sheet follows one that drops a detail which it refers to" {
   expect added_to_plan(held, current) == [("DOOR", :needed_by("WALL")), ("WALL", :follows("PLAN"))]
 }
 
-test "a sheet that's added can strand another" {
+test "a sheet that's added can make another follow it" {
   held = ["WALL A 4", "ROOF A 4/WALL"]
   current = ["PLAN A 5/WALL", "WALL B 5", "ROOF B 5/WALL"]
   expect added_to_plan(held, current) == [("ROOF", :follows("WALL")), ("WALL", :needed_by("PLAN"))]
