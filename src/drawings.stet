@@ -22,6 +22,9 @@ pub type Cause =
 // A reference that stops an issue, and the sheet that it's on.
 pub data Broken { from: Sheet, reference: Reference, cause: Cause }
 
+// A superseded revision that an updated recipient keeps, since the current one can't go to it.
+pub data Blocked { held: Label, current: Label }
+
 pub spec fn holds_detail(set: DrawingSet, reference: Reference) -> Bool {
   set.get(reference.sheet) is some(target) and target.details.has(reference.detail)
 }

@@ -1,12 +1,12 @@
 // What a draft has to mean for one recipient, stated on the draft and on the register's rows from
 // before the issue. Only proofs read these, and they call none of the code that they judge.
 import ./drafts { Draft }
-import ./drawings { Broken, Revision }
+import ./drawings { Blocked, Broken, Revision }
 import ./names { Recipient, Sheet }
 import ./needs { Reason }
 import ./promises { current_revision, has_detail, held_revision }
 import ./register { Register }
-import ./transmittals { Holdings, Transmittal, Withdrawal }
+import ./transmittals { Holdings, Transmittal }
 
 // The sheet's current revision, once the draft is issued.
 pub spec fn newest_revision(register: Register, draft: Draft, sheet: Sheet) -> Frozen<Revision>? {
@@ -398,7 +398,7 @@ pub spec fn reports_blocked(
   recipient: Recipient,
   holdings: Holdings,
   lists: Transmittal,
-  blocked: Map<Sheet, Withdrawal>,
+  blocked: Map<Sheet, Blocked>,
 ) -> Bool {
   every sheet: Sheet {
     blocked.has(sheet)
@@ -407,8 +407,8 @@ pub spec fn reports_blocked(
         and not lists.deliveries.has(sheet))
   }
     and every sheet, kept in blocked {
-      holdings.get(sheet) == kept.label
-        and newest_revision(register, draft, sheet)?.label == kept.superseded_by
+      holdings.get(sheet) == kept.held
+        and newest_revision(register, draft, sheet)?.label == kept.current
     }
 }
 

@@ -2,7 +2,7 @@
 part proofs/plans
 
 import ./drafts { Draft }
-import ./drawings { Broken, broken_references, DrawingSet }
+import ./drawings { Blocked, Broken, broken_references, DrawingSet }
 import ./names { Label, Recipient, Sheet }
 import ./needs { blocked_sheets, needed_sheets, Reason }
 import ./outcomes {
@@ -18,7 +18,7 @@ import ./promises {
 import ./refusal { Refusal }
 import ./register { Issue, IssueNumber, max_sheets, Register }
 import ./stranded { Stranded }
-import ./transmittals { Holdings, Transmittal, Withdrawal }
+import ./transmittals { Holdings, Transmittal }
 
 // These two limit how long an issue takes, since other writers wait for it (NOTES.md). Each is a
 // total over the recipients.
@@ -31,7 +31,7 @@ const max_broken_listed = 1_000  // for each recipient
 pub type Plan {
   pub readonly transmittals: Map<Recipient, Transmittal> = Map(),
   pub readonly broken: Map<Recipient, List<Broken>> = Map(),
-  pub readonly blocked: Map<Recipient, Map<Sheet, Withdrawal>> = Map(),
+  pub readonly blocked: Map<Recipient, Map<Sheet, Blocked>> = Map(),
 }
 
 // The part of a plan that's the same for every recipient.
@@ -45,7 +45,7 @@ type Sheets {
 type Outcome {
   transmittal: Transmittal,
   broken: List<Broken> = [],
-  blocked: Map<Sheet, Withdrawal> = Map(),  // The superseded sheets that it keeps, if it's updated.
+  blocked: Map<Sheet, Blocked> = Map(),
   reference_count: Int = 0,
 }
 
@@ -203,7 +203,7 @@ fn Sheets.outcome_for(
   broken = broken_references(set, @current, delivered, max_broken_listed + 1)
   var outcome = Outcome { transmittal, broken, reference_count }
   if is_updated {
-    outcome.blocked = outcome.transmittal.left_outstanding(holdings, @current)
+    outcome.blocked = @left_blocked(holdings, outcome.transmittal)
   }
 
   outcome
@@ -260,6 +260,30 @@ fn Sheets.owed_to(
 
   if draft.selected.has(recipient) { owed += @chosen }
   owed
+}
+
+// Returns the superseded revisions that an updated recipient would still hold.
+fn Sheets.left_blocked(self, holdings: Holdings, transmittal: Transmittal) -> Map<Sheet, Blocked> {
+  claim every sheet: Sheet {
+    result.has(sheet)
+      == (holdings.has(sheet)
+        and holdings.get(sheet) != @current.get(sheet)?.label
+        and not transmittal.deliveries.has(sheet))
+  }
+
+  claim every sheet, kept in result {
+    holdings.get(sheet) == kept.held and @current.get(sheet)?.label == kept.current
+  }
+
+  var blocked = Map<Sheet, Blocked>()
+  for sheet, held in holdings {
+    current = @current[sheet].label
+    if held != current and not transmittal.deliveries.has(sheet) {
+      blocked[sheet] = Blocked { held, current }
+    }
+  }
+
+  blocked
 }
 
 // `update` comes before any reason that a reference gives.
@@ -445,8 +469,8 @@ pub fn Plan.lines(self, warnings: [Stranded]) -> List<Text> {
 
   for recipient, kept in @blocked {
     for sheet in kept.keys().sorted() {
-      Withdrawal { label, superseded_by } = kept[sheet]
-      lines.push("blocked {recipient} {sheet} {label} {superseded_by}")
+      Blocked { held, current } = kept[sheet]
+      lines.push("blocked {recipient} {sheet} {held} {current}")
     }
   }
 

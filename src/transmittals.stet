@@ -98,34 +98,6 @@ pub spec fn Transmittal.label_after(self, sheet: Sheet, had: Label?) -> Label? {
   @deliveries.get(sheet)?.label else had
 }
 
-// Returns the superseded revisions that the recipient would still hold.
-pub fn Transmittal.left_outstanding(
-  self,
-  held: Holdings,
-  current: DrawingSet,
-) -> Map<Sheet, Withdrawal> {
-  claim every sheet: Sheet {
-    result.has(sheet)
-      == (held.has(sheet)
-        and held.get(sheet) != current.get(sheet)?.label
-        and not @deliveries.has(sheet))
-  }
-
-  claim every sheet, kept in result {
-    held.get(sheet) == kept.label and current.get(sheet)?.label == kept.superseded_by
-  }
-
-  var kept = Map<Sheet, Withdrawal>()
-  for sheet, label in held {
-    superseded_by = current[sheet].label
-    if label != superseded_by and not @deliveries.has(sheet) {
-      kept[sheet] = Withdrawal { label, superseded_by }
-    }
-  }
-
-  kept
-}
-
 pub fn Transmittal.size(self) -> Int { @deliveries.size + @withdrawals.size }
 
 // Both lists are in the order of their sheets.
