@@ -1,4 +1,5 @@
-// Works out which sheets a recipient needs at their current revisions.
+// Works out which sheets a recipient needs at their current revisions, given those that it's owed
+// by SELECT, CIRCULATE or UPDATE.
 //
 // A recipient's set was complete before the issue, so sending it a sheet can break a reference in
 // only two ways, and each has just one remedy:
@@ -6,16 +7,16 @@
 //   go too.
 // - The new revision drops a detail that one of the recipient's other sheets refers to. That sheet
 //   has to be brought up to date too.
-// So there's nothing to search for. Following those two from the chosen sheets gives the smallest
+// So there's nothing to search for. Following those two from the owed sheets gives the smallest
 // issue that could keep the set complete, and if that one doesn't, nor would any other.
 import ./drawings { DrawingSet, holds_detail, is_complete, leads_somewhere }
 import ./names { Sheet }
 
-pub type Reason =
-  | chosen            // The drafter staged or included it, and selected the recipient.
+// Why a sheet has to go.
+pub type Need =
+  | owed              // It goes for its own sake, and not for a reference's.
   | needed_by(Sheet)  // That sheet refers to a detail on it which the recipient lacks.
   | follows(Sheet)    // The recipient's revision refers to a detail that's gone from that sheet.
-  | update            // It replaces an old revision, by CIRCULATE or UPDATE.
 
 // For each sheet, some of those that refer to it.
 type SourcesByTarget = Map<Sheet, List<Sheet>>
@@ -38,30 +39,25 @@ spec fn must_follow(held: DrawingSet, current: DrawingSet, sheet: Sheet, target:
   }
 }
 
-// A sheet that the drafter chose says so. Any other names the sent sheet that it has to go with.
-pub spec fn has_true_reasons(
+// An owed sheet says so. Any other names the sent sheet that it has to go with.
+pub spec fn has_true_needs(
   held: DrawingSet,
   current: DrawingSet,
-  chosen: [Sheet],
-  sent: Map<Sheet, Reason>,
+  owed: [Sheet],
+  sent: Map<Sheet, Need>,
 ) -> Bool {
-  every sheet, reason in sent {
-    (reason == :chosen) == chosen.has(sheet) and match reason {
-      :chosen => true
+  every sheet, need in sent {
+    (need == :owed) == owed.has(sheet) and match need {
+      :owed => true
       :needed_by(source) =>
         source != sheet and sent.has(source) and needs(held, current, source, sheet)
       :follows(target) => sent.has(target) and must_follow(held, current, sheet, target)
-      :update => false
     }
   }
 }
 
 // Sending just these sheets would leave every reference leading somewhere.
-pub spec fn stays_complete(
-  held: DrawingSet,
-  current: DrawingSet,
-  sent: Map<Sheet, Reason>,
-) -> Bool {
+pub spec fn stays_complete(held: DrawingSet, current: DrawingSet, sent: Map<Sheet, Need>) -> Bool {
   every sheet: Sheet {
     if (if sent.has(sheet) { current.get(sheet) } else { held.get(sheet) }) is some(revision) {
       every reference in revision.references {
@@ -75,16 +71,16 @@ pub spec fn stays_complete(
   }
 }
 
-// No issue of the chosen sheets leaves a complete set without this one.
+// No issue of the owed sheets leaves a complete set without this one.
 pub spec fn is_unavoidable(
   held: DrawingSet,
   current: DrawingSet,
-  chosen: [Sheet],
+  owed: [Sheet],
   sheet: Sheet,
 ) -> Bool {
   opaque
-  every sent: Map<Sheet, Reason> {
-    if stays_complete(held, current, sent) and chosen.all(it => sent.has(it)) { sent.has(sheet) }
+  every sent: Map<Sheet, Need> {
+    if stays_complete(held, current, sent) and owed.all(it => sent.has(it)) { sent.has(sheet) }
   }
 }
 
@@ -99,7 +95,7 @@ pub spec fn is_held_already(held: DrawingSet, current: DrawingSet, sheet: Sheet)
 }
 
 // Sending just these sheets would leave no broken reference, whatever its cause.
-pub spec fn is_sound(held: DrawingSet, current: DrawingSet, sent: Map<Sheet, Reason>) -> Bool {
+pub spec fn is_sound(held: DrawingSet, current: DrawingSet, sent: Map<Sheet, Need>) -> Bool {
   stays_complete(held, current, sent) and every sheet: Sheet {
     if sent.has(sheet) {
       is_held_already(held, current, sheet) or not refers_to_nothing(current, sheet)
@@ -109,51 +105,51 @@ pub spec fn is_sound(held: DrawingSet, current: DrawingSet, sent: Map<Sheet, Rea
 
 pub spec fn is_sendable(held: DrawingSet, current: DrawingSet, sheet: Sheet) -> Bool {
   opaque
-  any sent: Map<Sheet, Reason> { is_sound(held, current, sent) and sent.has(sheet) }
+  any sent: Map<Sheet, Need> { is_sound(held, current, sent) and sent.has(sheet) }
 }
 
 // `current` has the newest revision of every sheet, including those that are being issued.
-pub fn needed_sheets(held: DrawingSet, current: DrawingSet, chosen: [Sheet]) -> Map<Sheet, Reason> {
-  claim every sheet in chosen { result.has(sheet) }
+pub fn needed_sheets(held: DrawingSet, current: DrawingSet, owed: [Sheet]) -> Map<Sheet, Need> {
+  claim every sheet in owed { result.has(sheet) }
   claim every sheet, _ in result { is_accompanied(held, current, result, sheet) }
-  claim has_true_reasons(held, current, chosen, result)
+  claim has_true_needs(held, current, owed, result)
 
   // Nothing is added that the issue could do without.
-  claim every sheet, _ in result { is_unavoidable(held, current, chosen, sheet) }
+  claim every sheet, _ in result { is_unavoidable(held, current, owed, sheet) }
 
   // If any choice of sheets would leave a complete set, this one does.
-  claim every other: Map<Sheet, Reason> {
+  claim every other: Map<Sheet, Need> {
     if is_complete(held)
         and stays_complete(held, current, other)
-        and chosen.all(it => other.has(it)) {
+        and owed.all(it => other.has(it)) {
       stays_complete(held, current, result)
     }
   }
 
   // Sheets that can each go can all go together.
-  claim if is_complete(held) and every sheet in chosen { is_sendable(held, current, sheet) } {
+  claim if is_complete(held) and every sheet in owed { is_sendable(held, current, sheet) } {
     is_sound(held, current, result)
   }
 
-  var needed = Map<Sheet, Reason>(), pending = List<Sheet>()
-  add_needs(edit needed, edit pending, chosen, :chosen)
+  var needed = Map<Sheet, Need>(), pending = List<Sheet>()
+  add_needs(edit needed, edit pending, owed, :owed)
 
-  followers = sheets_that_follow(held, current, Set.of(chosen))
+  followers = sheets_that_follow(held, current, Set.of(owed))
   while not pending.is_empty() {
-    invariant every sheet in chosen { needed.has(sheet) }
+    invariant every sheet in owed { needed.has(sheet) }
     invariant every sheet in pending { needed.has(sheet) }
-    invariant has_true_reasons(held, current, chosen, needed)
-    invariant every sheet, _ in needed { is_unavoidable(held, current, chosen, sheet) }
+    invariant has_true_needs(held, current, owed, needed)
+    invariant every sheet, _ in needed { is_unavoidable(held, current, owed, sheet) }
     invariant every sheet, _ in needed {
       pending.has(sheet) or is_accompanied(held, current, needed, sheet)
     }
 
-    invariant if every sheet in chosen { is_sendable(held, current, sheet) } {
+    invariant if every sheet in owed { is_sendable(held, current, sheet) } {
       every sheet, _ in needed { is_sendable(held, current, sheet) }
     }
 
     sheet = pending.pop() else panic("it isn't empty")
-    proof consequences_are_unavoidable(held, current, chosen, sheet)
+    proof consequences_are_unavoidable(held, current, owed, sheet)
     proof consequences_are_sendable(held, current, sheet)
     targets = missing_targets(held, current, sheet).into_list()
     add_needs(edit needed, edit pending, targets, :needed_by(sheet))
@@ -162,22 +158,22 @@ pub fn needed_sheets(held: DrawingSet, current: DrawingSet, chosen: [Sheet]) -> 
     }
   }
 
-  proof stays_complete_if_any_choice_does(held, current, chosen, needed)
+  proof stays_complete_if_any_choice_does(held, current, owed, needed)
   proof sendable_sheets_go_together(held, current, needed)
   needed
 }
 
-// A sheet keeps the first reason that's found for it.
+// A sheet keeps the first need that's found for it.
 fn add_needs(
-  edit needed: Map<Sheet, Reason>,
+  edit needed: Map<Sheet, Need>,
   edit pending: List<Sheet>,
   sheets: [Sheet],
-  reason: Reason,
+  need: Need,
 ) {
   claim every sheet: Sheet {
     needed.get(sheet)
       == if sheets.has(sheet) and not (old needed).has(sheet) {
-        some(reason)
+        some(need)
       } else {
         (old needed).get(sheet)
       }
@@ -190,7 +186,7 @@ fn add_needs(
 
   for sheet in sheets {
     if needed.has(sheet) { continue }
-    needed[sheet] = reason
+    needed[sheet] = need
     pending.push(sheet)
   }
 }
@@ -214,16 +210,12 @@ fn missing_targets(held: DrawingSet, current: DrawingSet, sheet: Sheet) -> Set<S
 }
 
 // Returns, for each sheet that has dropped details, the held sheets that still refer to one. The
-// chosen sheets go anyway, so they're left out, which spares a reissue most of its work.
-fn sheets_that_follow(
-  held: DrawingSet,
-  current: DrawingSet,
-  chosen: Set<Sheet>,
-) -> SourcesByTarget {
+// owed sheets go anyway, so they're left out, which spares a reissue most of its work.
+fn sheets_that_follow(held: DrawingSet, current: DrawingSet, owed: Set<Sheet>) -> SourcesByTarget {
   claim every sheet: Sheet {
     every source: Sheet {
       is_source(result, sheet, source)
-        == (not chosen.has(source) and must_follow(held, current, source, sheet))
+        == (not owed.has(source) and must_follow(held, current, source, sheet))
     }
   }
 
@@ -233,12 +225,12 @@ fn sheets_that_follow(
       every other: Sheet {
         is_source(followers, sheet, other)
           == (not _rest.has(other)
-            and not chosen.has(other)
+            and not owed.has(other)
             and must_follow(held, current, other, sheet))
       }
     }
 
-    if chosen.has(source) { continue }
+    if owed.has(source) { continue }
 
     spec before = followers
     for at, reference in revision.references {
@@ -336,7 +328,7 @@ fn has_dead_reference(current: DrawingSet, sheet: Sheet) -> Bool {
 fn sheets_that_need(
   held: DrawingSet,
   current: DrawingSet,
-  sent: Map<Sheet, Reason>,
+  sent: Map<Sheet, Need>,
 ) -> SourcesByTarget {
   claim every target: Sheet {
     every source: Sheet {
@@ -392,7 +384,7 @@ spec fn is_source(index: SourcesByTarget, target: Sheet, source: Sheet) -> Bool 
 spec fn is_accompanied(
   held: DrawingSet,
   current: DrawingSet,
-  sent: Map<Sheet, Reason>,
+  sent: Map<Sheet, Need>,
   sheet: Sheet,
 ) -> Bool {
   every other: Sheet {
@@ -405,13 +397,13 @@ spec fn is_accompanied(
 proof fn consequences_are_unavoidable(
   held: DrawingSet,
   current: DrawingSet,
-  chosen: [Sheet],
+  owed: [Sheet],
   sheet: Sheet,
 ) {
-  require is_unavoidable(held, current, chosen, sheet)
+  require is_unavoidable(held, current, owed, sheet)
   claim every other: Sheet {
     if needs(held, current, sheet, other) or must_follow(held, current, other, sheet) {
-      is_unavoidable(held, current, chosen, other)
+      is_unavoidable(held, current, owed, other)
     }
   }
 }
@@ -419,15 +411,15 @@ proof fn consequences_are_unavoidable(
 proof fn stays_complete_if_any_choice_does(
   held: DrawingSet,
   current: DrawingSet,
-  chosen: [Sheet],
-  sent: Map<Sheet, Reason>,
+  owed: [Sheet],
+  sent: Map<Sheet, Need>,
 ) {
-  require every sheet, _ in sent { is_unavoidable(held, current, chosen, sheet) }
+  require every sheet, _ in sent { is_unavoidable(held, current, owed, sheet) }
   require every sheet, _ in sent { is_accompanied(held, current, sent, sheet) }
-  claim every other: Map<Sheet, Reason> {
+  claim every other: Map<Sheet, Need> {
     if is_complete(held)
         and stays_complete(held, current, other)
-        and chosen.all(it => other.has(it)) {
+        and owed.all(it => other.has(it)) {
       stays_complete(held, current, sent)
     }
   }
@@ -446,7 +438,7 @@ proof fn consequences_are_sendable(held: DrawingSet, current: DrawingSet, sheet:
 proof fn sendable_sheets_go_together(
   held: DrawingSet,
   current: DrawingSet,
-  sent: Map<Sheet, Reason>,
+  sent: Map<Sheet, Need>,
 ) {
   require every sheet, _ in sent { is_accompanied(held, current, sent, sheet) }
   claim if is_complete(held) and every sheet, _ in sent { is_sendable(held, current, sheet) } {
@@ -473,7 +465,7 @@ proof fn causes_cannot_be_delivered(held: DrawingSet, current: DrawingSet, sheet
 proof fn accompanied_sheets_are_sound(
   held: DrawingSet,
   current: DrawingSet,
-  sent: Map<Sheet, Reason>,
+  sent: Map<Sheet, Need>,
 ) {
   require every sheet: Sheet {
     if sent.has(sheet) {

@@ -1,9 +1,9 @@
 import ./samples { set_of }
 
-// Returns the needed sheets other than PLAN, which is the chosen one.
-fn added_to_plan(held: [Str], current: [Str]) -> List<(Sheet, Reason)> {
+// Returns the needed sheets other than PLAN, which is the owed one.
+fn added_to_plan(held: [Str], current: [Str]) -> List<(Sheet, Need)> {
   var needed = needed_sheets(set_of(held), set_of(current), ["PLAN"])
-  expect needed.swap_remove("PLAN") == :chosen
+  expect needed.swap_remove("PLAN") == :owed
   needed.into_list().sorted_by(((sheet, _)) => sheet[..])
 }
 

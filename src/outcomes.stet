@@ -3,7 +3,7 @@
 import ./drafts { Draft }
 import ./drawings { Blocked, Broken, Revision }
 import ./names { Recipient, Sheet }
-import ./needs { Reason }
+import ./needs { Need }
 import ./promises { current_revision, has_detail, held_revision }
 import ./register { Register }
 import ./transmittals { Holdings, Transmittal }
@@ -104,7 +104,7 @@ pub spec fn is_complete_choice(
   draft: Draft,
   recipient: Recipient,
   holdings: Holdings,
-  sent: Map<Sheet, Reason>,
+  sent: Map<Sheet, Need>,
 ) -> Bool {
   opaque
   would_be_complete(register, draft, holdings, sent) and every sheet: Sheet {
@@ -149,7 +149,7 @@ pub spec fn can_be_sent(
   holdings: Holdings,
 ) -> Bool {
   opaque
-  any sent: Map<Sheet, Reason> {
+  any sent: Map<Sheet, Need> {
     would_be_sound(register, draft, holdings, sent) and every sheet: Sheet {
       sent.has(sheet) or not is_due(register, draft, recipient, holdings, sheet)
     }
@@ -159,7 +159,7 @@ pub spec fn can_be_sent(
 // Some choice of sheets has this one, and no broken reference.
 pub spec fn can_go(register: Register, draft: Draft, holdings: Holdings, sheet: Sheet) -> Bool {
   opaque
-  any sent: Map<Sheet, Reason> {
+  any sent: Map<Sheet, Need> {
     would_be_sound(register, draft, holdings, sent) and sent.has(sheet)
   }
 }
@@ -262,7 +262,7 @@ pub spec fn sends_nothing_spare(
   holdings: Holdings,
   lists: Transmittal,
 ) -> Bool {
-  every other: Map<Sheet, Reason> {
+  every other: Map<Sheet, Need> {
     if is_complete_choice(register, draft, recipient, holdings, other) {
       every sheet, _ in lists.deliveries { other.has(sheet) }
     }
@@ -278,7 +278,7 @@ spec fn is_essential(
   sheet: Sheet,
 ) -> Bool {
   holdings.get(sheet) != newest_revision(register, draft, sheet)?.label
-    and every sent: Map<Sheet, Reason> {
+    and every sent: Map<Sheet, Need> {
       if is_complete_choice(register, draft, recipient, holdings, sent) { sent.has(sheet) }
     }
 }

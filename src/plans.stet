@@ -4,7 +4,7 @@ part proofs/plans
 import ./drafts { Draft }
 import ./drawings { Blocked, Broken, broken_references, DrawingSet }
 import ./names { Label, Recipient, Sheet }
-import ./needs { blocked_sheets, needed_sheets, Reason }
+import ./needs { blocked_sheets, Need, needed_sheets }
 import ./outcomes {
   adds_only_referenced, all_staged_have_to_be_sent, are_right, can_be_sent, has_new_labels,
   has_something_to_send, has_to_be_sent, is_chosen, is_due, has_no_sound_choice, is_up_to_date,
@@ -38,7 +38,7 @@ pub type Plan {
 type Sheets {
   current: DrawingSet,  // The newest revision of every sheet, once the staged ones are issued.
   revised: Set<Sheet>,
-  chosen: List<Sheet>,
+  chosen: List<Sheet>,  // The draft's sheets, whether staged or included.
 }
 
 // One recipient's part of a plan.
@@ -163,7 +163,9 @@ fn Sheets.outcome_for(
   prove are_updates(register, draft, recipient, holdings, updates)
   if not draft.selected.has(recipient) and not is_updated and updates.is_empty() {
     proof bystander_needs_nothing(register, draft, recipient, holdings, Map())
-    return Outcome { transmittal: transmittals.prepare(holdings, @current, @revised, Map()) }
+    return Outcome {
+      transmittal: transmittals.prepare(holdings, @current, @revised, Map(), updates),
+    }
   }
 
   prove every sheet in updates {
@@ -174,8 +176,7 @@ fn Sheets.outcome_for(
   var set = register.set_of(holdings)
   owed = @owed_to(draft, recipient, set, updates)
   needed = needed_sheets(set, @current, owed)
-  spec unmarked = needed
-  transmittal = transmittals.prepare(holdings, @current, @revised, mark_updates(needed, updates))
+  transmittal = transmittals.prepare(holdings, @current, @revised, needed, updates)
   proof {
     if is_filed(register) and holds_complete_set(register, holdings) {
       labels_identify_revisions(self, register, draft, holdings, set)
@@ -183,11 +184,11 @@ fn Sheets.outcome_for(
       prove every sheet in updates { set.has(sheet) and not is_held_already(set, @current, sheet) }
       prove are_owed(register, draft, recipient, holdings, owed)
       reasons_are_true(
-        self, register, draft, recipient, holdings, set, updates, owed, unmarked, transmittal,
+        self, register, draft, recipient, holdings, set, updates, owed, needed, transmittal,
       )
-      nothing_is_spare(self, register, draft, recipient, holdings, set, owed, unmarked, transmittal)
+      nothing_is_spare(self, register, draft, recipient, holdings, set, owed, needed, transmittal)
       is_sound_if_any_choice_is(
-        self, register, draft, recipient, holdings, set, owed, unmarked, transmittal,
+        self, register, draft, recipient, holdings, set, owed, needed, transmittal,
       )
     }
   }
@@ -284,24 +285,6 @@ fn Sheets.left_blocked(self, holdings: Holdings, transmittal: Transmittal) -> Ma
   }
 
   blocked
-}
-
-// `update` comes before any reason that a reference gives.
-fn mark_updates(take needed: Map<Sheet, Reason>, updates: Set<Sheet>) -> Map<Sheet, Reason> {
-  claim every sheet: Sheet {
-    result.get(sheet)
-      == if updates.has(sheet) and (old needed).has(sheet) {
-        some(Reason.update)
-      } else {
-        (old needed).get(sheet)
-      }
-  }
-
-  for sheet in updates {
-    if needed.has(sheet) { needed[sheet] = :update }
-  }
-
-  needed
 }
 
 // The plan is made here, and not taken from an earlier check, since other issues may have come

@@ -1,10 +1,27 @@
 // What one issue means for one recipient: the sheets to deliver, and the old ones to withdraw.
 import ./drawings { DrawingSet }
 import ./names { Label, Sheet }
-import ./needs { Reason }
+import ./needs { Need }
 
 // The revision of each sheet that a recipient holds.
 pub type Holdings = Map<Sheet, Label>
+
+pub type Reason =
+  | chosen            // The drafter staged or included it, and selected the recipient.
+  | needed_by(Sheet)  // That sheet refers to a detail on it which the recipient lacks.
+  | follows(Sheet)    // The recipient's revision refers to a detail that's gone from that sheet.
+  | update            // It replaces an old revision, by CIRCULATE or UPDATE.
+
+// An update says so even if it only goes for a reference's sake, as a blocked one does when a
+// broken sheet brings it. Any other sheet that's owed was chosen.
+pub fn reason_for(need: Need, is_update: Bool) -> Reason {
+  if is_update { return :update }
+  match need {
+    :owed => :chosen
+    :needed_by(source) => :needed_by(source)
+    :follows(target) => :follows(target)
+  }
+}
 
 pub data Delivery { label: Label, reason: Reason }
 
@@ -20,12 +37,14 @@ pub data Transmittal {
 pub fn Transmittal.empty() -> Transmittal { Transmittal { deliveries: Map(), withdrawals: Map() } }
 
 // `revised` has the sheets that get a new revision in this issue. `needed` is empty for someone who
-// isn't due anything, who is still told which of their sheets have been superseded.
+// isn't due anything, who is still told which of their sheets have been superseded. `updates` has
+// the held sheets that CIRCULATE or UPDATE asks to replace.
 pub fn prepare(
   held: Holdings,
   current: DrawingSet,
   revised: Set<Sheet>,
-  needed: Map<Sheet, Reason>,
+  needed: Map<Sheet, Need>,
+  updates: Set<Sheet>,
 ) -> Transmittal {
   claim not result.is_return
 
@@ -37,7 +56,8 @@ pub fn prepare(
   }
 
   claim every sheet, delivery in result.deliveries {
-    needed.get(sheet) == delivery.reason
+    needed.get(sheet) is some(need)
+      and delivery.reason == reason_for(need, updates.has(sheet))
       and current.get(sheet)?.label == delivery.label
       and held.get(sheet) != delivery.label
   }
@@ -60,9 +80,11 @@ pub fn prepare(
   claim every sheet, _ in result.withdrawals { revised.has(sheet) or result.deliveries.has(sheet) }
 
   var deliveries = Map<Sheet, Delivery>(), withdrawals = Map<Sheet, Withdrawal>()
-  for sheet, reason in needed {
+  for sheet, need in needed {
     label = current[sheet].label
-    if held.get(sheet) != label { deliveries[sheet] = Delivery { label, reason } }
+    if held.get(sheet) != label {
+      deliveries[sheet] = Delivery { label, reason: reason_for(need, updates.has(sheet)) }
+    }
   }
 
   for sheet, label in held {

@@ -3,7 +3,7 @@ part of plans
 
 import ../drawings { is_broken, is_complete, refers_to_current }
 import ../needs {
-  has_true_reasons, is_held_already, is_sendable, is_sound, is_unavoidable, stays_complete,
+  has_true_needs, is_held_already, is_sendable, is_sound, is_unavoidable, stays_complete,
 }
 import ../outcomes {
   avoids_withdrawn, can_go, gives_true_reasons, is_needed_by, is_owed, is_to_be_replaced,
@@ -11,6 +11,7 @@ import ../outcomes {
   withdraws_just_old, would_be_broken, would_be_sound, would_be_complete,
 }
 import ../promises { every_set_is_complete, held_revision, lists_are_true, revision_of }
+import ../transmittals { reason_for }
 
 // The sheets and the held set were read from these rows, which keep the register's rules.
 spec fn mirror_rows(
@@ -60,7 +61,7 @@ spec fn delivers(
   lists: Transmittal,
   holdings: Holdings,
   current: DrawingSet,
-  needed: Map<Sheet, Reason>,
+  needed: Map<Sheet, Need>,
 ) -> Bool {
   every sheet, _ in needed {
     current.get(sheet) is some(newest)
@@ -89,7 +90,7 @@ proof fn same_choices_are_sound(
   draft: Draft,
   holdings: Holdings,
   held: DrawingSet,
-  sent: Map<Sheet, Reason>,
+  sent: Map<Sheet, Need>,
 ) {
   require mirror_rows(sheets, register, draft, holdings, held)
   claim would_be_complete(register, draft, holdings, sent)
@@ -111,7 +112,7 @@ proof fn same_sheets_can_go(
     can_go(register, draft, holdings, sheet) == is_sendable(held, sheets.current, sheet)
   }
 
-  prove every sent: Map<Sheet, Reason> {
+  prove every sent: Map<Sheet, Need> {
     would_be_sound(register, draft, holdings, sent) == is_sound(held, sheets.current, sent)
   } by {
     same_choices_are_sound(sheets, register, draft, holdings, held, sent)
@@ -127,20 +128,16 @@ proof fn reasons_are_true(
   held: DrawingSet,
   updates: Set<Sheet>,
   owed: [Sheet],
-  needed: Map<Sheet, Reason>,
+  needed: Map<Sheet, Need>,
   lists: Transmittal,
 ) {
   require mirror_rows(sheets, register, draft, holdings, held)
   require are_updates(register, draft, recipient, holdings, updates)
   require are_owed(register, draft, recipient, holdings, owed)
   require delivers(lists, holdings, sheets.current, needed)
-  require has_true_reasons(held, sheets.current, owed, needed)
+  require has_true_needs(held, sheets.current, owed, needed)
   require every sheet, delivery in lists.deliveries {
-    if updates.has(sheet) {
-      delivery.reason == :update
-    } else {
-      needed.get(sheet) == delivery.reason
-    }
+    needed.get(sheet) is some(need) and delivery.reason == reason_for(need, updates.has(sheet))
   }
 
   claim gives_true_reasons(register, draft, recipient, holdings, lists)
@@ -159,7 +156,7 @@ proof fn nothing_is_spare(
   holdings: Holdings,
   held: DrawingSet,
   owed: [Sheet],
-  needed: Map<Sheet, Reason>,
+  needed: Map<Sheet, Need>,
   lists: Transmittal,
 ) {
   require mirror_rows(sheets, register, draft, holdings, held)
@@ -168,7 +165,7 @@ proof fn nothing_is_spare(
   require every sheet, _ in needed { is_unavoidable(held, sheets.current, owed, sheet) }
   claim sends_nothing_spare(register, draft, recipient, holdings, lists)
 
-  prove every other: Map<Sheet, Reason> {
+  prove every other: Map<Sheet, Need> {
     if is_complete_choice(register, draft, recipient, holdings, other) {
       every sheet, _ in needed { other.has(sheet) }
     }
@@ -184,7 +181,7 @@ proof fn deliveries_are_as_sound_as_needed(
   draft: Draft,
   holdings: Holdings,
   held: DrawingSet,
-  needed: Map<Sheet, Reason>,
+  needed: Map<Sheet, Need>,
   lists: Transmittal,
 ) {
   require mirror_rows(sheets, register, draft, holdings, held)
@@ -208,7 +205,7 @@ proof fn is_sound_if_any_choice_is(
   holdings: Holdings,
   held: DrawingSet,
   owed: [Sheet],
-  needed: Map<Sheet, Reason>,
+  needed: Map<Sheet, Need>,
   lists: Transmittal,
 ) {
   require mirror_rows(sheets, register, draft, holdings, held)
@@ -272,7 +269,7 @@ proof fn bystander_needs_nothing(
   draft: Draft,
   recipient: Recipient,
   holdings: Holdings,
-  nothing: Map<Sheet, Reason>,
+  nothing: Map<Sheet, Need>,
 ) {
   require nothing.is_empty()
   require every sheet: Sheet { not is_owed(register, draft, recipient, holdings, sheet) }
