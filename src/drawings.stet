@@ -14,6 +14,12 @@ pub fn Revision.item_count(self) -> Int { @details.size + @references.size }
 // One revision of each of some sheets, such as those that a recipient holds.
 pub type DrawingSet = Map<Sheet, Frozen<Revision>>
 
+pub fn count_references(set: DrawingSet) -> Int {
+  var count = 0
+  for _, revision in set { count += revision.references.size }
+  count
+}
+
 pub type Cause =
   | no_such_sheet     // The sheet has been neither issued nor staged.
   | no_such_detail    // The recipient wouldn't hold the detail.

@@ -132,9 +132,10 @@ pub fn needed_sheets(held: DrawingSet, current: DrawingSet, owed: [Sheet]) -> Ma
   }
 
   var needed = Map<Sheet, Need>(), pending = List<Sheet>()
-  add_needs(edit needed, edit pending, owed, :owed)
+  owed_set = Set.of(owed)
+  add_needs(edit needed, edit pending, owed_set, :owed)
 
-  followers = sheets_that_follow(held, current, Set.of(owed))
+  followers = sheets_that_follow(held, current, owed_set)
   while not pending.is_empty() {
     invariant every sheet in owed { needed.has(sheet) }
     invariant every sheet in pending { needed.has(sheet) }
@@ -151,10 +152,9 @@ pub fn needed_sheets(held: DrawingSet, current: DrawingSet, owed: [Sheet]) -> Ma
     sheet = pending.pop() else panic("it isn't empty")
     proof consequences_are_unavoidable(held, current, owed, sheet)
     proof consequences_are_sendable(held, current, sheet)
-    targets = missing_targets(held, current, sheet).into_list()
-    add_needs(edit needed, edit pending, targets, :needed_by(sheet))
+    add_needs(edit needed, edit pending, missing_targets(held, current, sheet), :needed_by(sheet))
     if followers.get(sheet) is some(sources) {
-      add_needs(edit needed, edit pending, sources, :follows(sheet))
+      add_needs(edit needed, edit pending, Set.of(sources), :follows(sheet))
     }
   }
 
@@ -167,7 +167,7 @@ pub fn needed_sheets(held: DrawingSet, current: DrawingSet, owed: [Sheet]) -> Ma
 fn add_needs(
   edit needed: Map<Sheet, Need>,
   edit pending: List<Sheet>,
-  sheets: [Sheet],
+  sheets: Set<Sheet>,
   need: Need,
 ) {
   claim every sheet: Sheet {

@@ -2,7 +2,7 @@
 part proofs/plans
 
 import ./drafts { Draft }
-import ./drawings { Blocked, Broken, broken_references, DrawingSet }
+import ./drawings { Blocked, Broken, broken_references, count_references, DrawingSet }
 import ./names { Label, Recipient, Sheet }
 import ./needs { blocked_sheets, Need, needed_sheets }
 import ./outcomes {
@@ -160,7 +160,6 @@ fn Sheets.outcome_for(
 
   is_updated = draft.updated.has(recipient)
   updates = @updates_for(draft, recipient, holdings)
-  prove are_updates(register, draft, recipient, holdings, updates)
   if not draft.selected.has(recipient) and not is_updated and updates.is_empty() {
     proof bystander_needs_nothing(register, draft, recipient, holdings, Map())
     return Outcome {
@@ -168,46 +167,79 @@ fn Sheets.outcome_for(
     }
   }
 
-  prove every sheet in updates {
-    is_updated or is_due(register, draft, recipient, holdings, sheet)
+  held = register.set_of(holdings)
+  transmittal = @transmittal_for(register, draft, recipient, holdings, held, updates)
+  (broken, reference_count) = @check_references(register, draft, holdings, held, transmittal)
+  blocked = if is_updated { @left_blocked(holdings, transmittal) } else { Map() }
+  Outcome { transmittal, broken, blocked, reference_count }
+}
+
+// Returns the lists of a recipient who takes part in the issue.
+fn Sheets.transmittal_for(
+  self,
+  register: Register,
+  draft: Draft,
+  recipient: Recipient,
+  holdings: Holdings,
+  held: DrawingSet,
+  updates: Set<Sheet>,
+) -> Transmittal {
+  proved require @describe(register, draft), is_set_of(register, holdings, held)
+  proved require are_updates(register, draft, recipient, holdings, updates)
+  proved require has_new_labels(register, draft)
+  proved require takes_part(register, draft, recipient, holdings)
+  claim not result.is_return and sends_only_newest(register, draft, holdings, result)
+  claim if is_filed(register) and holds_complete_set(register, holdings) {
+    are_right(register, draft, recipient, holdings, result)
+      and is_sound_if_possible(register, draft, recipient, holdings, result)
   }
 
-  prove takes_part(register, draft, recipient, holdings)
-  var set = register.set_of(holdings)
-  owed = @owed_to(draft, recipient, set, updates)
-  needed = needed_sheets(set, @current, owed)
+  owed = @owed_to(draft, recipient, held, updates)
+  needed = needed_sheets(held, @current, owed)
   transmittal = transmittals.prepare(holdings, @current, @revised, needed, updates)
   proof {
     if is_filed(register) and holds_complete_set(register, holdings) {
-      labels_identify_revisions(self, register, draft, holdings, set)
-      same_sheets_can_go(self, register, draft, holdings, set)
-      prove every sheet in updates { set.has(sheet) and not is_held_already(set, @current, sheet) }
+      labels_identify_revisions(self, register, draft, holdings, held)
+      same_sheets_can_go(self, register, draft, holdings, held)
+      prove every sheet in updates {
+        held.has(sheet) and not is_held_already(held, @current, sheet)
+      }
+
       prove are_owed(register, draft, recipient, holdings, owed)
       reasons_are_true(
-        self, register, draft, recipient, holdings, set, updates, owed, needed, transmittal,
+        self, register, draft, recipient, holdings, held, updates, owed, needed, transmittal,
       )
-      nothing_is_spare(self, register, draft, recipient, holdings, set, owed, needed, transmittal)
+      nothing_is_spare(self, register, draft, recipient, holdings, held, owed, needed, transmittal)
       is_sound_if_any_choice_is(
-        self, register, draft, recipient, holdings, set, owed, needed, transmittal,
+        self, register, draft, recipient, holdings, held, owed, needed, transmittal,
       )
     }
   }
+
+  transmittal
+}
+
+// Returns the broken references in the set once the deliveries are made, and how many references
+// it has in all.
+fn Sheets.check_references(
+  self,
+  register: Register,
+  draft: Draft,
+  holdings: Holdings,
+  take set: DrawingSet,
+  transmittal: Transmittal,
+) -> (List<Broken>, Int) {
+  proved require @describe(register, draft), is_set_of(register, holdings, set)
+  proved require sends_only_newest(register, draft, holdings, transmittal)
+  claim result.0.is_empty() == would_be_sound(register, draft, holdings, transmittal.deliveries)
+  claim reports_broken(register, draft, holdings, transmittal, result.0)
 
   for sheet, _ in transmittal.deliveries { set[sheet] = @current[sheet] }
   delivered = Set.of(transmittal.deliveries.keys())
   proof same_references_are_broken(self, register, draft, holdings, transmittal, set, delivered)
 
-  var reference_count = 0
-  for _, revision in set { reference_count += revision.references.size }
-
   // One more than is listed shows whether there are more.
-  broken = broken_references(set, @current, delivered, max_broken_listed + 1)
-  var outcome = Outcome { transmittal, broken, reference_count }
-  if is_updated {
-    outcome.blocked = @left_blocked(holdings, outcome.transmittal)
-  }
-
-  outcome
+  (broken_references(set, @current, delivered, max_broken_listed + 1), count_references(set))
 }
 
 // Returns the recipient's superseded sheets that the draft asks to replace, other than by SELECT.

@@ -25,8 +25,27 @@ spec fn mirror_rows(
     and has_new_labels(register, draft)
     and is_filed(register)
     and holds_complete_set(register, holdings)
-    and every sheet: Sheet {
-      identical(held.get(sheet), held_revision(register, holdings, sheet))
+    and is_set_of(register, holdings, held)
+}
+
+spec fn is_set_of(register: Register, holdings: Holdings, held: DrawingSet) -> Bool {
+  every sheet: Sheet {
+    identical(held.get(sheet), held_revision(register, holdings, sheet))
+  }
+}
+
+// If any choice of sheets would leave no broken reference, these lists do, and lack nothing.
+spec fn is_sound_if_possible(
+  register: Register,
+  draft: Draft,
+  recipient: Recipient,
+  holdings: Holdings,
+  lists: Transmittal,
+) -> Bool {
+  is_possible = can_be_sent(register, draft, recipient, holdings)
+  is_possible == would_be_sound(register, draft, holdings, lists.deliveries)
+    and if is_possible {
+      sends_all_needed(register, draft, recipient, holdings, lists)
     }
 }
 
@@ -216,11 +235,7 @@ proof fn is_sound_if_any_choice_is(
     is_sound(held, sheets.current, needed)
   }
 
-  claim can_be_sent(register, draft, recipient, holdings)
-    == would_be_sound(register, draft, holdings, lists.deliveries)
-  claim if can_be_sent(register, draft, recipient, holdings) {
-    sends_all_needed(register, draft, recipient, holdings, lists)
-  }
+  claim is_sound_if_possible(register, draft, recipient, holdings, lists)
 
   prove if can_be_sent(register, draft, recipient, holdings) {
     every sheet in owed { can_go(register, draft, holdings, sheet) }
