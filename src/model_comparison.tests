@@ -7,7 +7,7 @@ import ./drafts { Draft }
 import ./model { Lists, Model, Print, Prints, Proposal, recipient_names, sheet_names }
 import ./names { Recipient, Sheet }
 import ./plans { commit, Plan }
-import ./protocol
+import ./protocol { Line }
 import ./queries
 import ./refusal { Code, Refusal }
 import ./register { Issue, IssueNumber, Register }
@@ -64,7 +64,7 @@ fn draft_of(proposal: Proposal, register: Register) -> Draft {
 
   var draft = Draft()
   for line in lines {
-    :edit_draft(change) = protocol.parse(line) else panic("each line edits the draft")
+    :edit_draft(change) = protocol.parse(Line(line)) else panic("each line edits the draft")
     draft.apply(register, change)
   }
 
@@ -144,7 +144,7 @@ fn expect_refusal(found: Refusal, proposal: Proposal, expected: Lists) {
 }
 
 fn ask(register: Register, line: Str) -> List<Text> {
-  :query(query) = protocol.parse(line) else panic("it's a query")
+  :query(query) = protocol.parse(Line(line)) else panic("it's a query")
   queries.run(register, query)
 }
 

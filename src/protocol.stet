@@ -23,44 +23,33 @@ pub type Request =
 
 pub type Reply = done | number(Int) | listing(List<Text>) | page(Page) | refused(Refusal) | bye
 
-// What a session stops after a refusal, until RESUME or DISCARD. A client may send several issues
-// without waiting for the replies, and an issue can't be undone.
-pub type Hold =
-  | off
-  | commits            // Part of the issue is missing, so the rest mustn't go.
-  | commits_and_edits  // The issue may be over, so the next one mustn't be merged into it.
-
-pub fn Hold.stricter(self, other: Hold) -> Hold {
-  if Int(other) > Int(self) { other } else { self }
-}
-
-table Verb    | hold: Hold         | arguments: Str {
-  quit        | :off               | ""
-  recipient   | :off               | "name"
-  stage       | :commits           | "sheet label [detail | detail/sheet]..."
-  include     | :commits           | "sheet"
-  unstage     | :commits           | "sheet"
-  select      | :commits           | "recipient..."
-  update      | :commits           | "recipient..."
-  deselect    | :commits           | "recipient..."
-  circulate   | :commits           | "ON | OFF"
-  discard     | :commits           | ""
-  check       | :off               | ""
-  commit      | :commits_and_edits | ""
-  draft       | :off               | ""
-  resume      | :off               | ""
-  return      | :off               | "recipient sheet..."
-  deliveries  | :off               | "issue [recipient]"
-  withdrawals | :off               | "issue [recipient]"
-  fetch       | :off               | "cursor count"
-  close       | :off               | "cursor"
-  recipients  | :off               | ""
-  holdings    | :off               | "recipient"
-  sheets      | :off               | ""
-  revisions   | :off               | "sheet"
-  show        | :off               | "sheet label"
-  superseded  | :off               | "sheet"
-  issues      | :off               | ""
+pub table Verb | arguments: Str {
+  quit         | ""
+  recipient    | "name"
+  stage        | "sheet label [detail | detail/sheet]..."
+  include      | "sheet"
+  unstage      | "sheet"
+  select       | "recipient..."
+  update       | "recipient..."
+  deselect     | "recipient..."
+  circulate    | "ON | OFF"
+  discard      | ""
+  check        | ""
+  commit       | ""
+  draft        | ""
+  resume       | ""
+  return       | "recipient sheet..."
+  deliveries   | "issue [recipient]"
+  withdrawals  | "issue [recipient]"
+  fetch        | "cursor count"
+  close        | "cursor"
+  recipients   | ""
+  holdings     | "recipient"
+  sheets       | ""
+  revisions    | "sheet"
+  show         | "sheet label"
+  superseded   | "sheet"
+  issues       | ""
 }
 
 // Returns the token in a connection's first line, which has to be "OPEN token".
@@ -69,31 +58,34 @@ pub fn parse_open(line: [u8]) -> Text? {
   if verb.equals_no_case_ascii("OPEN") { token } else { none }
 }
 
-// A line that isn't one command may have been meant as a COMMIT, unless it's blank.
-pub fn hold_if_refused(line: [u8]) -> Hold {
-  verb = parse_verb(line) catch _ {
-    return if line.trim().is_empty() { :off } else { :commits_and_edits }
-  }
+// A line after OPEN, as far as it can be read without refusing it.
+pub type Line =
+  | blank
+  | unknown              // Its first word isn't a command.
+  | joined               // A carriage return comes between two words, and may have ended a line.
+  | command(Verb, Text)  // The text is the whole line.
 
-  verb.hold
+pub fn Line.new(bytes: [u8]) -> Line {
+  trimmed = bytes.trim()
+  if trimmed.is_empty() { return :blank }
+  if trimmed.has('\r') { return :joined }
+
+  word = bytes.words().first() else ""
+  verb = Verb.from_name(word.utf8_lossy().lower_ascii()) else return :unknown
+  :command(verb, bytes.utf8_lossy())
 }
 
-fn parse_verb(line: [u8]) -> Verb {
-  // It may have been meant to end a line, so the first word can't speak for the rest.
-  if line.trim().has('\r') {
-    fail Refusal(:syntax, "a carriage return can't come between two words")
-  }
+pub fn parse(line: Line) -> Request {
+  claim if succeeds and result is :commit { line is :command(:commit, _) }
 
-  word = line.words().first() else ""
-  Verb.from_name(word.utf8_lossy().lower_ascii())
-    else fail Refusal(:unknown, "that isn't a command")
+  match line {
+    :blank | :unknown => fail Refusal(:unknown, "that isn't a command")
+    :joined => fail Refusal(:syntax, "a carriage return can't come between two words")
+    :command(verb, text) => parse_command(verb, text)
+  }
 }
 
-pub fn parse(line: [u8]) -> Request {
-  claim if succeeds and result is :commit { hold_if_refused(line) is :commits_and_edits }
-
-  verb = parse_verb(line)
-  text = line.utf8_lossy()
+fn parse_command(verb: Verb, text: Str) -> Request {
   words = text.words().list()
   match (verb, words[1..]) {
     (:quit, []) => :quit
@@ -201,7 +193,7 @@ fn with_lines(header: Str, lines: [Text]) -> Text {
 
 // ## For the proofs
 
-pub spec fn is_commit(line: [u8]) -> Bool {
-  request = parse(line) catch _ { return false }
-  request is :commit
+// It's none if the line is refused.
+pub spec fn request_of(line: Line) -> Request? {
+  parse(line) catch _ { none }
 }

@@ -1,5 +1,8 @@
+import ./holds { Hold }
+
 fn staged(items: Str) -> Revision {
-  :edit_draft(:stage("PLAN", revision)) = parse("stage plan p1 {items}") else panic("not staged")
+  :edit_draft(:stage("PLAN", revision)) =
+    parse(Line("stage plan p1 {items}")) else panic("not staged")
   revision
 }
 
@@ -22,12 +25,12 @@ test "all of the largest sheet's items are read" {
 test "each kind of name has its longest size" {
   (request, most) =
     each(("RECIPIENT ", 32), ("INCLUDE ", 32), ("STAGE PLAN ", 16), ("STAGE PLAN A ", 16))
-  expect parse(request + "x".repeat(most)) succeeds
-  expect parse(request + "x".repeat(most + 1)) fails Refusal { code: :syntax, .. }
+  expect parse(Line(request + "x".repeat(most))) succeeds
+  expect parse(Line(request + "x".repeat(most + 1))) fails Refusal { code: :syntax, .. }
 }
 
 test "whatever a line holds, a refusal is one printable line" (verb: Verb, rest: List<u8>) {
-  _ = parse(concat([verb.name, " ", rest])) catch refusal {
+  _ = parse(Line(concat([verb.name, " ", rest]))) catch refusal {
     expect refusal.explanation.bytes.all(c => c is ' '..='~')
   }
 }
@@ -40,8 +43,9 @@ table Gap         | text: Str | has_return: Bool {
   two_returns     | "\r\r"    | true
 }
 
-fn outcome_of(line: Str) -> (Request?, refusal.Code?, Hold) {
-  hold = hold_if_refused(line)
+fn outcome_of(text: Str) -> (Request?, refusal.Code?, Hold) {
+  line = Line(text)
+  hold = holds.started_by_refusing(line)
   request = parse(line) catch found { return (none, found.code, hold) }
   (request, none, hold)
 }

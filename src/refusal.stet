@@ -9,7 +9,7 @@ pub type Code =
   | outdated  // Another issue has revised the sheet since it was staged.
   | broken    // A reference would lead nowhere, or a delivered one to a withdrawn detail.
   | changed   // The issue would make a delivery that the latest CHECK didn't list.
-  | held      // An earlier request about the draft was refused.
+  | held      // An earlier edit, COMMIT or unknown command was refused (src/holds.stet).
   | empty     // Nobody would be sent anything, or a staged revision would go to nobody.
   | limit     // The request would go over one of the server's limits.
   | down      // The server couldn't do it, and nothing was saved.

@@ -4,9 +4,10 @@ import server/rules
 import server/saved_state
 import ./cursors { Cursors }
 import ./drafts { Draft }
+import ./holds { Hold }
 import ./names { Recipient, Sheet }
 import ./plans { Plan }
-import ./protocol { Hold, Reply, Request }
+import ./protocol { Line, Reply, Request, request_of }
 import ./queries
 import ./refusal { Refusal }
 import ./register { database, Issue, Register }
@@ -25,37 +26,51 @@ pub type Session {
 
 pub fn Session.new(drafter: Str) -> Session { Session { drafter } }
 
-pub fn Session.respond(edit self, line: [u8]) -> Reply {
-  // A refused COMMIT leaves the draft as it was, and holds it.
+pub fn Session.respond(edit self, line: Line) -> Reply {
+  // A request that's refused, whatever it is, leaves the draft and its CHECK as they were.
   claim if fails {
     identical(@draft, old @draft) and identical(@checked, old @checked)
   }
 
-  claim if fails and protocol.is_commit(line) { @hold is :commits_and_edits }
-
-  // Only RESUME and DISCARD end or weaken a hold, or let a held draft change.
-  claim if old @hold is not :off and @hold is :off {
-    succeeds and protocol.parse(line) is :resume | :edit_draft(:discard)
+  // A refused COMMIT holds edits, and so does a line that may have been meant as one.
+  claim if fails and line is :command(:commit, _) | :unknown | :joined {
+    @hold is :commits_and_edits
   }
 
-  claim if old @hold is :commits_and_edits {
-    (@hold is :commits_and_edits and identical(@draft, old @draft))
-      or (succeeds and protocol.parse(line) is :resume | :edit_draft(:discard))
+  // No COMMIT gets past a hold, and no edit but DISCARD gets past one on edits.
+  claim if old @hold is not :off and request_of(line) is some(:commit) {
+    fails Refusal { code: :held, .. } and saved_state.Database.change never called
   }
 
-  @carry_out(protocol.parse(line)) catch e {
-    @hold = @hold.stricter(protocol.hold_if_refused(line))
+  claim if old @hold is :commits_and_edits and request_of(line) is some(:edit_draft(change)) {
+    change is :discard or fails Refusal { code: :held, .. }
+  }
+
+  // RESUME and DISCARD end a hold. Nothing else ends or narrows one, or lets a held draft change.
+  claim if request_of(line) is some(:resume | :edit_draft(:discard)) {
+    succeeds and @hold is :off
+  } else if old @hold is :commits_and_edits {
+    @hold is :commits_and_edits and identical(@draft, old @draft)
+  } else if old @hold is :commits {
+    @hold is not :off
+  }
+
+  // Only a refusal starts or widens one.
+  claim if succeeds { @hold is :off or @hold == old @hold }
+
+  {
+    request = protocol.parse(line)
+    @hold.admit(request)
+    @carry_out(request)
+  } catch e {
+    @hold.note_refusal(line)
     fail e
   }
 }
 
 fn Session.carry_out(edit self, request: Request) -> Reply {
-  // Only RESUME and DISCARD end a hold, and no COMMIT gets past one.
-  claim @hold == if request is :resume | :edit_draft(:discard) { Hold.off } else { old @hold }
-  claim if old @hold is not :off and request is :commit { fails Refusal { code: :held, .. } }
-  claim if old @hold is :commits_and_edits and request is :edit_draft(change) {
-    change is :discard or fails Refusal { code: :held, .. }
-  }
+  claim @hold == old @hold
+  claim if request is :resume | :edit_draft(:discard) { succeeds }
 
   // An accepted edit or COMMIT forgets the CHECK, a new list replaces it, and nothing else touches
   // it.
@@ -79,17 +94,11 @@ fn Session.carry_out(edit self, request: Request) -> Reply {
       :done
     }
     :edit_draft(change) => {
-      if @hold is :commits_and_edits and change is not :discard { fail held() }
-
       @draft.apply(database.state(), change)
       @checked = none
-      if change is :discard { @hold = :off }
       :done
     }
-    :resume => {
-      @hold = :off
-      :done
-    }
+    :resume => :done  // It ended the hold as it was admitted.
     :show_draft => :listing(@draft.lines())
     :check => @check()
     :query(query) => :listing(read_register(register => queries.run(register, query)))
@@ -104,10 +113,6 @@ fn Session.carry_out(edit self, request: Request) -> Reply {
   }
 }
 
-fn held() -> Refusal {
-  Refusal(:held, "an earlier request failed, so send RESUME or DISCARD")
-}
-
 fn Session.check(edit self) -> Reply {
   (lines, plan) = read_register(register => {
     found = Plan(register, @draft)
@@ -119,13 +124,10 @@ fn Session.check(edit self) -> Reply {
 }
 
 fn Session.commit(edit self) -> Reply {
-  claim if old @hold is not :off { saved_state.Database.change never called }
   claim if fails { identical(self, old self) }
   claim before plans.commit(_, draft, checked, _) {
     identical(draft, old @draft) and identical(checked, old @checked)
   }
-
-  if @hold is not :off { fail held() }
 
   number = database.change(rules.no_caller(), (register, tx) => {
     plans.commit(edit register, @draft, @checked, Issue { drafter: @drafter, at: tx.now })

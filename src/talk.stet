@@ -5,7 +5,7 @@ import tasks
 import server/auth_throttle
 import server/config
 import server/listener
-import ./protocol { Reply }
+import ./protocol { Line, Reply }
 import ./refusal { Refusal }
 import ./session { Session }
 
@@ -45,7 +45,7 @@ pub fn handle_connection(edit connection: listener.Connection, drafters: config.
     connection.mark_idle()  // A shutdown doesn't wait for a connection that is between requests.
     line = connection.read_line(max_line_size)
     connection.flush()  // Replies are held back if this request had already arrived.
-    reply: Reply = session.respond(line) catch e {
+    reply: Reply = session.respond(Line(line)) catch e {
       match e {
         Refusal(refusal) => :refused(refusal)
         error.Error(failure) => :refused(refusal_for(failure))
