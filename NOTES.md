@@ -26,8 +26,8 @@ These are the ones that neither SPEC.md nor README.md gives.
 - A recipient keeps an old revision until that sheet is chosen, circulated or returned, the recipient is updated, or a reference needs the new one. A detail that's on both revisions brings no replacement.
 - A sheet that the recipient already holds and isn't sent again, even a chosen one, may go on referring to a detail that's only on a superseded revision.
 - When a draft's own sheet is broken for an updated recipient, its other superseded sheets are each judged by themselves. CHECK lists those that could go without the broken sheet as deliveries, and not as `blocked`.
-- An included sheet isn't staged, so its references can be stranded.
-- A revision that an earlier issue superseded, and that's still held, is in SUPERSEDED and HOLDINGS. It isn't on a later withdrawal list until that issue revises or replaces the sheet, or returns it.
+- A draft drops a detail if it's on a staged sheet's last issued revision, but not on the staged one. An included sheet isn't staged, so its references can be stranded. `stranded` lines are in sheet order and then in SHOW's order, and never cause `changed` or get recorded.
+- A revision that an earlier issue superseded, and that's still held, is in SUPERSEDED and HOLDINGS. A later issue lists it again only if it revises, replaces or returns that sheet.
 
 ### Refusals
 - If another issue revises a sheet after you staged it, CHECK and COMMIT refuse the draft until you stage that sheet again or unstage it.
@@ -48,7 +48,7 @@ These are the ones that neither SPEC.md nor README.md gives.
 
 ### Limits
 - A session can have 16 cursors open. A draft can select 100 recipients, update or circulate to any number, and stage 500,000 details and references in all.
-- CHECK lists 1,000 broken references for each recipient, and then says `more-broken recipient`. Its other warnings count toward no limit, so it can give 10 million `blocked` lines and 2.5 million `stranded` ones. A CHECK that's refused gives none.
+- CHECK lists 1,000 broken references for each recipient, and then says `more-broken recipient`. Its `blocked` and `stranded` lines count toward no limit, so it can give 10 million and 2.5 million of them. A CHECK that's refused gives none.
 - An issue's lists can have 500,000 lines. The resulting sets of everyone who's selected, updated or sent anything can have 20,000,000 references in all. An issue of that size can take 20 seconds, during which other writes wait.
 - Two kinds of work count toward no limit, and other writes wait for them too:
   - The old revisions of sheets that the server adds by itself. Bringing 24 recipients up to date that way, with 10,000 sheets of 250 references each, takes about 40 seconds.

@@ -1,14 +1,18 @@
 # Drawing set issue register
-A register of engineering drawings, served over TCP. A drafter stages revised sheets and selects recipients, circulates the sheets to their holders, or brings recipients up to date. The server follows the references through the set that each recipient would then hold, adds the sheets that they need, and refuses an issue that would leave a reference leading nowhere, that relies on a withdrawn detail, or that would send what its CHECK didn't show. A recipient can also hand sheets back.
+Engineering drawings refer to details on other sheets, and contractors often hold different revisions of them. This server records who holds which revision, so that nobody is left with a reference that leads nowhere.
+
+A drafter stages revised sheets in a *draft*, says who gets them, and commits the draft as an *issue*. The server follows the references through the set that each recipient would then hold, adds the sheets that they need, and refuses the issue if a reference would be broken. For each recipient, it lists the sheets to deliver and the old ones to withdraw.
 
 ## Running it
-Build it with `stet build`, which writes tmp/main. Then give each drafter a long random token:
+Build the server, and start it with a long random token for each drafter:
 
+    stet build
     DRAFTERS=ann:change-this-long-token tmp/main --listen 127.0.0.1:7000 --data data
 
-Separate several drafters with commas. The connection isn't encrypted, so use a tunnel on a network that you don't trust. The server makes no backups, and says so as it starts (`stet doc BACKUPS`). After the first start, set `DATA_THERE=1`, or a mistyped `--data` begins an empty register in which labels can be used again.
+Separate several drafters with commas. The connection isn't encrypted, so use a tunnel on a network that you don't trust. After the first start, set `DATA_THERE=1`, or a mistyped `--data` begins an empty register in which labels can be used again. The server makes no backups, and says so as it starts. To make one, stop it and copy the data folder.
 
-Connect with any line-based client, such as `nc 127.0.0.1 7000`. Here `>` marks what you type, and `5/A-501` means detail 5 on sheet A-501.
+## An example
+In another terminal, connect with any line-based client, such as `nc 127.0.0.1 7000`. Here `>` marks what you type, and `5/A-501` means detail 5 on sheet A-501. The first issue sends revision A of two sheets to two recipients.
 
     > OPEN change-this-long-token
     OK ann
@@ -62,7 +66,8 @@ When A-101 comes to refer to that detail, the server adds A-501 for bolt. It als
     bolt A-101 B chosen
     bolt A-501 B needed-by A-101
 
-**The weekly issue** needs no SELECT. With CIRCULATE, each revised sheet goes to those who hold an older revision of it. Both hold A-501, and first acme alone is sent S-201.
+### The weekly issue
+The weekly issue needs no SELECT. With CIRCULATE, each revised sheet goes to those who hold an older revision of it. Both hold A-501, and first acme alone is sent S-201.
 
     > STAGE S-201 A 1
     OK
@@ -87,7 +92,8 @@ When A-101 comes to refer to that detail, the server adds A-501 for bolt. It als
     > COMMIT
     OK 5
 
-**A catch-up** needs no sheets. Acme missed A-101 B. It now misses S-201 C too, which refers to a detail that's then dropped, despite CHECK's warning. UPDATE sends it all that can go, and CHECK says what can't.
+### A catch-up
+A catch-up needs no sheets. Acme missed A-101 B. It now misses S-201 C too, which refers to a detail that's then dropped, despite CHECK's warning. UPDATE sends it all that can go, and CHECK says what can't.
 
     > STAGE S-201 C 1 2 7/A-501
     OK
@@ -117,7 +123,8 @@ When A-101 comes to refer to that detail, the server adds A-501 for bolt. It als
     > COMMIT
     OK 8
 
-**A return** takes effect at once, as an issue of its own. Bolt has finished, and hands its sheets back. It can't return A-501 alone, since its other sheets refer to it.
+### A return
+A return takes effect at once, as an issue of its own. Bolt has finished, and hands its sheets back. It can't return A-501 alone, since its other sheets refer to it.
 
     > RETURN bolt A-501
     ERR broken 6/A-501 on A-101 would lead nowhere for bolt
@@ -136,7 +143,7 @@ When A-101 comes to refer to that detail, the server adds A-501 for bolt. It als
     BYE
 
 ## The protocol
-A request is one line of words, which ends in LF or CRLF. The reply is `OK …`, or `ERR code explanation`, or `LIST n` followed by n lines. `BYE` comes before the server closes a session. After OPEN, a line can have 400,000 bytes, and you can pause for up to 8 hours, even partway through a line or a reply. src/refusal.stet explains each code but `denied`, which ends a connection that doesn't begin with a valid OPEN.
+A request is one line of words, which ends in LF or CRLF. The reply is `OK …`, or `ERR code explanation`, or `LIST n` followed by n lines. `BYE` comes before the server closes a session. src/refusal.stet explains each code but `denied`, which ends a connection that doesn't begin with a valid OPEN.
 
 | Request | What it does, or each line of its list |
 |-|-|
@@ -152,7 +159,7 @@ A request is one line of words, which ends in LF or CRLF. The reply is `OK …`,
 | `DRAFT` | `staged sheet label`, `included sheet`, `selected recipient`, `updated recipient` or `circulate on` |
 | `CHECK` | `broken recipient sheet reference cause`, then `blocked recipient sheet old-label current-label`, then `stranded sheet reference`, and then the issue's lists, with `deliver` or `withdraw` before each line |
 | `COMMIT` | Records the issue, empties the draft, and gives the issue's number |
-| `RESUME` | Allows edits and COMMIT again after a refusal (see below) |
+| `RESUME` | Allows edits and COMMIT again after a refusal (see Holds) |
 | `RETURN recipient sheet…` | Records that the recipient has handed those sheets back, and gives that issue's number |
 | `DELIVERIES issue [recipient]` | Opens a cursor on `recipient sheet label reason` |
 | `WITHDRAWALS issue [recipient]` | Opens a cursor on `recipient sheet old-label status current-label` |
@@ -163,20 +170,44 @@ A request is one line of words, which ends in LF or CRLF. The reply is `OK …`,
 | `REVISIONS sheet` | `label issue`, oldest first |
 | `SHEETS`, `RECIPIENTS`, `ISSUES` | `sheet current-label`; `name`; `issue time drafter` |
 
-- A delivery's reason is `chosen` if the sheet is in the draft and the recipient is selected. Otherwise it's `update` if it replaces a held revision, and the sheet is circulated or the recipient is updated. Otherwise it's `needed-by S` if sheet S refers to a detail on it that the recipient lacks, or `follows S` if the recipient's old revision refers to a detail that S no longer has. A sheet that the server adds isn't circulated.
-- A `blocked` sheet is a superseded one that an updated recipient keeps, since no choice of sheets would let it go without a broken reference. It stays outstanding, and doesn't stop COMMIT. A sheet in the draft is never left out this way, so INCLUDE a blocked sheet and CHECK to see what stops it.
-- A `stranded` reference is to a detail that the draft drops: one that's on a staged sheet's last issued revision, but not on the staged one. It's on the current revision of a sheet that isn't staged, whether or not anyone holds that, and after the issue that sheet couldn't be sent to anyone. These lines are in sheet order and then in SHOW's order, and count toward no limit. They only warn, so they don't stop COMMIT, cause `changed` or get recorded.
-- COMMIT gets `ERR empty` if nobody would be sent anything, or if a staged revision would go to nobody.
-- A broken reference's cause is `no-such-sheet`, `no-such-detail` if the recipient wouldn't hold the detail, or `withdrawn-detail` if the reference is on a delivered sheet and the recipient would hold the detail only on a superseded revision.
-- A withdrawal's status is `replaced` if the issue delivers the new revision, `returned` if the issue is a return, and otherwise `outstanding`. A return's two labels may be the same.
-- A returned sheet counts as never held, so CIRCULATE and UPDATE don't send it unless a reference needs it. It stays in the register, and can be sent again. A RETURN is one line, which has room for all that a recipient holds. It gets `ERR missing` for a sheet that the recipient doesn't hold, and `ERR broken` for one that a sheet which it keeps refers to. It leaves the draft and its CHECK alone, works during a hold, and neither starts nor ends one.
-- After a CHECK that gave a list, COMMIT gets `ERR changed` if another drafter's issue, or anyone's RETURN, means that it would make a delivery that wasn't on that list. Send CHECK to see the new list, and RESUME. An accepted STAGE, INCLUDE, UNSTAGE, SELECT, UPDATE, DESELECT, CIRCULATE, DISCARD or COMMIT makes the session forget its CHECK, even if the draft is left as it was. With no CHECK to compare, COMMIT goes ahead.
-- Once an edit of the draft has been refused, COMMIT gets `ERR held` until you send RESUME or DISCARD. So a script with a mistake in it can't issue what's left.
-- Once any COMMIT or an unknown command has been refused, every well-formed edit but DISCARD gets `ERR held` too, and changes nothing. So a script's next issue isn't merged into a refused one. Send RESUME first, and then mend the draft. A blank line holds nothing.
-- After OPEN, a line with a carriage return between two of its words gets `ERR syntax`, and isn't carried out. Whatever its first word, even RETURN, it holds the draft as an unknown command does.
-- If a COMMIT gets `ERR unsure` or no reply, send the same issue again, after DISCARD if it's in the same session. That's safe, since its labels would be refused as `used`, and nobody is sent a revision that they hold. A draft that's sent again has no CHECK, so check it again too. ISSUES can't tell you that it failed, because it leaves out an issue that's still being saved. A RETURN can be sent again too, and gets `ERR missing` if the first was saved. In either case, first see whether anyone has since returned or sent those sheets, since you would undo that.
+### Deliveries and withdrawals
+A delivery gives the first of these reasons that applies:
+- `chosen` means that the sheet is in the draft and the recipient is selected.
+- `update` means that it replaces a held revision, and the sheet is circulated or the recipient is updated.
+- `needed-by S` means that sheet S refers to a detail on it that the recipient lacks, and `follows S` that the recipient's old revision refers to a detail that S no longer has. A sheet that's added this way isn't circulated.
 
-Names are letters, digits, `-`, `.` and `_`, in either case: up to 32 for a sheet or a recipient, and 16 for a label or a detail. A register has room for 10,000 sheets and 1,000 recipients, and a sheet for 250 details and 250 references. NOTES.md has the other limits. The whole register is kept in memory as well as on disk, which takes about 4 GB once 1,000 recipients each hold 10,000 sheets with the longest names. Every issue's lists are kept too, so it grows with each issue. A session keeps its CHECK too, which takes about 60 MB for 400,000 deliveries. On that full register, an issue to everyone takes the server to about 5 GB, and a CHECK in which every sheet is blocked for everyone takes it to 11 GB.
+Nobody is sent a revision that they already hold. COMMIT gets `ERR empty` if nobody would be sent anything, or if a staged revision would go to nobody.
+
+A withdrawal is `replaced` if the issue delivers the new revision, and `returned` if the issue is a return, in which case its two labels may be the same. Otherwise it's `outstanding`, and the recipient still holds the old revision.
+
+### What CHECK finds
+- A `broken` reference stops COMMIT. Its cause is `no-such-sheet`, `no-such-detail` if the recipient wouldn't hold the detail, or `withdrawn-detail` if it's on a delivered sheet and the recipient would hold the detail only on a superseded revision.
+- A `blocked` sheet is a superseded one that an updated recipient keeps, since no choice of sheets would let it go without a broken reference. It doesn't stop COMMIT. A sheet in the draft is never left out this way, so INCLUDE a blocked sheet and CHECK to see what stops it.
+- A `stranded` reference leads to a detail that the draft drops, from the current revision of a sheet that isn't staged. After the issue, that sheet couldn't be sent to anyone. It's only a warning, and is given whether or not anyone holds the sheet.
+
+### Committing what you checked
+After a CHECK that gave a list, COMMIT gets `ERR changed` if another issue or a return means that it would make a delivery that wasn't on that list. Send CHECK to see the new list, and then RESUME.
+
+An accepted COMMIT or *edit* (STAGE, INCLUDE, UNSTAGE, SELECT, UPDATE, DESELECT, CIRCULATE or DISCARD) makes the session forget its CHECK, even if it changes nothing. With no CHECK to compare, COMMIT goes ahead.
+
+### Holds
+Some refusals put the draft on hold until you send RESUME or DISCARD, so that a script with a mistake in it can't make the wrong issue.
+- After a refused edit, COMMIT gets `ERR held`.
+- After a refused COMMIT or an unknown command, so does every well-formed edit but DISCARD. Send RESUME first, and then mend the draft.
+- A line with a carriage return between two of its words gets `ERR syntax`, and holds the draft as an unknown command does, whatever its first word. A blank line holds nothing.
+
+### Returns
+A RETURN gets `ERR missing` for a sheet that the recipient doesn't hold, and `ERR broken` for one that a kept sheet refers to. It leaves the draft and its CHECK alone, works during a hold, and neither starts nor ends one.
+
+A returned sheet counts as never held, so CIRCULATE and UPDATE don't send it unless a reference needs it. It stays in the register, and can be sent again like any other.
+
+### When you can't tell whether it was saved
+If a COMMIT gets `ERR unsure` or no reply, send the same issue again, after DISCARD if it's in the same session, and CHECK it again. If the first was saved, its labels are refused as `used`. A RETURN can be sent again too, and gets `ERR missing` if the first was saved. In either case, first see whether anyone has since returned or sent those sheets, since you would undo that. ISSUES can't tell you that an issue failed, because it leaves out one that's still being saved.
+
+### Sizes
+Names are letters, digits, `-`, `.` and `_`, in either case. A sheet's or a recipient's can have 32, and a label or a detail's name 16. A register has room for 10,000 sheets and 1,000 recipients, and a sheet for 250 details and 250 references. After OPEN, a line can have 400,000 bytes, which is enough to return a whole set, and you can pause for up to 8 hours, even partway through a line or a reply. NOTES.md has the other limits and the finer rules.
+
+The register is kept in memory as well as on disk, and grows with each issue. It takes about 4 GB once 1,000 recipients each hold 10,000 sheets with the longest names. An issue to all of them takes the server to about 5 GB, and a CHECK in which every sheet is blocked for everyone takes it to 11 GB. A session keeps its CHECK, which takes about 60 MB for 400,000 deliveries.
 
 ## Known limits
 - **Labels have no order.** A sheet's current revision is the one that was issued last. So if you lose a draft and stage it again, it can supersede a later revision that someone issued meanwhile. Look at REVISIONS first.
@@ -186,56 +217,33 @@ Names are letters, digits, `-`, `.` and `_`, in either case: up to 32 for a shee
 - **A heavy catch-up with blocked sheets can stop all writes for longer than the 3 minutes in NOTES.md.** One for 100 holders took 112 seconds, and a draft can update 1,000.
 - **A single sheet can be too large to circulate,** since every reference in its holders' sets counts toward the issue's limit. If it gets `ERR limit`, SELECT its holders in batches instead.
 
-## What's proved, checked and tested
-**Proved of every change to the register,** including any command that's added later (src/promises.stet):
-- Every reference in a recipient's set leads to a detail that the recipient holds. A revision counts as held until it's replaced or returned, even once it's listed as outstanding.
-- Nobody is sent a sheet that refers to a detail which isn't on the current revision of the sheet that it names. A later issue may still drop that detail.
-- Everyone who held a sheet when it was revised is on that issue's withdrawal list. So whoever still holds an old revision is on the list of the issue that brought out the current one.
-- Except in a return, a recipient's set changes by exactly its delivery list, and only to current revisions. Its withdrawal list has just the revisions that the issue supersedes or replaces.
-- In a return, the recipient is sent nothing, and loses exactly the revisions on its withdrawal list. Each line has the label that it held, and the current one.
-- An issued revision or an issue's lists are never changed, added to or removed, and no sheet gets a label that it has had before.
+## What's proved and what's tested
+`stet prove --thorough` checks the proofs, and `stet test --thorough --scripts` runs the tests.
 
-**Proved of a draft** (src/outcomes.stet). CHECK works out a plan of the issue, and lists it. The first three rules are true both of that plan and of what COMMIT records:
-- A selected recipient is sent each of the draft's sheets that it doesn't hold at the newest revision. A holder of an older revision of one is sent it too, if the draft is circulated or the holder is updated. An updated recipient is also sent the newest revision of each of its other superseded sheets, if any choice of sheets would let that go.
-- They're sent no other sheet that the issue could do without. Nobody else is sent anything.
-- Each delivery's reason is true, and a sheet that it names is in the same delivery.
-- A recipient has broken references exactly when no choice of sheets would work for it. Each one that's reported is broken in the plan, for the cause that's given, and none is missed unless the recipient has over 1,000. That such a plan adds the right sheets for its references is only tested.
-- The blocked sheets in CHECK's plan are just the superseded ones that an updated recipient holds and isn't sent.
-- The stranded references that are found for CHECK (src/stranded.stet) are exactly those on the current revisions of unstaged sheets that lead to a current detail now, and wouldn't after the issue. Their order, that none is repeated, and that CHECK prints them are only tested.
-- After a circulated issue, nobody holds an old revision of a sheet that was in its draft.
-- An updated recipient keeps a superseded sheet only if no choice of sheets could have replaced it.
-- Someone who isn't selected gets a sheet that they don't hold at any revision only if another sheet in their set refers to it.
-- COMMIT issues the revisions just as they were staged. It refuses a draft that's out of date, sends nothing or has a staged revision that goes to nobody. Any other draft without a broken reference can be refused only as `held`, `changed` or `limit`. That a draft within the limits isn't refused as `limit` is only tested.
-- While a session remembers a CHECK, its COMMIT sends nobody a revision that wasn't in that CHECK's plan. It's refused as `changed` only if the draft is neither out of date nor broken, and needs a delivery that wasn't in that plan.
-- A session remembers the plan that CHECK last listed, until an edit or a COMMIT is accepted.
-- An edit changes just the sheet or the recipients that it names, in the way that it says, and one that's refused leaves the draft as it was.
-- No COMMIT gets past a hold (`ERR held`), and no request but RESUME or DISCARD ends one.
-- A COMMIT that's refused, for any reason, leaves the draft as it was and starts a hold on edits. During that hold, every edit but DISCARD gets `ERR held`, and the draft stays just as it was until RESUME or DISCARD. That a malformed COMMIT or an unknown command starts one too is only tested.
+### Proved
+**Every change to the register** keeps these rules, even if it comes from a command that's added later (src/promises.stet):
+- Every reference in a recipient's set leads to a detail that the recipient holds, and nobody is sent a sheet that refers to a detail which isn't current.
+- Everyone who held a sheet when it was revised is on that issue's withdrawal list.
+- A recipient's set changes just as its lists say, and it's only sent current revisions.
+- An issued revision and an issue's lists never change, and no sheet gets a label twice.
 
-**Proved of a return** (src/returns.stet and src/session.stet):
-- It's the next issue, and has no deliveries. It takes just the named sheets out of that recipient's set, and its withdrawal list has just those. Nobody else's set changes, and nor does any sheet's current revision.
-- It's refused as `missing` if the recipient is unknown or doesn't hold one of the sheets, or else as `broken` if a revision that it would keep refers to one. Neither refusal changes the register, and any other return is accepted.
-- It leaves the session's draft and CHECK as they were, and doesn't end a hold.
+**An issue sends the right sheets** (src/outcomes.stet and src/stranded.stet):
+- Each recipient is sent what it's due by SELECT, CIRCULATE or UPDATE, and no other sheet that the issue could do without. Each delivery's reason is true. That holds both of CHECK's plan and of what COMMIT records.
+- CHECK finds a broken reference for a recipient exactly when every choice of sheets would leave one. It finds just the blocked sheets, the stranded references and, up to 1,000 for each recipient, its plan's broken ones.
+- COMMIT issues the revisions as they were staged. It refuses a draft that's broken, is out of date, sends nothing or has a staged revision that goes to nobody, and any other only as `held`, `changed` or `limit`.
 
-**Also proved:**
+**A return** takes just the named sheets, from just that recipient. It's refused only if one isn't held or a kept sheet refers to one, and then it changes nothing (src/returns.stet).
+
+**A session protects its draft** (src/session.stet, src/drafts.stet and src/talk.stet):
 - No request is carried out before a token is accepted.
-- A reply that's been written to the connection goes out before the next request is carried out. That each reply is written at once is only tested.
-- The list behind SUPERSEDED has exactly those who hold an old revision.
+- An edit changes just what it names, and a refused request leaves the draft as it was.
+- CHECK's plan is remembered until an edit or a COMMIT is accepted, and COMMIT sends nothing beyond it.
+- A refused COMMIT or an unknown command holds edits. No COMMIT gets past a hold, and only RESUME or DISCARD ends one or lets such a draft change.
 
-**Where the proofs stop:**
-- They begin with a parsed request and end with the register's rows or a plan, so they say nothing about the text that's read or sent.
-- The rules on a session cover one request at a time. That it keeps its draft, CHECK and hold from one request to the next, even after a refusal, is only tested.
-- They don't rule out a panic, running out of memory or a failure to save. So a COMMIT or a RETURN that the rules accept may still get `ERR down`, `ERR unsure` or no reply, and in the last two cases it may have been recorded.
-- They trust Stet's store, and its check of a token. Most of them also suppose that the register began empty and that only this program has changed it.
+The proofs begin with a parsed line and end with a plan or the register's rows, so they say nothing about the text that's read or sent. Those on a session cover one request at a time. They don't rule out a panic, running out of memory or a failure to save. They trust Stet's store and its check of a token, and most suppose that only this program has changed the register. In case something else has, the main rules on references, lists and labels are also checked before each change is saved.
 
-**Also checked on every change,** which isn't saved if the check fails: that the references in each changed set lead somewhere, that the holders of each revised sheet are on the withdrawal list, that sets change as their lists say, and that revisions, labels and lists stay as they were issued. That these checks let a sound issue through is only tested.
-
-**Only tested:**
-- Against a model that tries every choice of sheets: the lines of CHECK, and that COMMIT then records the same ones, that the reasons lead back to a chosen sheet or an update, what `changed` and `empty` name, and, with and without returns, the lines of cursors, HOLDINGS, SUPERSEDED, SHEETS, SHOW and REVISIONS.
-- By drawn scripts: which requests get `ERR held`, and that a refused draft reads the same until RESUME or DISCARD.
-- By drawn lines: that spacing doesn't change how a line is read, and that a carriage return between two words refuses it and holds the draft.
-- By examples: parsing, that a session gives its own draft, or a RETURN's own names, to the proved code, the other replies, which edits are refused, that RETURN works during a hold, where the limits lie, an issue's drafter and time, and drafters who commit or return at once.
-- On a simulated clock: that a session outlasts a pause of under 8 hours between requests, in a line or in a reply, how long a stranger gets, and that a shutdown takes under 4 seconds.
-- By timing the built server: that a reissue isn't slowed by the references on the old revisions of its chosen sheets.
-- By slow/full_register.stet, which the gate doesn't run: that an issue to 1,000 recipients who each hold 10,000 sheets is saved.
-- By simulated crashes and disk faults: that an issue or a return is saved whole or not at all, and that a confirmed one is kept.
+### Only tested
+- **A model that tries every choice of sheets** (src/model.tests) is compared with the lines of CHECK, cursors and most queries, with what a broken draft would send, and with what refusals name.
+- **The real server on a simulated network, disk and clock** (src/main.tests and src/scenes) is tested for its replies, which edits are refused and which refusals start a hold, that a session keeps its draft, CHECK and hold between requests, drafters who act at once, pauses and shutdown. Simulated crashes and disk faults test that an issue or a return is saved whole or not at all, and that a confirmed one is kept.
+- **Examples and generated lines** test the parser, and the checks before a save.
+- **The built server** is tested at its limits, and for the speed of a reissue (test/). slow/full_register.stet, which is run by hand, issues to 1,000 recipients who each hold 10,000 sheets.
