@@ -228,9 +228,9 @@ The register is kept in memory as well as on disk, and grows with each issue. It
 - An issued revision and an issue's lists never change, and no sheet gets a label twice.
 
 **An issue sends the right sheets** (src/outcomes.stet and src/stranded.stet):
-- Each recipient is sent what it's due by SELECT, CIRCULATE or UPDATE, and no other sheet that the issue could do without. Each delivery's reason is true. That holds both of CHECK's plan and of what COMMIT records.
+- Each recipient is sent what it's due by SELECT, CIRCULATE or UPDATE, unless that's blocked, and no other sheet that the issue could do without. Each delivery's reason is true. That holds both of CHECK's plan and of what COMMIT records.
 - CHECK finds a broken reference for a recipient exactly when every choice of sheets would leave one. It finds just the blocked sheets, the stranded references and, up to 1,000 for each recipient, its plan's broken ones.
-- COMMIT issues the revisions as they were staged. It refuses a draft that's broken, is out of date, sends nothing or has a staged revision that goes to nobody, and any other only as `held`, `changed` or `limit`.
+- COMMIT issues the revisions as they were staged. It refuses a draft that's broken, is out of date, sends nothing or has a staged revision that goes to nobody, and any other only as `held`, `changed` or `limit`. Where the limits lie is only tested.
 
 **A return** takes just the named sheets, from just that recipient. It's refused only if one isn't held or a kept sheet refers to one, and then it changes nothing (src/returns.stet).
 
@@ -240,7 +240,7 @@ The register is kept in memory as well as on disk, and grows with each issue. It
 - CHECK's plan is remembered until an edit or a COMMIT is accepted, and COMMIT sends nothing beyond it.
 - A refused COMMIT or an unknown command holds edits. No COMMIT gets past a hold, and only RESUME or DISCARD ends one or lets such a draft change.
 
-The proofs begin with a parsed line and end with a plan or the register's rows, so they say nothing about the text that's read or sent. Those on a session cover one request at a time. They don't rule out a panic, running out of memory or a failure to save. They trust Stet's store and its check of a token, and most suppose that only this program has changed the register. In case something else has, the main rules on references, lists and labels are also checked before each change is saved.
+The proofs begin with a parsed line and end with a plan or the register's rows, so they say nothing about the text that's read or sent. Those on a session cover one request at a time, and that it gives CHECK and RETURN the right draft or names is only tested. The proofs don't rule out a panic, running out of memory or a failure to save. They trust Stet's store and its check of a token, and most suppose that only this program has changed the register. In case something else has, the main rules on references, lists and labels are also checked before each change is saved.
 
 ### Only tested
 - **A model that tries every choice of sheets** (src/model.tests) is compared with the lines of CHECK, cursors and most queries, with what a broken draft would send, and with what refusals name.
